@@ -1,9 +1,11 @@
 // An exam paper, and the checks that a new one has to pass.
 import error
 import json { Json }
+import ./choice { Group, Rule }
 import ./marks { Mark }
 
 const max_questions = 50
+const max_mentions = 100  // of questions, in one rule
 
 const code_characters = ascii_set_where(c => c is 'a'..='z' | 'A'..='Z' | '0'..='9' | '-' | '_')
 
@@ -18,16 +20,27 @@ pub type Name = Text
 pub data Question { label: Code, out_of: Mark }
 pub Question is Json
 
-pub data Paper { title: Name, questions: List<Question> }
+pub data Paper { title: Name, questions: List<Question>, rule: Rule }
 
-// A paper as the head teacher writes it.
-pub data PaperForm { title: Name, questions: List<Question> }
+// A paper as the head teacher writes it. If it has no rule, every question counts.
+pub data PaperForm { title: Name, questions: List<Question>, rule: RuleForm? }
 pub PaperForm is Json
+
+// The `best` of these questions and groups count. If that's left out, they all do.
+pub data RuleForm { best: Int?, questions: List<Code> = [], groups: List<RuleForm> = [] }
+pub RuleForm is Json
 
 // Fails with 400 if the paper doesn't make sense.
 pub fn PaperForm.to_paper(self) -> Paper {
   check_questions(@questions)
-  Paper { title: @title, questions: @questions }
+  labels = @questions.map(it => it.label)
+  written = @rule else RuleForm { best: none, questions: labels }
+  rule = written.to_rule(labels) catch TooDeep(_) {
+    fail error.bad_request("the rule's groups are nested more than 6 deep")
+  }
+
+  check_rule(rule, labels.size)
+  Paper { title: @title, questions: @questions, rule }
 }
 
 fn check_questions(questions: [Question]) {
@@ -35,4 +48,27 @@ fn check_questions(questions: [Question]) {
   error.check(questions.all(it => it.out_of > 0), "a question has to be worth something")
   labels = Set.of(questions.map(it => it.label))
   error.check(labels.size == questions.size, "two questions have the same label")
+}
+
+fn RuleForm.to_rule(self, labels: [Code]) -> Rule {
+  max_depth 6
+
+  var options = List<Rule>()
+  for label in @questions {
+    at = labels.find(label) else fail error.bad_request("the rule names an unknown question")
+    options.push(:question(at))
+  }
+
+  for group in @groups { options.push(group.to_rule(labels)) }
+
+  best = @best else options.size
+  error.check(1 <= best <= options.size, "a group counts from one of its options to all of them")
+  :group(Group { best, options })
+}
+
+fn check_rule(rule: Rule, question_count: Size) {
+  named = rule.questions()
+  error.check(named.size <= max_mentions, "the rule names questions more than 100 times")
+  error.check(Set.of(named).size == question_count, "the rule leaves out a question")
+  error.check(not rule.can_count_twice(), "the rule could count a question twice")
 }

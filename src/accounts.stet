@@ -1,14 +1,23 @@
-// Logging in and out. Nobody signs up: the head teacher's account comes from the settings.
-import server/http { Anyone, NoLimit, Request, Response, SignedIn }
-import server/members
+// Accounts. Nobody signs up: the head teacher's comes from the settings, and they add the markers.
+import error
+import json { Json }
+import server/account { Password }
+import server/http { Anyone, Created, NoLimit, Reply, Request, Response, SignedIn, Staff }
+import server/members { Member }
 import server/verbs { Verbs }
-import ./state { database }
+import ./state { database, head_role }
 
 pub fn add_routes(edit router: http.Router<Text>) {
   router.write("POST /logout", log_out)
+  router.read("GET /markers", list_markers)
+  router.write("DELETE /markers/:id", dismiss_marker)
 
   // Hashing a password needs a longer time limit.
-  router.with(members.slow, group => { group.write("POST /login", log_in) })
+  router.with(members.slow, group => {
+    group.write("POST /login", log_in)
+    group.write("PUT /password", change_password)
+    group.write("POST /markers", add_marker)
+  })
 }
 
 // server/members limits guessing itself.
@@ -18,4 +27,47 @@ fn log_in(_: Anyone<NoLimit>, request: Request) -> Response {
 
 fn log_out(caller: SignedIn<Text>, request: Request) -> Response {
   members.log_out(request, caller, database)
+}
+
+data PasswordChange is Json { old_password: Password, new_password: Password }
+
+fn change_password(caller: SignedIn<Text>, request: Request, form: PasswordChange) -> Response {
+  members.new_password(
+    request,
+    caller,
+    form.old_password,
+    form.new_password,
+    database,
+    (_, member) => member.to_response(),
+  )
+}
+
+data NewMarker is Json { name: Text, password: Text }
+data Marker is Json { id: Text, name: Text, is_dismissed: Bool }
+data Markers is Json { markers: List<Marker> }
+
+fn marker_of(member: Member) -> Marker? {
+  if member.role >= head_role { return none }
+  Marker { id: member.id, name: member.name, is_dismissed: member.disabled }
+}
+
+fn add_marker(head: Staff<Text>, request: Request, new: NewMarker) -> Response {
+  hash = members.hash_password(new.password, database)
+  database.write(request, head, (_, tx) => {
+    added = members.add_account(edit tx, new.name, hash, database)
+    Created(Marker { id: added.id, name: added.name, is_dismissed: false }).respond()
+  })
+}
+
+fn list_markers(_: Staff<Text>) -> Markers {
+  Markers { markers: database.members().list().items.filter_map(member => marker_of(member)) }
+}
+
+// The account is disabled and not removed, since its marks still count.
+fn dismiss_marker(head: Staff<Text>, request: Request, id: Str) -> Response {
+  database.write(request, head, (_, tx) => {
+    _ = error.found(marker_of(error.found(tx.members.get(id))))
+    members.disable(edit tx, id, members.as_staff(head), database)
+    http.empty(204)
+  })
 }

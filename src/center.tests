@@ -1,5 +1,6 @@
 // A coaching center for the scenes, which run the real server on a simulated network, disk and
 // clock.
+import json
 import server/scenarios { TestClient, anonymous, as_user }
 import ./main
 
@@ -7,7 +8,13 @@ pub fn with_server(scene: fn()) {
   scenarios.run(main.main, settings: ["HEAD_NAME=head", "HEAD_PASSWORD=head password"], scene)
 }
 
-pub fn log_in(name: Str) -> TestClient {
+pub fn signed_in(name: Str) -> TestClient {
   as_user(name)
     .with_login(anonymous().post("/login", "name={name}&password={name}+password", :form))
+}
+
+pub fn hire(head: TestClient, name: Str) -> TestClient {
+  body = json.object().put("name", name).put("password", "{name} password").finish()
+  expect head.post("/markers", body).status() == 201
+  signed_in(name)
 }

@@ -1,5 +1,5 @@
 import server/scenarios { anonymous }
-import ./center { log_in, with_server }
+import ./center { signed_in, with_server }
 
 with scenarios
 
@@ -7,13 +7,13 @@ const physics = `{"title":"Physics","questions":[{"label":"1","out_of":10}]}`
 
 test "the head teacher sets an exam, and a stranger can't" {
   with_server(() => {
-    expect log_in("head").post("/exams", physics).status() == 201
+    expect signed_in("head").post("/exams", physics).status() == 201
     expect anonymous().post("/exams", physics).status() == 401
   })
 }
 
 test "a paper that makes no sense is refused" {
   with_server(() => {
-    expect log_in("head").post("/exams", physics.replace("10", "0")).status() == 400
+    expect signed_in("head").post("/exams", physics.replace("10", "0")).status() == 400
   })
 }

@@ -18,3 +18,9 @@ pub fn hire(head: TestClient, name: Str) -> TestClient {
   expect head.post("/markers", body).status() == 201
   signed_in(name)
 }
+
+// Best two of three questions, each out of 10. A total of 12 or more joins the fast class.
+pub const physics: Text = `{"title":"Physics","questions":[`
+  + `{"label":"1","out_of":10},{"label":"2","out_of":10},{"label":"3","out_of":10}],`
+  + `"rule":{"best":2,"questions":["1","2","3"]},`
+  + `"classes":[{"name":"Steady","from":0},{"name":"Fast","from":12}]}`

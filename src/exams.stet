@@ -1,11 +1,17 @@
 // The routes for exams.
+import error
 import json { Json }
-import server/http { Created, Reply, Request, Response, Staff }
+import server/http { Created, Reply, Request, Response, SignedIn, Staff }
 import server/verbs { Verbs }
+import ./paging { PageWanted }
 import ./paper { PaperForm }
 import ./state { database, Exam }
 
-pub fn add_routes(edit router: http.Router<Text>) { router.write("POST /exams", create) }
+pub fn add_routes(edit router: http.Router<Text>) {
+  router.write("POST /exams", create)
+  router.read("GET /exams", list)
+  router.read("GET /exams/:exam", show)
+}
 
 data NewExam is Json { id: Text }
 
@@ -16,4 +22,25 @@ fn create(head: Staff<Text>, request: Request, form: PaperForm) -> Response {
     state.exams.insert(id, Exam { paper })
     Created(NewExam { id }).respond()
   })
+}
+
+data Listed is Json { id: Text, title: Text }
+data Exams is Json { exams: List<Listed>, next: Text? }
+
+fn list(_: SignedIn<Text>, request: Request, wanted: PageWanted) -> Exams {
+  database.read(request, state => {
+    newest_first = state.exams.all().reversed()
+    page = newest_first.page(wanted.from, wanted.limit, (id, exam) => Listed {
+      id,
+      title: exam.paper.title,
+    })
+
+    Exams { exams: page.items, next: page.next }
+  })
+}
+
+fn show(_: SignedIn<Text>, request: Request, exam: Str) -> Response {
+  form = database.read(request, state => error.found(state.exams.get(exam)).paper.to_form())
+  body = json.encode_deep(form) catch _ { panic("a paper's rule is at most 6 deep") }
+  http.json(200, body)
 }

@@ -1,13 +1,13 @@
 import server/scenarios { anonymous }
-import ./center { signed_in, with_server }
+import ./center { hire, physics, signed_in, with_server }
 
 with scenarios
 
-const physics = `{"title":"Physics","questions":[{"label":"1","out_of":10}]}`
-
-test "the head teacher sets an exam, and a stranger can't" {
+test "the head teacher sets an exam, and nobody else can" {
   with_server(() => {
-    expect signed_in("head").post("/exams", physics).status() == 201
+    head = signed_in("head")
+    expect head.post("/exams", physics).status() == 201
+    expect hire(head, "asha").post("/exams", physics).status() == 403
     expect anonymous().post("/exams", physics).status() == 401
   })
 }
@@ -15,5 +15,20 @@ test "the head teacher sets an exam, and a stranger can't" {
 test "a paper that makes no sense is refused" {
   with_server(() => {
     expect signed_in("head").post("/exams", physics.replace("10", "0")).status() == 400
+  })
+}
+
+test "a marker finds the newest exam and reads its paper" {
+  with_server(() => {
+    head = signed_in("head")
+    _ = head.post("/exams", physics.replace("Physics", "Chemistry"))
+    _ = head.post("/exams", physics)
+
+    asha = hire(head, "asha")
+    first = asha.get("/exams?limit=1")
+    paper = asha.get("/exams/{first.text_at("exams.0.id")}")
+    expect paper.text_at("title") == "Physics" and paper.int_at("rule.best") == 2
+    expect asha.get("/exams?from={first.text_at("next")}").text_at("exams.0.title") == "Chemistry"
+    expect asha.get("/exams/unknown").status() == 404
   })
 }

@@ -2,28 +2,21 @@
 import error
 import json { Json }
 import ./choice { Group, Rule }
-import ./marks { Mark }
+import ./classes { Class, Classes }
+import ./marks { Mark, Marks }
+import ./names { Code, Name }
 
 const max_questions = 50
+const max_classes = 100
 const max_mentions = 100  // of questions, in one rule
-
-const code_characters = ascii_set_where(c => c is 'a'..='z' | 'A'..='Z' | '0'..='9' | '-' | '_')
-
-// A question's label or a student's roll number. Either can go in a URL as it is.
-pub type Code = Text
-  where 1 <= it.size <= 64 and it.bytes.all(c => code_characters.has(c)),
-    "must be 1 to 64 letters, digits, hyphens or underscores"
-
-pub type Name = Text
-  where not it.is_blank() and it.size <= 400, "must be 1 to 400 bytes, and not blank"
 
 pub data Question { label: Code, out_of: Mark }
 pub Question is Json
 
-pub data Paper { title: Name, questions: List<Question>, rule: Rule }
+pub data Paper { title: Name, questions: List<Question>, rule: Rule, classes: Classes }
 
 // A paper as the head teacher writes it. If it has no rule, every question counts.
-pub data PaperForm { title: Name, questions: List<Question>, rule: RuleForm? }
+pub data PaperForm { title: Name, questions: List<Question>, rule: RuleForm?, classes: List<Class> }
 pub PaperForm is Json
 
 // The `best` of these questions and groups count. If that's left out, they all do.
@@ -40,7 +33,8 @@ pub fn PaperForm.to_paper(self) -> Paper {
   }
 
   check_rule(rule, labels.size)
-  Paper { title: @title, questions: @questions, rule }
+  full_marks = rule.total(@questions.map<Marks>(it => it.out_of))
+  Paper { title: @title, questions: @questions, rule, classes: in_order(@classes, full_marks) }
 }
 
 fn check_questions(questions: [Question]) {
@@ -71,4 +65,35 @@ fn check_rule(rule: Rule, question_count: Size) {
   error.check(named.size <= max_mentions, "the rule names questions more than 100 times")
   error.check(Set.of(named).size == question_count, "the rule leaves out a question")
   error.check(not rule.can_count_twice(), "the rule could count a question twice")
+}
+
+fn in_order(classes: [Class], full_marks: Marks) -> Classes {
+  error.check(classes.size <= max_classes, "an exam has at most 100 classes")
+  error.check(classes.all(it => it.from <= full_marks), "a class starts above full marks")
+  names = Set.of(classes.map(it => it.name))
+  error.check(names.size == classes.size, "two classes have the same name")
+  Classes.of(classes.sorted_by(it => it.from))
+    else fail error.bad_request("the lowest class has to start from 0, and no two from one total")
+}
+
+// The paper as the head teacher could have written it.
+pub fn Paper.to_form(self) -> PaperForm {
+  PaperForm { title: @title, questions: @questions, rule: @form_of(@rule), classes: @classes }
+}
+
+fn Paper.form_of(self, rule: Rule) -> RuleForm {
+  match rule {
+    :question(at) => RuleForm { best: none, questions: [@questions[at].label] }
+    :group(group) => {
+      var form = RuleForm { best: group.best }
+      for option in group.options {
+        match option {
+          :question(at) => form.questions.push(@questions[at].label)
+          :group(_) => form.groups.push(@form_of(option))
+        }
+      }
+
+      form
+    }
+  }
 }

@@ -1,7 +1,8 @@
 import ./marks { Marks }
 
 fn read_paper(questions: Str) -> Paper {
-  json.decode<PaperForm>(`{"title":"Physics","questions":` + questions + "}").to_paper()
+  start = `{"title":"Physics","classes":[{"name":"All","from":0}],"questions":`
+  json.decode<PaperForm>(start + questions + "}").to_paper()
 }
 
 test "a question is worth whole or half marks" {
@@ -16,10 +17,18 @@ test "questions that make no sense are refused" {
   expect read_paper(questions) fails error.Error { status: 400, .. }
 }
 
-fn read_rule(rule: Str) -> Rule {
-  questions = ["a", "b", "c"].map(label => Question { label, out_of: 10 })
-  PaperForm { title: "Physics", questions, rule: json.decode<RuleForm?>(rule) }.to_paper().rule
+fn three_questions(rule: Str, classes: Str = `[{"name":"All","from":0}]`) -> Paper {
+  form = PaperForm {
+    title: "Physics",
+    questions: ["a", "b", "c"].map(label => Question { label, out_of: 10 }),
+    rule: json.decode<RuleForm?>(rule),
+    classes: json.decode<List<Class>>(classes),
+  }
+
+  form.to_paper()
 }
+
+fn read_rule(rule: Str) -> Rule { three_questions(rule).rule }
 
 test "a rule names questions by their labels, and with no rule they all count" {
   scores: List<Marks> = [1, 2, 4]
@@ -45,4 +54,28 @@ test "a rule that makes no sense is refused" {
 test "a rule may be six groups deep" {
   rule = `{"groups":[`.repeat(5) + `{"questions":["a","b","c"]}` + "]}".repeat(5)
   expect read_rule(rule).questions() == [0, 1, 2]
+}
+
+test "a paper reads back as it was written" {
+  paper = three_questions(`{"best":1,"questions":["c"],"groups":[{"questions":["b","a"]}]}`)
+  expect paper.to_form().to_paper() == paper
+}
+
+const best_two = `{"best":2,"questions":["a","b","c"]}`
+
+test "classes may come in any order" {
+  paper = three_questions(best_two, `[{"name":"A","from":20},{"name":"B","from":0}]`)
+  expect paper.classes.map(it => it.name) == ["B", "A"]
+}
+
+test "classes that make no sense are refused" {
+  written = each(
+    "[]",
+    `[{"name":"A","from":5}]`,
+    `[{"name":"A","from":0},{"name":"B","from":-1}]`,
+    `[{"name":"A","from":0},{"name":"B","from":0}]`,
+    `[{"name":"A","from":0},{"name":"A","from":5}]`,
+    `[{"name":"A","from":0},{"name":"B","from":20.5}]`,
+  )
+  expect three_questions(best_two, written) fails error.Error { status: 400, .. }
 }

@@ -1,0 +1,17 @@
+// The classes that students are placed in.
+import json { Json }
+import ./marks { Marks }
+import ./names { Name }
+
+// A class takes the totals from `from` up to, but not including, the next class's.
+pub data Class { name: Name, from: Marks }
+pub Class is Json
+
+// An exam's classes, from the lowest to the highest. Every total belongs to exactly one.
+pub type Classes = List<Class>
+  where it.size > 0 and it[0].from == 0 and every i in 1..it.size { it[i - 1].from < it[i].from }
+
+// The position of the class that a total belongs to.
+pub fn class_of(classes: Classes, total: Marks) -> Size {
+  classes[1..].count(class => class.from <= total)
+}

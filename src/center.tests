@@ -24,3 +24,19 @@ pub const physics: Text = `{"title":"Physics","questions":[`
   + `{"label":"1","out_of":10},{"label":"2","out_of":10},{"label":"3","out_of":10}],`
   + `"rule":{"best":2,"questions":["1","2","3"]},`
   + `"classes":[{"name":"Steady","from":0},{"name":"Fast","from":12}]}`
+
+// Returns the exam's path.
+pub fn set_exam(head: TestClient, paper: Str = physics) -> Text {
+  "/exams/{head.post("/exams", paper).text_at("id")}"
+}
+
+// The texts answer questions 1, 2 and so on.
+pub fn script_of(student: Str, texts: [Str]) -> Text {
+  var answers = json.object()
+  for at, text in texts { answers = answers.put("{at + 1}", text) }
+  json.object().put("student", student).object("answers", answers).finish()
+}
+
+pub fn hand_in(head: TestClient, exam: Str, student: Str, texts: [Str]) {
+  expect head.post("{exam}/scripts", script_of(student, texts)).status() == 201
+}

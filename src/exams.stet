@@ -1,5 +1,4 @@
 // The routes for exams.
-import error
 import json { Json }
 import server/http { Created, Reply, Request, Response, SignedIn, Staff }
 import server/verbs { Verbs }
@@ -40,7 +39,7 @@ fn list(_: SignedIn<Text>, request: Request, wanted: PageWanted) -> Exams {
 }
 
 fn show(_: SignedIn<Text>, request: Request, exam: Str) -> Response {
-  form = database.read(request, state => error.found(state.exams.get(exam)).paper.to_form())
+  form = database.read(request, state => state.exam(exam).paper.to_form())
   body = json.encode_deep(form) catch _ { panic("a paper's rule is at most 6 deep") }
   http.json(200, body)
 }

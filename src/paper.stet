@@ -15,6 +15,10 @@ pub Question is Json
 
 pub data Paper { title: Name, questions: List<Question>, rule: Rule, classes: Classes }
 
+pub fn Paper.position_of(self, label: Str) -> Size? {
+  @questions.find_where(question => question.label == label)
+}
+
 // A paper as the head teacher writes it. If it has no rule, every question counts.
 pub data PaperForm { title: Name, questions: List<Question>, rule: RuleForm?, classes: List<Class> }
 pub PaperForm is Json

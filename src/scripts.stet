@@ -1,0 +1,60 @@
+// The head teacher's routes for entering what the students wrote.
+import error
+import json { Json }
+import server/http { Created, Reply, Request, Response, Staff }
+import server/verbs { Verbs }
+import ./answer { Answer }
+import ./names { Code }
+import ./state { database, Script }
+
+const max_scripts = 20_000  // in one exam
+
+pub fn add_routes(edit router: http.Router<Text>) {
+  // This leaves room for the longest script, even if its JSON escapes every character.
+  router.with(http.Options { max_body: 8 << 20 }, group => {
+    group.write("POST /exams/:exam/scripts", enter)
+  })
+
+  router.write("DELETE /exams/:exam/scripts/:student", withdraw)
+}
+
+type AnswerText = Text where it.size <= 20_000
+
+// `answers` goes by the questions' labels.
+data NewScript is Json { student: Code, answers: Map<Text, AnswerText> }
+data Entered is Json { student: Text, answers: Size }
+
+fn enter(head: Staff<Text>, request: Request, exam: Str, new: NewScript) -> Response {
+  database.write(request, head, (state, _) => {
+    paper = state.exam(exam).paper
+    if state.scripts.has((exam, new.student)) {
+      fail error.conflict("this student already has a script", code: "already_entered")
+    }
+
+    if state.scripts.count_under(exam) >= max_scripts {
+      fail error.conflict("an exam has at most 20,000 scripts", code: "exam_full")
+    }
+
+    var answers = List.filled(paper.questions.size, Answer.blank)
+    for label, text in new.answers {
+      at = paper.position_of(label) else fail error.bad_request("the paper has no such question")
+      if text.is_blank() { continue }
+      answers[at] = :unmarked
+      state.texts.insert((exam, new.student, at), text)
+    }
+
+    attempted = answers.count(it => it is not :blank)
+    state.scripts.insert((exam, new.student), Script { answers })
+    Created(Entered { student: new.student, answers: attempted }).respond()
+  })
+}
+
+// Takes back a script that was entered by mistake.
+fn withdraw(head: Staff<Text>, request: Request, exam: Str, student: Str) -> Response {
+  database.write(request, head, (state, _) => {
+    _ = error.found(state.scripts.get((exam, student)))
+    state.scripts.remove((exam, student))
+    _ = state.texts.remove_range(:under((exam, student)))
+    http.empty(204)
+  })
+}

@@ -1,0 +1,45 @@
+import server/scenarios
+import ./center { hand_in, hire, script_of, set_exam, signed_in, with_server }
+
+with scenarios
+
+test "a student has one script, and a blank answer isn't an attempt" {
+  with_server(() => {
+    head = signed_in("head")
+    exam = set_exam(head)
+    script = script_of("K-101", ["F = ma", " "])
+    expect head.post("{exam}/scripts", script).int_at("answers") == 1
+    expect head.post("{exam}/scripts", script).status() == 409
+    expect head.post("{set_exam(head)}/scripts", script).status() == 201
+  })
+}
+
+test "a bad script is refused, and leaves nothing behind" {
+  with_server(() => {
+    head = signed_in("head")
+    exam = set_exam(head)
+    for script in [
+      script_of("K-101", ["a", "b", "c", "no such question"]),
+      script_of("K-101", ["a".repeat(20_001)]),
+      script_of("K/101", ["a"]),
+      `{"student":"K-101","answers":{"1":"a","1":"b"}}`,
+    ] {
+      expect head.post("{exam}/scripts", script).status() == 400
+    }
+
+    expect head.post("/exams/unknown/scripts", script_of("K-101", ["a"])).status() == 404
+    expect hire(head, "asha").post("{exam}/scripts", script_of("K-101", ["a"])).status() == 403
+    hand_in(head, exam, "K-101", ["a", "b", "c"])
+  })
+}
+
+test "a script that was withdrawn can be entered again" {
+  with_server(() => {
+    head = signed_in("head")
+    exam = set_exam(head)
+    hand_in(head, exam, "K-101", ["someone else's"])
+    expect head.delete("{exam}/scripts/K-101").status() == 204
+    expect head.delete("{exam}/scripts/K-101").status() == 404
+    hand_in(head, exam, "K-101", ["their own"])
+  })
+}

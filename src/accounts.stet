@@ -65,9 +65,10 @@ fn list_markers(_: Staff<Text>) -> Markers {
 
 // The account is disabled and not removed, since its marks still count.
 fn dismiss_marker(head: Staff<Text>, request: Request, id: Str) -> Response {
-  database.write(request, head, (_, tx) => {
+  database.write(request, head, (state, tx) => {
     _ = error.found(marker_of(error.found(tx.members.get(id))))
     members.disable(edit tx, id, members.as_staff(head), database)
+    state.claims.remove(id)
     http.empty(204)
   })
 }

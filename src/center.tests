@@ -1,7 +1,7 @@
 // A coaching center for the scenes, which run the real server on a simulated network, disk and
 // clock.
 import json
-import server/scenarios { TestClient, anonymous, as_user }
+import server/scenarios { Reply, TestClient, anonymous, as_user }
 import ./main
 
 pub fn with_server(scene: fn()) {
@@ -39,4 +39,12 @@ pub fn script_of(student: Str, texts: [Str]) -> Text {
 
 pub fn hand_in(head: TestClient, exam: Str, student: Str, texts: [Str]) {
   expect head.post("{exam}/scripts", script_of(student, texts)).status() == 201
+}
+
+pub fn claim_on(marker: TestClient, exam: Str, label: Str) -> Reply {
+  marker.post("{exam}/questions/{label}/claims", "")
+}
+
+pub fn give(marker: TestClient, held: Reply, mark: Str) -> Reply {
+  marker.post("/claims/{held.text_at("id")}/mark", "\{\"mark\":{mark}}")
 }

@@ -12,6 +12,7 @@ import server/saved_state
 import server/saved_state_disk
 import ./accounts
 import ./exams
+import ./marking
 import ./scripts
 import ./state { database, head_role }
 
@@ -19,6 +20,7 @@ fn add_routes(edit router: http.Router<Text>) {
   accounts.add_routes(edit router)
   exams.add_routes(edit router)
   scripts.add_routes(edit router)
+  marking.add_routes(edit router)
   router.health("/healthz", () => true)
 }
 

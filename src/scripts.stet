@@ -44,7 +44,7 @@ fn enter(head: Staff<Text>, request: Request, exam: Str, new: NewScript) -> Resp
     }
 
     attempted = answers.count(it => it is not :blank)
-    state.scripts.insert((exam, new.student), Script { answers })
+    state.scripts.insert((exam, new.student), Script { answers, draw: Random.below(1 << 62) })
     Created(Entered { student: new.student, answers: attempted }).respond()
   })
 }
@@ -52,7 +52,12 @@ fn enter(head: Staff<Text>, request: Request, exam: Str, new: NewScript) -> Resp
 // Takes back a script that was entered by mistake.
 fn withdraw(head: Staff<Text>, request: Request, exam: Str, student: Str) -> Response {
   database.write(request, head, (state, _) => {
-    _ = error.found(state.scripts.get((exam, student)))
+    script = error.found(state.scripts.get((exam, student)))
+    if script.has_marks() {
+      fail error.conflict("marking has begun", code: "already_marked")
+    }
+
+    for question in 0..script.answers.size { state.drop_claim_on((exam, student, question)) }
     state.scripts.remove((exam, student))
     _ = state.texts.remove_range(:under((exam, student)))
     http.empty(204)

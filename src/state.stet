@@ -11,14 +11,46 @@ pub const head_role = 1
 pub data Exam { paper: Paper }
 
 // What one student handed in, with an answer for each of the paper's questions, in its order.
-pub data Script { answers: List<Answer> }
+// Scripts are handed out in the order of `draw`, which is random, so that a marker can't work out
+// the student from the roll.
+pub data Script { answers: List<Answer>, draw: Int }
+
+pub fn Script.has_marks(self) -> Bool { @answers.any(it => not it.markings().is_empty()) }
+
+// A marker's hold on one answer, which keeps other markers from getting it.
+pub data Claim { id: Text, exam: Text, student: Text, question: Size, until: Moment }
+
+pub fn Claim.answer(self) -> AnswerKey { (@exam, @student, @question) }
 
 pub type ScriptKey = (Text, Text)       // exam and student
 pub type AnswerKey = (Text, Text, Int)  // exam, student and question
 
+pub data ScriptIndexes {
+  unmarked: store.Index<(Text, Int, Int)>,  // exam, question and draw
+}
+
+pub ScriptIndexes is store.Indexes<ScriptKey, Script> {
+  fn add_keys(edit self, key: ScriptKey, script: Script) {
+    (exam, _) = key
+    for question, each_answer in script.answers {
+      if each_answer is :unmarked { @unmarked.add((exam, question, script.draw)) }
+    }
+  }
+}
+
+pub data ClaimIndexes { answer: store.Index<AnswerKey> }
+
+pub ClaimIndexes is store.Indexes<Text, Claim> {
+  // The store refuses any change that would give one answer to two markers.
+  fn add_keys(edit self, _marker: Text, held: Claim) { @answer.add_unique(held.answer()) }
+}
+
 pub type State {
   pub exams: store.Table<Text, Exam> = store.Table(),
-  pub scripts: store.Table<ScriptKey, Script> = store.Table(),
+  pub scripts: store.Table<ScriptKey, Script, store.InMemory, ScriptIndexes> = store.Table(),
+
+  // These are keyed by marker, since each holds one answer at a time.
+  pub claims: store.Table<Text, Claim, store.InMemory, ClaimIndexes> = store.Table(),
 
   // What the students wrote is most of the data, and is only read when it's marked.
   pub texts: store.Table<AnswerKey, Text, store.OnDisk> = store.Table(),
@@ -31,16 +63,55 @@ pub const database = saved_state.Database<State>.new()
 // Fails with 404 if there's no such exam.
 pub fn State.exam(self, id: Str) -> Exam { error.found(@exams.get(id)) }
 
+// Returns none if the marker has no claim, or its time has run out.
+pub fn State.claim_of(self, marker: Str, now: Moment) -> Claim? {
+  held = try @claims.get(marker)
+  if now < held.until { held } else { none }
+}
+
+pub fn State.drop_claim_on(edit self, key: AnswerKey) {
+  if @claims.find(it => it.answer, key) is some((marker, _)) { @claims.remove(marker) }
+}
+
 pub State is saved_state.Stored {
   keeps_members = true
 
   fn rules(before: State, after: State, edit tx: Tx) {
-    State { exams, scripts, texts } = after  // A new table won't compile until it's listed here.
+    // A new table won't compile until it's listed here.
+    State { exams, scripts, claims, texts } = after
 
     is_head = tx.role >= head_role
     set_by_head = exams.all_changes(before.exams, (_, _, _) => is_head)
-      and scripts.all_changes(before.scripts, (_, _, _) => is_head)
+      and scripts.all_changes(
+        before.scripts,
+        (key, was, _) => is_head or (was is not none and scripts.has(key)),
+      )
       and texts.all_changes(before.texts, (_, _, _) => is_head)
     tx.guard_rule("only the head teacher sets exams and enters scripts", set_by_head)
+
+    held_by_marker = claims.all_changes(before.claims, (marker, _, held) => {
+      held is none or (marker == tx.user_id and not is_head)
+    })
+
+    tx.guard_rule("only a marker claims an answer, and only for themselves", held_by_marker)
+
+    marks_kept = scripts.all_changes(before.scripts, (key, was, now) => match (was, now) {
+      (some(old_script), some(script)) => is_marked_by_holder(before, tx, key, old_script, script)
+      (some(script), none) | (none, some(script)) => not script.has_marks()
+      (none, none) => true
+    })
+
+    tx.guard_rule("a mark is added by the answer's holder, and never changes", marks_kept)
   }
+}
+
+// Whether the only change to a script's answers is the caller's mark on the one that they held.
+fn is_marked_by_holder(before: State, tx: Tx, key: ScriptKey, was: Script, now: Script) -> Bool {
+  held = before.claim_of(tx.user_id, tx.now) else return false
+  if (held.exam, held.student) != key { return false }
+  added = now.answers.get(held.question)?.markings().last() else return false
+
+  var expected = copy was.answers
+  expected[held.question] = expected[held.question].with_marking(added) else return false
+  added.marker == tx.user_id and now.answers == expected
 }

@@ -1,0 +1,75 @@
+// Which answer a marker gets next, and what happens when they mark it.
+import error
+import server/saved_state { Tx }
+import ./answer { Marking }
+import ./marks { Mark }
+import ./state { AnswerKey, Claim, State, head_role }
+
+const claim_lasts = 30m
+
+// Gives the caller an answer to this question, or returns none if there's none for them. If they
+// already hold one, they get that again with more time, so a retry is safe.
+pub fn claim_answer(edit state: State, edit tx: Tx, exam: Str, label: Str) -> Claim? {
+  if tx.role >= head_role {
+    fail error.forbidden(
+      "the head teacher sees every mark, and so can't mark",
+      code: "not_a_marker",
+    )
+  }
+
+  question = error.found(state.exam(exam).paper.position_of(label))
+  until = tx.now + claim_lasts
+  if state.claim_of(tx.user_id, tx.now) is some(held) {
+    if held.exam != exam or held.question != question {
+      fail error.conflict("mark or release the answer that you hold", code: "already_holding")
+    }
+
+    renewed = Claim { ..held, until }
+    state.claims.put(tx.user_id, renewed)
+    return renewed
+  }
+
+  student = try next_unmarked(state, exam, question, tx.now)
+  fresh = Claim { id: tx.new_id(), exam, student, question, until }
+  state.drop_claim_on(fresh.answer())  // Someone may have let their time run out.
+  state.claims.put(tx.user_id, fresh)
+  fresh
+}
+
+// Returns the student whose answer is next.
+fn next_unmarked(state: State, exam: Str, question: Size, now: Moment) -> Text? {
+  for row in state.scripts.all_by(it => it.unmarked).under((exam, question)) {
+    (_, student) = row.key()
+    if not is_held(state, (exam, student, question), now) { return student }
+  }
+
+  none
+}
+
+fn is_held(state: State, answer: AnswerKey, now: Moment) -> Bool {
+  state.claims.find(it => it.answer, answer) is some((_, held)) and now < held.until
+}
+
+// Ends the caller's claim, and returns it.
+pub fn release(edit state: State, tx: Tx, id: Str) -> Claim {
+  if state.claim_of(tx.user_id, tx.now) is some(held) and held.id == id {
+    state.claims.remove(tx.user_id)
+    return held
+  }
+
+  fail error.not_found("you don't hold that claim, or its time has run out")
+}
+
+pub fn record_mark(edit state: State, tx: Tx, id: Str, mark: Mark) {
+  Claim { exam, student, question, .. } = release(edit state, tx, id)
+  paper = state.exam(exam).paper
+  error.check(mark <= paper.questions[question].out_of, "that's more than the question is worth")
+
+  var script = state.scripts.get((exam, student)) else panic("a claimed script is kept")
+  script.answers[question] = script.answers[question].with_marking(Marking {
+    marker: tx.user_id,
+    mark,
+  }) else panic("a claimed answer can take its holder's mark")
+
+  state.scripts.put((exam, student), script)
+}

@@ -1,0 +1,61 @@
+// These tests break each rule in `State.rules` on purpose. The routes never do, so nothing else
+// would notice if a rule were weakened or removed.
+import ./answer { Marking }
+
+const start = Moment.epoch()
+
+fn claim_for(question: Size) -> Claim {
+  Claim { id: "c", exam: "e", student: "s", question, until: start + 30m }
+}
+
+fn marked_by(marker: Str) -> Answer { :once(Marking { marker, mark: 5 }) }
+
+fn set_answer(edit state: State, question: Size, take new: Answer) {
+  expect state.scripts.update(("e", "s"), script => { script.answers[question] = new })
+}
+
+// Whether the rules let `user` make this edit. It starts from one script, in which Asha has marked
+// the first answer and holds the second.
+fn is_allowed(user: Str, make_edit: fn(edit State), now: Moment = start) -> Bool {
+  var before = State {}
+  answers: List<Answer> = [marked_by("asha"), :unmarked, :unmarked]
+  before.scripts.insert(("e", "s"), Script { answers, draw: 0 })
+  before.claims.insert("asha", claim_for(1))
+
+  var after = copy before
+  var tx = saved_state.fake_tx(user, now, if user == "head" { head_role } else { 0 })
+  make_edit(edit after)
+  saved_state.run_rules(before, after, edit tx)
+  tx.broken_rule is none
+}
+
+test "only the head teacher enters a script, and it has no marks" {
+  clean = Script { answers: [:unmarked], draw: 0 }
+  marked = Script { answers: [marked_by("asha")], draw: 0 }
+  expect is_allowed("head", state => state.scripts.insert(("e", "t"), clean))
+  expect not is_allowed("asha", state => state.scripts.insert(("e", "t"), clean))
+  expect not is_allowed("head", state => state.scripts.insert(("e", "t"), marked))
+}
+
+test "only a marker claims an answer, and only for themselves" {
+  expect is_allowed("bela", state => state.claims.insert("bela", claim_for(2)))
+  expect not is_allowed("asha", state => state.claims.insert("bela", claim_for(2)))
+  expect not is_allowed("head", state => state.claims.insert("head", claim_for(2)))
+}
+
+test "a mark is added only by the answer's holder, in their own name and in time" {
+  expect is_allowed("asha", state => set_answer(edit state, 1, marked_by("asha")))
+  expect not is_allowed("asha", state => set_answer(edit state, 1, marked_by("asha")), start + 30m)
+  expect not is_allowed("asha", state => set_answer(edit state, 1, marked_by("bela")))
+  expect not is_allowed("asha", state => set_answer(edit state, 2, marked_by("asha")))
+  expect not is_allowed("bela", state => set_answer(edit state, 1, marked_by("bela")))
+}
+
+test "a mark is never changed or removed" {
+  user = each("asha", "head")
+  expect not is_allowed(user, state => state.scripts.remove(("e", "s")))
+  expect not is_allowed(user, state => {
+    set_answer(edit state, 1, marked_by(user))
+    set_answer(edit state, 0, :unmarked)
+  })
+}

@@ -1,22 +1,55 @@
-// How far the marking of one answer has come.
-import ./marks { Mark }
+// How far the marking of one answer has come, and what the answer is worth.
+import ./marks { Mark, Marks }
 
 pub data Marking { marker: Text, mark: Mark }
 
 // An answer is `blank` if the student didn't attempt the question.
-pub type Answer = blank | unmarked | once(Marking)
+pub type Answer = blank | unmarked | once(Marking) | twice(Marking, Marking)
 
 pub fn Answer.markings(self) -> List<Marking> {
   match self {
     :blank | :unmarked => []
     :once(first) => [first]
+    :twice(first, second) => [first, second]
+  }
+}
+
+// Whether this marker could give the answer its next mark.
+pub fn Answer.is_open_to(self, marker: Str) -> Bool {
+  match self {
+    :unmarked => true
+    :once(first) => first.marker != marker
+    :blank | :twice(_, _) => false
   }
 }
 
 // Returns none if the answer can't take this marking.
 pub fn Answer.with_marking(self, marking: Marking) -> Answer? {
+  if not @is_open_to(marking.marker) { return none }
+  if self is :once(first) { :twice(first, marking) } else { :once(marking) }
+}
+
+// What the answer adds to a total that counts it. Returns none until it has been marked.
+pub fn Answer.score(self) -> Marks? {
   match self {
-    :unmarked => :once(marking)
-    :blank | :once(_) => none
+    :unmarked => none
+    :blank => 0
+    :once(first) => first.mark
+    :twice(first, second) => average(first.mark, second.mark)
   }
+}
+
+// This is exact for whole and half marks.
+fn average(a: Marks, b: Marks) -> Marks { (a + b).div(2, :down) }
+
+// An answer's score, and the lowest and highest that a second marking is expected to make it.
+pub data Estimate { low: Marks, score: Marks, high: Marks } where low <= score <= high
+
+// `margin` is how far a second mark is expected to be from the first, at most.
+pub fn Answer.estimate(self, out_of: Mark, margin: Mark) -> Estimate? {
+  score = try @score()
+  :once(first) = self else return Estimate { low: score, score, high: score }
+  harshest = max(first.mark - margin, 0)
+  kindest = min(first.mark + margin, out_of)
+  Estimate { low: average(score, harshest), score, high: average(score, kindest) }
 }

@@ -3,6 +3,7 @@
 import json
 import server/scenarios { Reply, TestClient, anonymous, as_user }
 import ./main
+import ./marks { Marks }
 
 pub fn with_server(scene: fn()) {
   scenarios.run(main.main, settings: ["HEAD_NAME=head", "HEAD_PASSWORD=head password"], scene)
@@ -47,4 +48,32 @@ pub fn claim_on(marker: TestClient, exam: Str, label: Str) -> Reply {
 
 pub fn give(marker: TestClient, held: Reply, mark: Str) -> Reply {
   marker.post("/claims/{held.text_at("id")}/mark", "\{\"mark\":{mark}}")
+}
+
+// Marks every answer to a question that the marker can get, and returns how many there were. Each
+// answer's text is the mark that it deserves, and the marker gives `bias` more.
+pub fn mark_all(marker: TestClient, exam: Str, label: Str, bias: Marks = 0) -> Int {
+  var count = 0
+  loop {
+    held = claim_on(marker, exam, label)
+    if held.status() == 204 { return count }
+    deserved = Marks.read(held.text_at("answer")) else panic("the answer is a number")
+    expect give(marker, held, (deserved + bias).clamp(0, 10).text()).status() == 204
+    count += 1
+  }
+}
+
+// The same for all three questions of `physics`.
+pub fn mark_paper(marker: TestClient, exam: Str, bias: Marks = 0) -> Int {
+  var count = 0
+  for label in ["1", "2", "3"] { count += mark_all(marker, exam, label, bias) }
+  count
+}
+
+// A student's placement in one line, such as "settled Fast 19.00 in 16.00..19.50".
+pub fn placement_of(head: TestClient, exam: Str, student: Str) -> Text {
+  script = head.get("{exam}/scripts/{student}")
+  (status, class) = (script.text_at("placement.status"), script.text_at("placement.class"))
+  range = "{script.json_at("placement.low")}..{script.json_at("placement.high")}"
+  "{status} {class} {script.json_at("placement.total")} in {range}"
 }

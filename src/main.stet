@@ -13,6 +13,7 @@ import server/saved_state_disk
 import ./accounts
 import ./exams
 import ./marking
+import ./reports
 import ./scripts
 import ./state { database, head_role }
 
@@ -21,6 +22,7 @@ fn add_routes(edit router: http.Router<Text>) {
   exams.add_routes(edit router)
   scripts.add_routes(edit router)
   marking.add_routes(edit router)
+  reports.add_routes(edit router)
   router.health("/healthz", () => true)
 }
 

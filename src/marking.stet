@@ -31,7 +31,7 @@ fn view_of(state: State, held: Claim) -> ClaimView {
     exam: held.exam,
     question: question.label,
     out_of: question.out_of,
-    answer: state.texts.get(held.answer()) else panic("a claimed answer has its text"),
+    answer: state.text_of(held.answer()),
     until: held.until,
   }
 }

@@ -1,18 +1,8 @@
 // Where a student stands, and which second markings could change that.
-import ./answer { Answer, Estimate }
+import ./answer { Estimate }
 import ./classes { class_of }
-import ./marks { Mark, Marks }
+import ./marks { Marks }
 import ./paper { Paper }
-
-// Returns none until every answer has a mark. `margins` has one for each question.
-pub fn estimate_all(paper: Paper, answers: [Answer], margins: [Mark]) -> List<Estimate>? {
-  var estimates = List<Estimate>()
-  for at, each_answer in answers {
-    estimates.push(try each_answer.estimate(paper.questions[at].out_of, margins[at]))
-  }
-
-  estimates
-}
 
 // A student's total, and the range around it. They're settled if all of that is in one class.
 pub data Standing { low: Marks, total: Marks, high: Marks, class: Size, is_settled: Bool }
@@ -30,6 +20,14 @@ pub fn standing(paper: Paper, estimates: [Estimate]) -> Standing {
     class: class_of(paper.classes, total),
     is_settled: class_of(paper.classes, low) == class_of(paper.classes, high),
   }
+}
+
+pub type Status = first_marking | second_marking | settled
+
+// `stands` is none until every answer has its first mark.
+pub fn status(stands: Standing?) -> Status {
+  known = stands else return :first_marking
+  if known.is_settled { :settled } else { :second_marking }
 }
 
 // The questions whose answers should be marked again. If their second markers agree with the first,

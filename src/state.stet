@@ -3,7 +3,10 @@ import error
 import server/saved_state { Tx }
 import server/store
 import ./answer { Answer }
+import ./disagreement
+import ./marks { half_mark }
 import ./paper { Paper }
+import ./yardstick { Yardstick }
 
 // The head teacher's role. Everyone else who can sign in is a marker.
 pub const head_role = 1
@@ -27,13 +30,21 @@ pub type AnswerKey = (Text, Text, Int)  // exam, student and question
 
 pub data ScriptIndexes {
   unmarked: store.Index<(Text, Int, Int)>,  // exam, question and draw
+  gaps: store.Index<(Text, Int, Int)>,      // exam, question, and half marks between its two marks
 }
 
 pub ScriptIndexes is store.Indexes<ScriptKey, Script> {
   fn add_keys(edit self, key: ScriptKey, script: Script) {
     (exam, _) = key
     for question, each_answer in script.answers {
-      if each_answer is :unmarked { @unmarked.add((exam, question, script.draw)) }
+      match each_answer {
+        :unmarked => @unmarked.add((exam, question, script.draw))
+        :twice(first, second) => {
+          gap = (first.mark - second.mark).abs().units / half_mark.units
+          @gaps.add((exam, question, gap))
+        }
+        :blank | :once(_) => {}
+      }
     }
   }
 }
@@ -62,6 +73,32 @@ pub const database = saved_state.Database<State>.new()
 
 // Fails with 404 if there's no such exam.
 pub fn State.exam(self, id: Str) -> Exam { error.found(@exams.get(id)) }
+
+// Fails with 404 if there's no such exam.
+pub fn State.yardstick(self, exam: Str) -> Yardstick {
+  paper = @exam(exam).paper
+  margins = List.filled_by(paper.questions.size, at => {
+    disagreement.margin(@gap_tally(exam, at), paper.questions[at].out_of)
+  })
+
+  Yardstick { paper, margins }
+}
+
+// How many of a question's answers have two marks that are 0, 1, 2 and more half marks apart.
+fn State.gap_tally(self, exam: Str, question: Size) -> List<Size> {
+  var tally = List<Size>(), left = @scripts.all_by(it => it.gaps).under((exam, question)).count()
+  while left > 0 {
+    count = @scripts.count_by(it => it.gaps, (exam, question, tally.size))
+    tally.push(count)
+    left -= count
+  }
+
+  tally
+}
+
+pub fn State.text_of(self, key: AnswerKey) -> Text {
+  @texts.get(key) else panic("an answer that isn't blank has its text")
+}
 
 // Returns none if the marker has no claim, or its time has run out.
 pub fn State.claim_of(self, marker: Str, now: Moment) -> Claim? {

@@ -1,0 +1,89 @@
+// The head teacher's reports. These are the only routes whose replies hold a mark.
+import error
+import json { Json }
+import server/http { Request, Staff }
+import server/verbs { Verbs }
+import ./marks { Mark, Marks }
+import ./paging { PageWanted }
+import ./placement { Status }
+import ./state { Script, database }
+import ./yardstick { Yardstick }
+
+pub fn add_routes(edit router: http.Router<Text>) {
+  router.read("GET /exams/:exam/placements", list_placements)
+  router.read("GET /exams/:exam/scripts/:student", show_script)
+}
+
+// The class and the numbers are null until every answer has its first mark.
+data Placement {
+  student: Text,
+  status: Status,
+  class: Text?,
+  total: Marks?,
+  low: Marks?,
+  high: Marks?,
+}
+
+Placement is Json { writes_null = true }
+
+fn placement_of(yardstick: Yardstick, student: Str, script: Script) -> Placement {
+  standing = yardstick.standing(script.answers)
+  Placement {
+    student,
+    status: placement.status(standing),
+    class: standing.map(it => yardstick.paper.classes[it.class].name),
+    total: standing?.total,
+    low: standing?.low,
+    high: standing?.high,
+  }
+}
+
+data Placements is Json { placements: List<Placement>, next: Text? }
+
+fn list_placements(_: Staff<Text>, request: Request, exam: Str, wanted: PageWanted) -> Placements {
+  database.read(request, state => {
+    yardstick = state.yardstick(exam)
+    rows = state.scripts.all().under(exam)
+    page = rows.page(wanted.from, wanted.limit, ((_, student), script) => {
+      placement_of(yardstick, student, script)
+    })
+
+    Placements { placements: page.items, next: page.next }
+  })
+}
+
+data GivenMark { marker: Text, mark: Mark }
+
+data MarkedAnswer {
+  question: Text,
+  text: Text,
+  marks: List<GivenMark>,
+  is_counted: Bool,
+  awaits_second_marking: Bool,
+}
+
+data MarkedScript is Json { placement: Placement, answers: List<MarkedAnswer> }
+
+// Shows how one student's placement came about.
+fn show_script(_: Staff<Text>, request: Request, exam: Str, student: Str) -> MarkedScript {
+  database.read(request, state => {
+    yardstick = state.yardstick(exam)
+    script = error.found(state.scripts.get((exam, student)))
+    counted = yardstick.counted(script.answers)
+    ordered = yardstick.second_markings(script.answers)
+
+    var answers = List<MarkedAnswer>()
+    for at, answer in script.answers {
+      if answer is :blank { continue }
+      answers.push(MarkedAnswer {
+        question: yardstick.paper.questions[at].label,
+        text: state.text_of((exam, student, at)),
+        marks: answer.markings().map(it => GivenMark { marker: it.marker, mark: it.mark }),
+        is_counted: counted.has(at),
+        awaits_second_marking: ordered.has(at),
+      })
+    }
+
+    MarkedScript { placement: placement_of(yardstick, student, script), answers }
+  })
+}

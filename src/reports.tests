@@ -1,0 +1,53 @@
+import server/scenarios
+import ./center { hand_in, hire, mark_all, mark_paper, set_exam, signed_in, with_server }
+
+with scenarios
+
+test "a student has no total until every answer that they attempted has a mark" {
+  with_server(() => {
+    head = signed_in("head")
+    (exam, asha) = (set_exam(head), hire(head, "asha"))
+    hand_in(head, exam, "K-101", ["2", "", "1"])
+    expect mark_all(asha, exam, "1") == 1
+    waiting = head.get("{exam}/placements")
+    expect waiting.text_at("placements.0.status") == "first_marking"
+    expect waiting.json_at("placements.0.total") == "null"
+
+    expect mark_all(asha, exam, "3") == 1
+    expect center.placement_of(head, exam, "K-101") == "settled Steady 3.00 in 1.50..11.50"
+  })
+}
+
+test "the head teacher sees which answers count, and which await a second marking" {
+  with_server(() => {
+    head = signed_in("head")
+    (exam, asha) = (set_exam(head), hire(head, "asha"))
+    hand_in(head, exam, "K-101", ["9", "1", "10"])
+    expect mark_paper(asha, exam) == 3
+    expect center.placement_of(head, exam, "K-101") == "second_marking Fast 19.00 in 9.50..19.50"
+
+    script = head.get("{exam}/scripts/K-101")
+    expect script.json_at("answers.0.marks.0.mark") == "9.00"
+    expect [0, 1, 2].map(at => script.json_at("answers.{at}.is_counted"))
+      == ["true", "false", "true"]
+    expect [0, 1, 2].map(at => script.json_at("answers.{at}.awaits_second_marking"))
+      == ["false", "false", "true"]
+    expect asha.get("{exam}/scripts/K-101").status() == 403
+    expect asha.get("{exam}/placements").status() == 403
+  })
+}
+
+test "placements come in pages, by roll number, and a script of blanks totals 0" {
+  with_server(() => {
+    head = signed_in("head")
+    exam = set_exam(head)
+    for student in ["K-103", "K-101", "K-102"] { hand_in(head, exam, student, []) }
+    hand_in(head, set_exam(head), "K-104", [])
+
+    first = head.get("{exam}/placements?limit=2")
+    rest = head.get("{exam}/placements?from={first.text_at("next")}")
+    expect first.text_at("placements.0.student") == "K-101"
+    expect rest.int_at("placements.size") == 1 and rest.text_at("placements.0.student") == "K-103"
+    expect center.placement_of(head, exam, "K-103") == "settled Steady 0.00 in 0.00..0.00"
+  })
+}

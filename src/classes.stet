@@ -15,3 +15,8 @@ pub type Classes = List<Class>
 pub fn class_of(classes: Classes, total: Marks) -> Size {
   classes[1..].count(class => class.from <= total)
 }
+
+// Returns none if there's only one class.
+pub fn distance_to_boundary(classes: Classes, total: Marks) -> Marks? {
+  classes[1..].map(class => (class.from - total).abs()).min()
+}

@@ -14,7 +14,8 @@ pub fn add_routes(edit router: http.Router<Text>) {
   router.write("DELETE /claims/:id", release)
 }
 
-// All that a marker is told about an answer. It names no student and no mark.
+// All that a marker is told about an answer. It names no student and no mark, and doesn't say
+// whether this is the first marking or the second.
 data ClaimView is Json {
   id: Text,
   exam: Text,
@@ -36,11 +37,23 @@ fn view_of(state: State, held: Claim) -> ClaimView {
   }
 }
 
+// The search for a second marking is a read, so that it doesn't hold up other markers' writes. If
+// someone takes what it found before this does, it searches again.
 fn claim_answer(caller: SignedIn<Text>, request: Request, exam: Str, label: Str) -> Response {
-  database.write(request, caller, (state, tx) => {
-    held = queue.claim_answer(edit state, edit tx, exam, label) else return http.empty(204)
-    http.json_of(200, view_of(state, held))
-  })
+  var suggested: Text? = none
+  loop {
+    claimed = database.change(caller, (state, tx) => {
+      held = try queue.claim_answer(edit state, edit tx, exam, label, suggested)
+      some(view_of(state, held))
+    })
+
+    if claimed is some(view) { return http.json_of(200, view) }
+
+    now = Clock.now()
+    suggested =
+      database.read(request, state => queue.next_second_marking(state, exam, label, caller.id, now))
+    if suggested is none { return http.empty(204) }
+  }
 }
 
 fn current(caller: SignedIn<Text>, request: Request) -> ClaimView {

@@ -1,6 +1,9 @@
 import tasks
 import server/scenarios { TestClient, move_clock }
-import ./center { claim_on, give, hand_in, hire, set_exam, signed_in, with_server }
+import ./center {
+  claim_on, give, hand_in, hire, mark_all, mark_paper, placement_of, set_exam, signed_in,
+  with_server,
+}
 
 with scenarios
 
@@ -83,5 +86,75 @@ test "when two markers claim the last answer at once, only one gets it" {
     markers = [asha, bela]
     statuses = simulate(only: [], () => tasks.map(markers, it => claim_on(it, exam, "1").status()))
     expect statuses.sorted() == [200, 204]
+  })
+}
+
+test "someone else gives the second mark, without seeing the first, and the two are averaged" {
+  with_one_script((head, asha, bela, exam) => {
+    first = claim_on(asha, exam, "1")
+    expect give(asha, first, "6.5").status() == 204
+    expect claim_on(bela, exam, "1").status() == 204  // There's no total yet.
+    expect give(asha, claim_on(asha, exam, "2"), "5.5").status() == 204
+    expect claim_on(asha, exam, "1").status() == 204
+
+    second = claim_on(bela, exam, "1")
+    fields = json.parse(second.body).root().entries().map(entry => copy entry.name)
+    expect fields == ["id", "exam", "question", "out_of", "answer", "until"]
+    expect give(bela, second, "5").status() == 204
+    expect give(bela, claim_on(bela, exam, "2"), "6").status() == 204
+    expect placement_of(head, exam, "K-101") == "settled Steady 11.50 in 11.50..11.50"
+    expect claim_on(hire(head, "chen"), exam, "1").status() == 204
+  })
+}
+
+test "the student nearest to a boundary is marked again first" {
+  with_server(() => {
+    head = signed_in("head")
+    (exam, asha, bela) = (set_exam(head), hire(head, "asha"), hire(head, "bela"))
+    for mark in ["5", "6.5", "7.5", "4"] {
+      hand_in(head, exam, "K-{mark.replace(".", "_")}", [mark, mark])
+    }
+
+    expect mark_paper(asha, exam) == 8
+
+    for expected in ["6.5", "5", "7.5", "4"] {
+      held = claim_on(bela, exam, "2")
+      expect held.text_at("answer") == expected
+      expect give(bela, held, expected).status() == 204
+    }
+  })
+}
+
+test "once markers are seen to agree, students far from the boundary aren't marked again" {
+  with_server(() => {
+    head = signed_in("head")
+    (exam, asha, bela) = (set_exam(head), hire(head, "asha"), hire(head, "bela"))
+    for n in 0..19 { hand_in(head, exam, "near-{n}", ["6", "6"]) }
+    hand_in(head, exam, "far", ["8", "7"])
+    expect mark_paper(asha, exam) == 40
+    expect placement_of(head, exam, "far") == "second_marking Fast 15.00 in 7.50..17.50"
+
+    expect mark_all(bela, exam, "1", -1) == 19
+    expect placement_of(head, exam, "far") == "second_marking Fast 15.00 in 11.00..17.00"
+    expect mark_all(bela, exam, "2", -1) == 19
+    expect placement_of(head, exam, "far") == "settled Fast 15.00 in 14.00..16.00"
+    expect placement_of(head, exam, "near-0") == "settled Steady 11.00 in 11.00..11.00"
+    expect mark_paper(bela, exam) == 0
+  })
+}
+
+test "markers who ask at once each get a second marking of their own" {
+  with_server(() => {
+    head = signed_in("head")
+    (exam, asha) = (set_exam(head), hire(head, "asha"))
+    hand_in(head, exam, "K-101", ["6", "6"])
+    hand_in(head, exam, "K-102", ["6.5", "5.5"])
+    expect mark_paper(asha, exam) == 4
+
+    markers = [hire(head, "bela"), hire(head, "chen"), hire(head, "devi")]
+    replies = simulate(only: [], () => tasks.map(markers, it => claim_on(it, exam, "1")))
+    expect replies.map(it => it.status()).sorted() == [200, 200, 204]
+    expect replies.filter(it => it.status() == 200).map(it => it.text_at("answer")).sorted()
+      == ["6", "6.5"]
   })
 }

@@ -1,15 +1,27 @@
 // Which answer a marker gets next, and what happens when they mark it.
 import error
 import server/saved_state { Tx }
-import ./answer { Marking }
-import ./marks { Mark }
+import ./answer { Answer, Marking }
+import ./classes
+import ./marks { Mark, Marks }
+import ./paper { Paper }
 import ./state { AnswerKey, Claim, State, head_role }
+import ./yardstick { Yardstick }
 
 const claim_lasts = 30m
 
 // Gives the caller an answer to this question, or returns none if there's none for them. If they
 // already hold one, they get that again with more time, so a retry is safe.
-pub fn claim_answer(edit state: State, edit tx: Tx, exam: Str, label: Str) -> Claim? {
+//
+// First markings come first. Finding a second marking can take too long for a change, so this only
+// considers the student whom `next_second_marking` has `suggested`.
+pub fn claim_answer(
+  edit state: State,
+  edit tx: Tx,
+  exam: Str,
+  label: Str,
+  suggested: Text?,
+) -> Claim? {
   if tx.role >= head_role {
     fail error.forbidden(
       "the head teacher sees every mark, and so can't mark",
@@ -29,7 +41,11 @@ pub fn claim_answer(edit state: State, edit tx: Tx, exam: Str, label: Str) -> Cl
     return renewed
   }
 
-  student = try next_unmarked(state, exam, question, tx.now)
+  student = next_unmarked(state, exam, question, tx.now) else try suggested
+  if not may_hand_out(state, state.yardstick(exam), (exam, student, question), tx.user_id, tx.now) {
+    return none
+  }
+
   fresh = Claim { id: tx.new_id(), exam, student, question, until }
   state.drop_claim_on(fresh.answer())  // Someone may have let their time run out.
   state.claims.put(tx.user_id, fresh)
@@ -44,6 +60,34 @@ fn next_unmarked(state: State, exam: Str, question: Size, now: Moment) -> Text? 
   }
 
   none
+}
+
+// Returns the student who is nearest to a boundary, of those whose answer this marker may mark
+// again.
+pub fn next_second_marking(state: State, exam: Str, label: Str, marker: Str, now: Moment) -> Text? {
+  yardstick = state.yardstick(exam)
+  question = error.found(yardstick.paper.position_of(label))
+  for row in state.scripts.all_by(it => it.marked_once).under((exam, question)) {
+    (_, student) = row.key()
+    if may_hand_out(state, yardstick, (exam, student, question), marker, now) { return student }
+  }
+
+  none
+}
+
+fn may_hand_out(
+  state: State,
+  yardstick: Yardstick,
+  key: AnswerKey,
+  marker: Str,
+  now: Moment,
+) -> Bool {
+  (exam, student, question) = key
+  script = state.scripts.get((exam, student)) else return false
+  answer = script.answers[question]
+  answer.is_open_to(marker)
+    and (answer is :unmarked or yardstick.second_markings(script.answers).has(question))
+    and not is_held(state, key, now)
 }
 
 fn is_held(state: State, answer: AnswerKey, now: Moment) -> Bool {
@@ -71,5 +115,12 @@ pub fn record_mark(edit state: State, tx: Tx, id: Str, mark: Mark) {
     mark,
   }) else panic("a claimed answer can take its holder's mark")
 
+  script.distance = distance_of(paper, script.answers)
   state.scripts.put((exam, student), script)
+}
+
+fn distance_of(paper: Paper, answers: [Answer]) -> Marks? {
+  scores = answers.filter_map(it => it.score())
+  if scores.size < answers.size { return none }
+  classes.distance_to_boundary(paper.classes, paper.rule.total(scores))
 }

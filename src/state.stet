@@ -4,7 +4,7 @@ import server/saved_state { Tx }
 import server/store
 import ./answer { Answer }
 import ./disagreement
-import ./marks { half_mark }
+import ./marks { Marks, half_mark }
 import ./paper { Paper }
 import ./yardstick { Yardstick }
 
@@ -15,8 +15,9 @@ pub data Exam { paper: Paper }
 
 // What one student handed in, with an answer for each of the paper's questions, in its order.
 // Scripts are handed out in the order of `draw`, which is random, so that a marker can't work out
-// the student from the roll.
-pub data Script { answers: List<Answer>, draw: Int }
+// the student from the roll. Second markings go by `distance` first, which is from the total to the
+// nearest boundary, and is none until there's a total.
+pub data Script { answers: List<Answer>, draw: Int, distance: Marks? = none }
 
 pub fn Script.has_marks(self) -> Bool { @answers.any(it => not it.markings().is_empty()) }
 
@@ -30,7 +31,8 @@ pub type AnswerKey = (Text, Text, Int)  // exam, student and question
 
 pub data ScriptIndexes {
   unmarked: store.Index<(Text, Int, Int)>,  // exam, question and draw
-  gaps: store.Index<(Text, Int, Int)>,      // exam, question, and half marks between its two marks
+  marked_once: store.Index<(Text, Int, Int, Int)>,  // exam, question, distance and draw
+  gaps: store.Index<(Text, Int, Int)>,  // exam, question, and half marks between its two marks
 }
 
 pub ScriptIndexes is store.Indexes<ScriptKey, Script> {
@@ -39,11 +41,14 @@ pub ScriptIndexes is store.Indexes<ScriptKey, Script> {
     for question, each_answer in script.answers {
       match each_answer {
         :unmarked => @unmarked.add((exam, question, script.draw))
+        :once(_) => if script.distance is some(distance) {
+          @marked_once.add((exam, question, distance.units, script.draw))
+        }
         :twice(first, second) => {
           gap = (first.mark - second.mark).abs().units / half_mark.units
           @gaps.add((exam, question, gap))
         }
-        :blank | :once(_) => {}
+        :blank => {}
       }
     }
   }

@@ -10,6 +10,7 @@ pub fn add_routes(edit router: http.Router<Text>) {
   router.write("POST /exams", create)
   router.read("GET /exams", list)
   router.read("GET /exams/:exam", show)
+  router.write("POST /exams/:exam/finalize", finalize)
 }
 
 data NewExam is Json { id: Text }
@@ -23,7 +24,7 @@ fn create(head: Staff<Text>, request: Request, form: PaperForm) -> Response {
   })
 }
 
-data Listed is Json { id: Text, title: Text }
+data Listed is Json { id: Text, title: Text, is_final: Bool }
 data Exams is Json { exams: List<Listed>, next: Text? }
 
 fn list(_: SignedIn<Text>, request: Request, wanted: PageWanted) -> Exams {
@@ -32,6 +33,7 @@ fn list(_: SignedIn<Text>, request: Request, wanted: PageWanted) -> Exams {
     page = newest_first.page(wanted.from, wanted.limit, (id, exam) => Listed {
       id,
       title: exam.paper.title,
+      is_final: exam.is_final,
     })
 
     Exams { exams: page.items, next: page.next }
@@ -42,4 +44,15 @@ fn show(_: SignedIn<Text>, request: Request, exam: Str) -> Response {
   form = database.read(request, state => state.exam(exam).paper.to_form())
   body = json.encode_deep(form) catch _ { panic("a paper's rule is at most 6 deep") }
   http.json(200, body)
+}
+
+// `State.rules` refuses this with 409 unless every student is settled.
+fn finalize(head: Staff<Text>, request: Request, exam: Str) -> Response {
+  database.write(request, head, (state, _) => {
+    state.exams.put(exam, Exam { ..state.exam(exam), is_final: true })
+
+    // A marker may still hold a second marking that has turned out not to be needed.
+    _ = state.claims.remove_range_by(it => it.answer, :under(exam))
+    http.empty(204)
+  })
 }

@@ -1,5 +1,9 @@
-import server/scenarios { anonymous }
-import ./center { hire, physics, signed_in, with_server }
+import tasks
+import server/scenarios { TestClient, anonymous }
+import ./center {
+  claim_on, give, hand_in, hire, mark_paper, physics, placement_of, script_of, set_exam, signed_in,
+  with_server,
+}
 
 with scenarios
 
@@ -30,5 +34,63 @@ test "a marker finds the newest exam and reads its paper" {
     expect paper.text_at("title") == "Physics" and paper.int_at("rule.best") == 2
     expect asha.get("/exams?from={first.text_at("next")}").text_at("exams.0.title") == "Chemistry"
     expect asha.get("/exams/unknown").status() == 404
+  })
+}
+
+test "an exam is finalized only when every student is settled, and then nothing changes" {
+  with_server(() => {
+    head = signed_in("head")
+    (exam, asha, bela) = (set_exam(head), hire(head, "asha"), hire(head, "bela"))
+    hand_in(head, exam, "K-101", ["6", "7"])
+    hand_in(head, exam, "K-102", [])
+    expect head.post("{exam}/finalize", "").status() == 409
+    expect mark_paper(asha, exam) == 2
+    expect head.post("{exam}/finalize", "").status() == 409
+    expect mark_paper(bela, exam) == 2
+
+    expect asha.post("{exam}/finalize", "").status() == 403
+    for _ in 0..2 { expect head.post("{exam}/finalize", "").status() == 204 }
+    expect placement_of(head, exam, "K-101") == "final Fast 13.00 in 13.00..13.00"
+    expect head.post("{exam}/scripts", script_of("K-103", ["1"])).status() == 409
+    expect head.delete("{exam}/scripts/K-102").status() == 409
+  })
+}
+
+// Leaves 19 students who are settled, one who is settled by a margin of 0, and a second marking
+// that Chen claimed before that margin was known. Returns Chen's claim.
+fn settle_with_a_claim_out(head: TestClient, chen: TestClient, exam: Str) -> scenarios.Reply {
+  for n in 0..20 { hand_in(head, exam, "near-{n}", ["6", "6"]) }
+  hand_in(head, exam, "close", ["6.5", "6"])
+  expect mark_paper(hire(head, "asha"), exam) == 42
+  held = claim_on(chen, exam, "1")
+  expect mark_paper(hire(head, "bela"), exam) == 38
+  expect placement_of(head, exam, "close") == "settled Fast 12.50 in 12.50..12.50"
+  held
+}
+
+test "a wider disagreement sends a settled student back for second marking" {
+  with_server(() => {
+    head = signed_in("head")
+    (exam, chen) = (set_exam(head), hire(head, "chen"))
+    expect give(chen, settle_with_a_claim_out(head, chen, exam), "3").status() == 204
+    expect placement_of(head, exam, "close") == "second_marking Fast 12.50 in 11.00..14.00"
+    expect head.post("{exam}/finalize", "").status() == 409
+  })
+}
+
+test "if a mark that unsettles a student races with finalizing, only one of them is saved" {
+  set_time_limit(120s)
+  with_server(() => {
+    head = signed_in("head")
+    (exam, chen) = (set_exam(head), hire(head, "chen"))
+    held = settle_with_a_claim_out(head, chen, exam)
+    statuses = simulate(
+      only: [],
+      () => tasks.all(
+        () => head.post("{exam}/finalize", "").status(),
+        () => give(chen, held, "3").status(),
+      ),
+    )
+    expect statuses == (204, 404) or statuses == (409, 204)
   })
 }

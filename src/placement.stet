@@ -22,12 +22,14 @@ pub fn standing(paper: Paper, estimates: [Estimate]) -> Standing {
   }
 }
 
-pub type Status = first_marking | second_marking | settled
+// A settled student can go back to second marking if markers turn out to disagree more than they
+// had. A final placement never changes.
+pub type Status = first_marking | second_marking | settled | final
 
 // `stands` is none until every answer has its first mark.
-pub fn status(stands: Standing?) -> Status {
+pub fn status(stands: Standing?, is_exam_final: Bool) -> Status {
   known = stands else return :first_marking
-  if known.is_settled { :settled } else { :second_marking }
+  if not known.is_settled { :second_marking } else if is_exam_final { :final } else { :settled }
 }
 
 // The questions whose answers should be marked again. If their second markers agree with the first,

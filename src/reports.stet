@@ -26,11 +26,11 @@ data Placement {
 
 Placement is Json { writes_null = true }
 
-fn placement_of(yardstick: Yardstick, student: Str, script: Script) -> Placement {
+fn placement_of(yardstick: Yardstick, is_final: Bool, student: Str, script: Script) -> Placement {
   standing = yardstick.standing(script.answers)
   Placement {
     student,
-    status: placement.status(standing),
+    status: placement.status(standing, is_final),
     class: standing.map(it => yardstick.paper.classes[it.class].name),
     total: standing?.total,
     low: standing?.low,
@@ -43,9 +43,10 @@ data Placements is Json { placements: List<Placement>, next: Text? }
 fn list_placements(_: Staff<Text>, request: Request, exam: Str, wanted: PageWanted) -> Placements {
   database.read(request, state => {
     yardstick = state.yardstick(exam)
+    is_final = state.exam(exam).is_final
     rows = state.scripts.all().under(exam)
     page = rows.page(wanted.from, wanted.limit, ((_, student), script) => {
-      placement_of(yardstick, student, script)
+      placement_of(yardstick, is_final, student, script)
     })
 
     Placements { placements: page.items, next: page.next }
@@ -68,6 +69,7 @@ data MarkedScript is Json { placement: Placement, answers: List<MarkedAnswer> }
 fn show_script(_: Staff<Text>, request: Request, exam: Str, student: Str) -> MarkedScript {
   database.read(request, state => {
     yardstick = state.yardstick(exam)
+    is_final = state.exam(exam).is_final
     script = error.found(state.scripts.get((exam, student)))
     counted = yardstick.counted(script.answers)
     ordered = yardstick.second_markings(script.answers)
@@ -84,6 +86,6 @@ fn show_script(_: Staff<Text>, request: Request, exam: Str, student: Str) -> Mar
       })
     }
 
-    MarkedScript { placement: placement_of(yardstick, student, script), answers }
+    MarkedScript { placement: placement_of(yardstick, is_final, student, script), answers }
   })
 }

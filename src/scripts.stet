@@ -26,7 +26,7 @@ data Entered is Json { student: Text, answers: Size }
 
 fn enter(head: Staff<Text>, request: Request, exam: Str, new: NewScript) -> Response {
   database.write(request, head, (state, _) => {
-    paper = state.exam(exam).paper
+    paper = state.open_exam(exam).paper
     if state.scripts.has((exam, new.student)) {
       fail error.conflict("this student already has a script", code: "already_entered")
     }
@@ -52,6 +52,7 @@ fn enter(head: Staff<Text>, request: Request, exam: Str, new: NewScript) -> Resp
 // Takes back a script that was entered by mistake.
 fn withdraw(head: Staff<Text>, request: Request, exam: Str, student: Str) -> Response {
   database.write(request, head, (state, _) => {
+    _ = state.open_exam(exam)
     script = error.found(state.scripts.get((exam, student)))
     if script.has_marks() {
       fail error.conflict("marking has begun", code: "already_marked")

@@ -11,7 +11,7 @@ import ./yardstick { Yardstick }
 // The head teacher's role. Everyone else who can sign in is a marker.
 pub const head_role = 1
 
-pub data Exam { paper: Paper }
+pub data Exam { paper: Paper, is_final: Bool = false }
 
 // What one student handed in, with an answer for each of the paper's questions, in its order.
 // Scripts are handed out in the order of `draw`, which is random, so that a marker can't work out
@@ -79,9 +79,20 @@ pub const database = saved_state.Database<State>.new()
 // Fails with 404 if there's no such exam.
 pub fn State.exam(self, id: Str) -> Exam { error.found(@exams.get(id)) }
 
+// The same, but it also fails with 409 if the exam is final.
+pub fn State.open_exam(self, id: Str) -> Exam {
+  exam = @exam(id)
+  if exam.is_final {
+    fail error.conflict("this exam's placements are final", code: "exam_final")
+  }
+
+  exam
+}
+
 // Fails with 404 if there's no such exam.
-pub fn State.yardstick(self, exam: Str) -> Yardstick {
-  paper = @exam(exam).paper
+pub fn State.yardstick(self, exam: Str) -> Yardstick { @yardstick_for(exam, @exam(exam).paper) }
+
+fn State.yardstick_for(self, exam: Str, paper: Paper) -> Yardstick {
   margins = List.filled_by(paper.questions.size, at => {
     disagreement.margin(@gap_tally(exam, at), paper.questions[at].out_of)
   })
@@ -144,7 +155,36 @@ pub State is saved_state.Stored {
     })
 
     tx.guard_rule("a mark is added by the answer's holder, and never changes", marks_kept)
+
+    final_is_fixed = exams.all_old_rows(before.exams, exam => not exam.is_final)
+      and scripts.all_changes(
+        before.scripts,
+        ((exam, _), _, _) => exams.get(exam)?.is_final == false,
+      )
+    tx.guard_rule("nothing changes in an exam that's final", final_is_fixed)
+
+    // The route relies on this rule for its refusal, so that the scripts are only gone through
+    // once.
+    settled_if_final = exams.all_changes(before.exams, (id, _, now) => match now {
+      some(exam) if exam.is_final => after.is_everyone_settled(id, exam.paper)
+      else => true
+    })
+
+    tx.guard_rule(
+      "an exam is final only if every student is settled",
+      settled_if_final,
+      message: "some students still await a first or a second marking",
+    )
   }
+}
+
+fn State.is_everyone_settled(self, exam: Str, paper: Paper) -> Bool {
+  yardstick = @yardstick_for(exam, paper)
+  for row in @scripts.all().under(exam) {
+    if yardstick.standing(row.value().answers)?.is_settled != true { return false }
+  }
+
+  true
 }
 
 // Whether the only change to a script's answers is the caller's mark on the one that they held.

@@ -1,11 +1,25 @@
 // These tests break each rule in `State.rules` on purpose. The routes never do, so nothing else
 // would notice if a rule were weakened or removed.
 import ./answer { Marking }
+import ./classes { Class }
+import ./paper { PaperForm, Question }
 
 const start = Moment.epoch()
 
 fn claim_for(question: Size) -> Claim {
   Claim { id: "c", exam: "e", student: "s", question, until: start + 30m }
+}
+
+fn exam_of_three(is_final: Bool) -> Exam {
+  questions = ["1", "2", "3"].map(label => Question { label, out_of: 10 })
+  form = PaperForm {
+    title: "Physics",
+    questions,
+    rule: none,
+    classes: [Class { name: "All", from: 0 }],
+  }
+
+  Exam { paper: form.to_paper(), is_final }
 }
 
 fn marked_by(marker: Str) -> Answer { :once(Marking { marker, mark: 5 }) }
@@ -18,6 +32,8 @@ fn set_answer(edit state: State, question: Size, take new: Answer) {
 // the first answer and holds the second.
 fn is_allowed(user: Str, make_edit: fn(edit State), now: Moment = start) -> Bool {
   var before = State {}
+  before.exams.insert("e", exam_of_three(is_final: false))
+  before.exams.insert("closed", exam_of_three(is_final: true))
   answers: List<Answer> = [marked_by("asha"), :unmarked, :unmarked]
   before.scripts.insert(("e", "s"), Script { answers, draw: 0 })
   before.claims.insert("asha", claim_for(1))
@@ -58,4 +74,12 @@ test "a mark is never changed or removed" {
     set_answer(edit state, 1, marked_by(user))
     set_answer(edit state, 0, :unmarked)
   })
+}
+
+test "nothing changes in an exam that's final" {
+  script = Script { answers: [:blank, :blank, :blank], draw: 0 }
+  (open, closed) = (exam_of_three(is_final: false), exam_of_three(is_final: true))
+  expect not is_allowed("head", state => state.scripts.insert(("closed", "t"), script))
+  expect not is_allowed("head", state => state.exams.put("closed", open))
+  expect not is_allowed("head", state => state.exams.put("e", closed))
 }

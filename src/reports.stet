@@ -3,6 +3,7 @@ import error
 import json { Json }
 import server/http { Request, Staff }
 import server/verbs { Verbs }
+import ./harshness { Percent, Record }
 import ./marks { Mark, Marks }
 import ./paging { PageWanted }
 import ./placement { Status }
@@ -12,6 +13,7 @@ import ./yardstick { Yardstick }
 pub fn add_routes(edit router: http.Router<Text>) {
   router.read("GET /exams/:exam/placements", list_placements)
   router.read("GET /exams/:exam/scripts/:student", show_script)
+  router.read("GET /exams/:exam/markers", list_tendencies)
 }
 
 // The class and the numbers are null until every answer has its first mark.
@@ -88,4 +90,36 @@ fn show_script(_: Staff<Text>, request: Request, exam: Str, student: Str) -> Mar
 
     MarkedScript { placement: placement_of(yardstick, is_final, student, script), answers }
   })
+}
+
+data Tendency { marker: Text, name: Text, marked: Int, compared: Int, harshness: Percent? }
+Tendency is Json { writes_null = true }
+
+data Tendencies is Json { markers: List<Tendency> }
+
+// The harshest come first, and those who can't be compared yet come last.
+fn list_tendencies(_: Staff<Text>, request: Request, exam: Str) -> Tendencies {
+  records = database.read(request, state => {
+    questions = state.exam(exam).paper.questions
+    var found = Map<Text, Record>()
+    for row in state.scripts.all().under(exam) {
+      for at, answer in row.value().answers {
+        harshness.add_answer(edit found, answer, questions[at].out_of)
+      }
+    }
+
+    found
+  })
+
+  accounts = database.members()
+  var markers = records.map((marker, record) => Tendency {
+    marker,
+    name: accounts.get(marker)?.name else panic("a marker's account is never removed"),
+    marked: record.marked,
+    compared: record.compared,
+    harshness: record.harshness(),
+  })
+
+  markers.sort_by(it => (it.harshness is none, -(it.harshness?.units else 0), it.name[..]))
+  Tendencies { markers }
 }

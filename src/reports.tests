@@ -51,3 +51,22 @@ test "placements come in pages, by roll number, and a script of blanks totals 0"
     expect center.placement_of(head, exam, "K-103") == "settled Steady 0.00 in 0.00..0.00"
   })
 }
+
+test "the head teacher sees each marker's harshness, harshest first" {
+  with_server(() => {
+    head = signed_in("head")
+    (exam, asha, bela) = (set_exam(head), hire(head, "asha"), hire(head, "bela"))
+    hand_in(head, exam, "K-101", ["6", "6"])
+    expect mark_paper(asha, exam) == 2
+    expect mark_paper(bela, exam, -1.5) == 2
+    hand_in(head, exam, "K-102", ["0"])
+    expect mark_paper(hire(head, "chen"), exam) == 1
+
+    report = head.get("{exam}/markers")
+    expect [0, 1, 2].map(at => report.text_at("markers.{at}.name")) == ["bela", "asha", "chen"]
+    expect [0, 1, 2].map(at => report.json_at("markers.{at}.harshness"))
+      == ["15.0", "-15.0", "null"]
+    expect report.int_at("markers.2.marked") == 1 and report.int_at("markers.0.compared") == 2
+    expect asha.get("{exam}/markers").status() == 403
+  })
+}

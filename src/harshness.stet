@@ -1,0 +1,36 @@
+// Each marker's tendency toward harshness.
+//
+// Markers are compared only on answers that two of them have marked. An average over everything
+// that each marked would blame a marker for drawing a hard question or weak students.
+import ./answer { Answer, Marking }
+import ./marks { Mark, Marks }
+
+pub type Percent = Decimal(1)
+
+// Of the answers that a marker has `marked`, someone else marked `compared`. Those were worth
+// `available` in all, and this marker gave them `withheld` less than the others did.
+pub data Record { marked: Int = 0, compared: Int = 0, available: Marks = 0, withheld: Marks = 0 }
+
+// The share of the available marks that were withheld. It's negative for a lenient marker, and none
+// if there's nothing to compare.
+pub fn Record.harshness(self) -> Percent? {
+  if @compared == 0 { return none }
+  Percent.from_ratio(100 * @withheld.units, @available.units, :half_even)
+    else panic("a question is worth something, and nobody withholds more than that")
+}
+
+// Adds an answer to the records of its markers.
+pub fn add_answer(edit records: Map<Text, Record>, answer: Answer, out_of: Mark) {
+  for marking in answer.markings() { records.get_or_insert(marking.marker, Record {}).marked += 1 }
+  if answer is :twice(first, second) {
+    compare(edit records, first, second, out_of)
+    compare(edit records, second, first, out_of)
+  }
+}
+
+fn compare(edit records: Map<Text, Record>, own: Marking, other: Marking, out_of: Mark) {
+  edit record = records.get_or_insert(own.marker, Record {})
+  record.compared += 1
+  record.available += out_of
+  record.withheld += other.mark - own.mark
+}

@@ -3,6 +3,7 @@ import error
 import json { Json }
 import server/http { Request, Staff }
 import server/verbs { Verbs }
+import ./answer { Answer }
 import ./harshness { Percent, Record }
 import ./marks { Mark, Marks }
 import ./paging { PageWanted }
@@ -14,6 +15,7 @@ pub fn add_routes(edit router: http.Router<Text>) {
   router.read("GET /exams/:exam/placements", list_placements)
   router.read("GET /exams/:exam/scripts/:student", show_script)
   router.read("GET /exams/:exam/markers", list_tendencies)
+  router.read("GET /exams/:exam/progress", show_progress)
 }
 
 // The class and the numbers are null until every answer has its first mark.
@@ -122,4 +124,42 @@ fn list_tendencies(_: Staff<Text>, request: Request, exam: Str) -> Tendencies {
 
   markers.sort_by(it => (it.harshness is none, -(it.harshness?.units else 0), it.name[..]))
   Tendencies { markers }
+}
+
+data QuestionProgress {
+  question: Text,
+  margin: Mark,
+  awaiting_first: Int = 0,
+  awaiting_second: Int = 0,
+  marked_twice: Int = 0,
+}
+
+data Progress is Json { students: Int = 0, settled: Int = 0, questions: List<QuestionProgress> }
+
+// Shows where markers are needed. An answer that someone holds still awaits its mark.
+fn show_progress(_: Staff<Text>, request: Request, exam: Str) -> Progress {
+  database.read(request, state => {
+    yardstick = state.yardstick(exam)
+    questions = List.filled_by(yardstick.margins.size, at => QuestionProgress {
+      question: yardstick.paper.questions[at].label,
+      margin: yardstick.margins[at],
+    })
+
+    var progress = Progress { questions }
+    for row in state.scripts.all().under(exam) { progress.add(yardstick, row.value().answers) }
+    progress
+  })
+}
+
+fn Progress.add(edit self, yardstick: Yardstick, answers: [Answer]) {
+  @students += 1
+  if yardstick.is_settled(answers) { @settled += 1 }
+  for at in yardstick.second_markings(answers) { @questions[at].awaiting_second += 1 }
+  for at, answer in answers {
+    match answer {
+      :unmarked => @questions[at].awaiting_first += 1
+      :twice(_, _) => @questions[at].marked_twice += 1
+      :blank | :once(_) => {}
+    }
+  }
 }

@@ -70,3 +70,22 @@ test "the head teacher sees each marker's harshness, harshest first" {
     expect asha.get("{exam}/markers").status() == 403
   })
 }
+
+test "the head teacher sees which questions need markers" {
+  with_server(() => {
+    head = signed_in("head")
+    exam = set_exam(head)
+    hand_in(head, exam, "K-101", ["6", "6"])
+    hand_in(head, exam, "K-102", ["1"])
+    expect mark_paper(hire(head, "asha"), exam) == 3
+    expect mark_all(hire(head, "bela"), exam, "2") == 1
+    hand_in(head, exam, "K-103", ["", "", "5"])
+
+    progress = head.get("{exam}/progress")
+    expect progress.int_at("students") == 3 and progress.int_at("settled") == 1
+    expect progress.json_at("questions.0")
+      == `{"question":"1","margin":10.00,"awaiting_first":0,"awaiting_second":1,"marked_twice":0}`
+    expect progress.int_at("questions.1.marked_twice") == 1
+    expect progress.int_at("questions.2.awaiting_first") == 1
+  })
+}

@@ -181,7 +181,7 @@ pub State is saved_state.Stored {
 fn State.is_everyone_settled(self, exam: Str, paper: Paper) -> Bool {
   yardstick = @yardstick_for(exam, paper)
   for row in @scripts.all().under(exam) {
-    if yardstick.standing(row.value().answers)?.is_settled != true { return false }
+    if not yardstick.is_settled(row.value().answers) { return false }
   }
 
   true

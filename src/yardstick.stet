@@ -22,6 +22,10 @@ pub fn Yardstick.standing(self, answers: [Answer]) -> Standing? {
   placement.standing(@paper, try @estimates(answers))
 }
 
+pub fn Yardstick.is_settled(self, answers: [Answer]) -> Bool {
+  @standing(answers) is some(stands) and stands.is_settled
+}
+
 // Nothing is counted or ordered until every answer has its first mark.
 pub fn Yardstick.counted(self, answers: [Answer]) -> List<Size> {
   estimates = @estimates(answers) else return []

@@ -1,0 +1,72 @@
+// The largest exam through the built server: 20,000 students answer all of 50 questions, of which
+// the best 25 count. It prints how long the slowest requests take. Run it as the scripts in test/
+// are run (see test/support/driver.stet), and allow half an hour.
+import exec
+import random
+import tasks
+import web
+import ../test/support/driver { Marks, insist }
+
+const students = 20_000
+const questions = 50
+
+fn judge(marker: Int, text: Str) -> Marks {
+  serial = text.to_u64() else panic("an answer is a number")
+  var quality = random.new(serial), slip = random.new(serial * 100 + u64(marker))
+  Marks.units(50 * (quality.below(20) + slip.below(2)))
+}
+
+fn timed<E>(what: Str, work: fn() fails E) {
+  began = Clock.monotonic()
+  work()
+  Console.print("{what}: {Clock.monotonic() - began}")
+  _ = Stdout.flush()
+}
+
+fn time_reports(head: web.Client, exam: Str) {
+  timed("  progress", () => { _ = head.get("/exams/{exam}/progress") })
+  timed("  markers", () => { _ = head.get("/exams/{exam}/markers") })
+  timed("  1,000 placements", () => { _ = head.get("/exams/{exam}/placements?limit=1000") })
+}
+
+fn main() {
+  var server = driver.start()
+  head = driver.log_in("head")
+  markers = List.filled_by(questions, at => driver.hire(head, "marker{at}"))
+  exam = driver.set_exam(head, best: 25, of: questions, out_of: 10, starts: [0, 225])
+  timed("entering scripts", () => {
+    _ = tasks.map_index(students, 32, student => {
+      driver.hand_in(
+        head,
+        exam,
+        student,
+        List.filled_by(questions, at => "{student * questions + at}"),
+      )
+    })
+  })
+
+  // Each marker keeps to one question, so nobody can give a second mark yet. Every student is then
+  // in doubt, which is when the reports have the most to work out.
+  timed("first marking", () => {
+    given = tasks.map_index(
+      questions,
+      at => driver.mark_question(markers[at], exam, at, text => judge(at, text)),
+    )
+    insist(given.sum() == students * questions, "every answer has a first mark")
+  })
+
+  time_reports(head, exam)
+
+  timed("second marking", () => {
+    while driver.mark_round(markers[..4], exam, questions, judge) > 0 {}
+  })
+
+  time_reports(head, exam)
+  timed("a claim that finds nothing", () => { _ = driver.claim_answer(markers[1], exam, 0) })
+  timed("finalizing", () => driver.finalize(head, exam))
+
+  _ = exec.stop(server, :kill, 0s)
+  timed("restarting", () => { server = driver.start() })
+  time_reports(head, exam)
+  insist(exec.stop(server, :term, 60s) is :exited(0), "the server stops cleanly")
+}

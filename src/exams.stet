@@ -19,7 +19,7 @@ fn create(head: Staff<Text>, request: Request, form: PaperForm) -> Response {
   paper = form.to_paper()
   database.write(request, head, (state, tx) => {
     id = tx.new_id()
-    state.exams.insert(id, Exam { paper })
+    state.exams.insert(id, Exam(paper))
     Created(NewExam { id }).respond()
   })
 }
@@ -46,13 +46,10 @@ fn show(_: SignedIn<Text>, request: Request, exam: Str) -> Response {
   http.json(200, body)
 }
 
-// `State.rules` refuses this with 409 unless every student is settled.
 fn finalize(head: Staff<Text>, request: Request, exam: Str) -> Response {
+  settled = database.read(request, state => state.check_all_settled(exam))
   database.write(request, head, (state, _) => {
-    state.exams.put(exam, Exam { ..state.exam(exam), is_final: true })
-
-    // A marker may still hold a second marking that has turned out not to be needed.
-    _ = state.claims.remove_range_by(it => it.answer, :under(exam))
+    state.finalize(settled)
     http.empty(204)
   })
 }

@@ -1,4 +1,6 @@
 // The stored data, and the rules that every change to it has to pass.
+part finality
+
 import error
 import server/saved_state { Tx }
 import server/store
@@ -11,7 +13,10 @@ import ./yardstick { Yardstick }
 // The head teacher's role. Everyone else who can sign in is a marker.
 pub const head_role = 1
 
-pub data Exam { paper: Paper, is_final: Bool = false }
+pub type Exam { pub readonly paper: Paper, pub readonly is_final: Bool = false }
+pub Exam is store.Row
+
+pub fn Exam.new(take paper: Paper) -> Exam { Exam { paper } }
 
 // What one student handed in, with an answer for each of the paper's questions, in its order.
 // Scripts are handed out in the order of `draw`, which is random, so that a marker can't work out
@@ -70,6 +75,9 @@ pub type State {
 
   // What the students wrote is most of the data, and is only read when it's marked.
   pub texts: store.Table<AnswerKey, Text, store.OnDisk> = store.Table(),
+
+  // How many changes have edited each exam's scripts.
+  revisions: store.Table<Text, Int> = store.Table(),
 }
 
 pub State is store.Tables
@@ -90,9 +98,8 @@ pub fn State.open_exam(self, id: Str) -> Exam {
 }
 
 // Fails with 404 if there's no such exam.
-pub fn State.yardstick(self, exam: Str) -> Yardstick { @yardstick_for(exam, @exam(exam).paper) }
-
-fn State.yardstick_for(self, exam: Str, paper: Paper) -> Yardstick {
+pub fn State.yardstick(self, exam: Str) -> Yardstick {
+  paper = @exam(exam).paper
   margins = List.filled_by(paper.questions.size, at => {
     disagreement.margin(@gap_tally(exam, at), paper.questions[at].out_of)
   })
@@ -129,9 +136,11 @@ pub fn State.drop_claim_on(edit self, key: AnswerKey) {
 pub State is saved_state.Stored {
   keeps_members = true
 
+  fn add_to_change(before: State, edit after: State, edit _tx: Tx) { after.count_revisions(before) }
+
   fn rules(before: State, after: State, edit tx: Tx) {
     // A new table won't compile until it's listed here.
-    State { exams, scripts, claims, texts } = after
+    State { exams, scripts, claims, texts, revisions: _ } = after
 
     is_head = tx.role >= head_role
     set_by_head = exams.all_changes(before.exams, (_, _, _) => is_head)
@@ -162,29 +171,7 @@ pub State is saved_state.Stored {
         ((exam, _), _, _) => exams.get(exam)?.is_final == false,
       )
     tx.guard_rule("nothing changes in an exam that's final", final_is_fixed)
-
-    // The route relies on this rule for its refusal, so that the scripts are only gone through
-    // once.
-    settled_if_final = exams.all_changes(before.exams, (id, _, now) => match now {
-      some(exam) if exam.is_final => after.is_everyone_settled(id, exam.paper)
-      else => true
-    })
-
-    tx.guard_rule(
-      "an exam is final only if every student is settled",
-      settled_if_final,
-      message: "some students still await a first or a second marking",
-    )
   }
-}
-
-fn State.is_everyone_settled(self, exam: Str, paper: Paper) -> Bool {
-  yardstick = @yardstick_for(exam, paper)
-  for row in @scripts.all().under(exam) {
-    if not yardstick.is_settled(row.value().answers) { return false }
-  }
-
-  true
 }
 
 // Whether the only change to a script's answers is the caller's mark on the one that they held.

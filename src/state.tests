@@ -78,8 +78,22 @@ test "a mark is never changed or removed" {
 
 test "nothing changes in an exam that's final" {
   script = Script { answers: [:blank, :blank, :blank], draw: 0 }
-  (open, closed) = (exam_of_three(is_final: false), exam_of_three(is_final: true))
+  open = exam_of_three(is_final: false)
   expect not is_allowed("head", state => state.scripts.insert(("closed", "t"), script))
   expect not is_allowed("head", state => state.exams.put("closed", open))
-  expect not is_allowed("head", state => state.exams.put("e", closed))
+}
+
+test "an exam can't be finalized if a script was edited after its students were checked" {
+  var before = State {}
+  before.exams.insert("e", exam_of_three(is_final: false))
+  settled = before.check_all_settled("e")
+
+  var after = copy before
+  after.scripts.insert(("e", "s"), Script { answers: [:unmarked, :blank, :blank], draw: 0 })
+  after.count_revisions(before)
+  expect after.check_all_settled("e") fails error.Error { status: 409, .. }
+  expect after.finalize(settled) fails error.Error { status: 409, .. }
+
+  before.finalize(settled)
+  expect before.exam("e").is_final
 }

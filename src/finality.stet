@@ -1,0 +1,45 @@
+// Making an exam's placements final.
+//
+// Checking every student of a large exam takes longer than a change may. So that's done in a read,
+// and the change only has to see that no script has been edited since.
+part of state
+
+// Only this module can make one, and an exam can't be finalized without it.
+pub type AllSettled { exam: Text, revision: Int }
+
+// Fails with 409 if any student isn't settled.
+pub fn State.check_all_settled(self, exam: Str) -> AllSettled {
+  yardstick = @yardstick(exam)
+  for row in @scripts.all().under(exam) {
+    if not yardstick.is_settled(row.value().answers) {
+      fail error.conflict("some students await a first or a second marking", code: "unsettled")
+    }
+  }
+
+  AllSettled { exam, revision: @revision_of(exam) }
+}
+
+pub fn State.finalize(edit self, settled: AllSettled) {
+  exam = settled.exam
+  if @revision_of(exam) != settled.revision {
+    fail error.conflict("a mark or a script has just arrived, so try again", code: "unsettled")
+  }
+
+  @exams.put(exam, Exam { ..@exam(exam), is_final: true })
+
+  // A marker may still hold a second marking that has turned out not to be needed.
+  _ = @claims.remove_range_by(it => it.answer, :under(exam))
+}
+
+fn State.revision_of(self, exam: Str) -> Int { @revisions.get(exam) else 0 }
+
+// The store calls this in every change, so that no route can forget to.
+fn State.count_revisions(edit self, before: State) {
+  var edited = Set<Text>()
+  _ = @scripts.all_changes(before.scripts, ((exam, _), _, _) => {
+    edited.add(exam)
+    true
+  })
+
+  for exam in edited { @revisions.put(exam, @revision_of(exam) + 1) }
+}

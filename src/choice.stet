@@ -1,4 +1,6 @@
 // A paper's choice rule, and the best total that it allows.
+part proofs/choice
+
 import ./marks { Marks }
 
 // A question is named by its position in the paper. Groups nest, so "best four of six, where the
@@ -8,17 +10,60 @@ pub type Rule = question(Size) | group(Group)
 // `best` of the options count, and the rest don't.
 pub data Group { best: Size, options: List<Rule> } where 1 <= best <= options.size
 
+// One way of making a paper's choices. For each of a group's options, it says whether that's taken,
+// and how the choices inside it are made.
+pub spec data Combination { taken: List<Bool>, parts: List<Combination> }
+
+pub spec fn Rule.allows(self, way: Combination) -> Bool {
+  match self {
+    :question(_) => true
+    :group(group) => way.taken.size == group.options.size
+      and way.parts.size == group.options.size
+      and way.taken.count(it => it) == group.best
+      and every at in 0..group.options.size { group.options[at].allows(way.parts[at]) }
+  }
+}
+
+// What the questions that a combination takes add up to, in hundredths of a mark.
+pub spec fn Rule.worth(self, way: Combination, scores: [Marks]) -> Int {
+  match self {
+    :question(at) => scores.get(at)?.units else 0
+    :group(group) => worth_of(group.options, way, scores, group.options.size)
+  }
+}
+
+// The same for a group's first `n` options.
+pub spec fn worth_of(options: [Rule], way: Combination, scores: [Marks], n: Int) -> Int {
+  if n <= 0 or n > options.size or n > way.taken.size or n > way.parts.size { return 0 }
+  last = if way.taken[n - 1] { options[n - 1].worth(way.parts[n - 1], scores) } else { 0 }
+  worth_of(options, way, scores, n - 1) + last
+}
+
+// Some combination that the rule allows is worth `total`, and none is worth more.
+pub spec fn Rule.is_best_total(self, scores: [Marks], total: Marks) -> Bool {
+  (any way: Combination { @allows(way) and @worth(way, scores) == total.units })
+    and every way: Combination {
+      if @allows(way) { @worth(way, scores) <= total.units }
+    }
+}
+
 // The highest total of any combination that the rule allows. `scores` has one for each question.
 pub fn Rule.total(self, scores: [Marks]) -> Marks {
+  claim @is_best_total(scores, result)
+
   match self {
     :question(at) => scores[at]
     :group(group) => {
       totals = group.options.map(option => option.total(scores))
+      kept = keep_highest(totals, group.best)
       var sum: Marks = 0
-      for at, is_kept in keep_highest(totals, group.best) {
+      for at, is_kept in kept {
+        invariant sum.units == sum_taken(totals, kept, at)
+
         if is_kept { sum += totals[at] }
       }
 
+      proof best_of_group(group, scores, totals, kept, sum)
       sum
     }
   }
@@ -43,15 +88,34 @@ pub fn Rule.counted(self, scores: [Marks]) -> List<Size> {
 // Says which of the totals are the `count` highest. A tie goes to the earlier one.
 fn keep_highest(totals: [Marks], count: Size) -> List<Bool> {
   require count <= totals.size
+  claim result.size == totals.size and result.count(it => it) == count
+  claim keeps_highest(totals, result)
 
   var kept = List.filled(totals.size, true)
-  for _ in count..totals.size { kept[lowest_kept(totals, kept)] = false }
+  for step in count..totals.size {
+    invariant kept.size == totals.size and kept.count(it => it) == totals.size - (step - count)
+    invariant keeps_highest(totals, kept)
+
+    kept[lowest_kept(totals, kept)] = false
+  }
+
   kept
 }
 
 fn lowest_kept(totals: [Marks], kept: [Bool]) -> Size {
+  require kept.size == totals.size
+  claim result < totals.size and kept[result]
+  claim every at in 0..totals.size {
+    if kept[at] { totals[result] <= totals[at] }
+  }
+
   var lowest: Size? = none
   for at in 0..totals.size {
+    invariant if lowest is some(found) { found < at and kept[found] }
+    invariant every i in 0..at {
+      if kept[i] { lowest is some(found) and totals[found] <= totals[i] }
+    }
+
     if not kept[at] { continue }
     if lowest is some(other) and totals[other] < totals[at] { continue }
     lowest = at

@@ -25,6 +25,9 @@ pub fn Answer.is_open_to(self, marker: Str) -> Bool {
 
 // Returns none if the answer can't take this marking.
 pub fn Answer.with_marking(self, marking: Marking) -> Answer? {
+  claim if result is some(marked) { marked.markings() == @markings() + [marking] }
+  claim if result is some(:twice(first, second)) { first.marker != second.marker }
+
   if not @is_open_to(marking.marker) { return none }
   if self is :once(first) { :twice(first, marking) } else { :once(marking) }
 }
@@ -52,4 +55,14 @@ pub fn Answer.estimate(self, out_of: Mark, margin: Mark) -> Estimate? {
   harshest = max(first.mark - margin, 0)
   kindest = min(first.mark + margin, out_of)
   Estimate { low: average(score, harshest), score, high: average(score, kindest) }
+}
+
+// Any second mark within the margin leaves the answer's score inside its estimate.
+pub proof fn estimate_covers(first: Marking, second: Marking, out_of: Mark, margin: Mark) {
+  require first.mark <= out_of, second.mark <= out_of
+  require first.mark - margin <= second.mark <= first.mark + margin
+  claim Answer.twice(first, second).score() is some(score)
+    and score.units * 2 == first.mark.units + second.mark.units
+    and Answer.once(first).estimate(out_of, margin) is some(expected)
+    and expected.low <= score <= expected.high
 }

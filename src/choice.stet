@@ -41,6 +41,7 @@ pub spec fn worth_of(options: [Rule], way: Combination, scores: [Marks], n: Int)
 
 // Some combination that the rule allows is worth `total`, and none is worth more.
 pub spec fn Rule.is_best_total(self, scores: [Marks], total: Marks) -> Bool {
+  opaque
   (any way: Combination { @allows(way) and @worth(way, scores) == total.units })
     and every way: Combination {
       if @allows(way) { @worth(way, scores) <= total.units }
@@ -147,4 +148,15 @@ pub fn Rule.can_count_twice(self) -> Bool {
   }
 
   false
+}
+
+// Higher scores never make a lower total.
+pub proof fn total_rises(rule: Rule, lower: [Marks], higher: [Marks], from: Marks, to: Marks) {
+  require lower.size == higher.size, every at in 0..lower.size { lower[at] <= higher[at] }
+  require rule.is_best_total(lower, from), rule.is_best_total(higher, to)
+  claim from <= to
+
+  prove every way: Combination { rule.worth(way, lower) <= rule.worth(way, higher) } by {
+    worth_rises(rule, way, lower, higher)
+  }
 }

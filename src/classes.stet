@@ -13,6 +13,9 @@ pub type Classes = List<Class>
 
 // The position of the class that a total belongs to.
 pub fn class_of(classes: Classes, total: Marks) -> Size {
+  claim result < classes.size
+  claim every at in 1..classes.size { (at <= result) == (classes[at].from <= total) }
+
   classes[1..].count(class => class.from <= total)
 }
 

@@ -54,6 +54,10 @@ test "a student with nothing left in doubt is settled, even on a boundary" {
   expect standing(best_two_of_three(12), [about(6, 0), about(6, 0), about(0, 0)]).is_settled
 }
 
+fn class_for(paper: Paper, scores: [Marks]) -> Size {
+  class_of(paper.classes, paper.rule.total(scores))
+}
+
 // Every way to put each score at one end of its estimate, or leave it.
 fn outcomes(estimates: [Estimate]) -> List<List<Marks>> {
   last = estimates.last() else return [[]]

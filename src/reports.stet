@@ -12,6 +12,8 @@ import ./state { Script, database }
 import ./yardstick { Yardstick }
 
 pub fn add_routes(edit router: http.Router<Text>) {
+  claim before http.Router.adds(_, route, _) { route.entry is :staff }
+
   router.read("GET /exams/:exam/placements", list_placements)
   router.read("GET /exams/:exam/scripts/:student", show_script)
   router.read("GET /exams/:exam/markers", list_tendencies)
@@ -31,6 +33,15 @@ data Placement {
 Placement is Json { writes_null = true }
 
 fn placement_of(yardstick: Yardstick, is_final: Bool, student: Str, script: Script) -> Placement {
+  // A placement is never shown as final while its range crosses a boundary.
+  claim if result.status is :final {
+    result.low is some(low)
+      and result.high is some(high)
+      and every at in 1..yardstick.paper.classes.size {
+        not (low < yardstick.paper.classes[at].from <= high)
+      }
+  }
+
   standing = yardstick.standing(script.answers)
   Placement {
     student,

@@ -10,6 +10,8 @@ import ./state { database, Script }
 const max_scripts = 20_000  // in one exam
 
 pub fn add_routes(edit router: http.Router<Text>) {
+  claim before http.Router.adds(_, route, _) { route.entry is :staff }
+
   // This leaves room for the longest script, even if its JSON escapes every character.
   router.with(http.Options { max_body: 8 << 20 }, group => {
     group.write("POST /exams/:exam/scripts", enter)

@@ -10,6 +10,8 @@ pub data Yardstick { paper: Paper, margins: List<Mark> }
 
 // Returns none until every answer has its first mark.
 fn Yardstick.estimates(self, answers: [Answer]) -> List<Estimate>? {
+  claim (result is none) == answers.any(it => it is :unmarked)
+
   var estimates = List<Estimate>()
   for at, each_answer in answers {
     estimates.push(try each_answer.estimate(@paper.questions[at].out_of, @margins[at]))

@@ -154,3 +154,22 @@ proof fn best_of_group(group: Group, scores: [Marks], totals: [Marks], kept: [Bo
     prove rule.allows(best) and rule.worth(best, scores) == sum.units
   }
 }
+
+proof fn worth_rises(rule: Rule, way: Combination, lower: [Marks], higher: [Marks]) {
+  require lower.size == higher.size, every at in 0..lower.size { lower[at] <= higher[at] }
+  claim rule.worth(way, lower) <= rule.worth(way, higher)
+
+  if rule is :group(group) {
+    parts_rise(group.options, way, lower, higher, group.options.size)
+  }
+}
+
+proof fn parts_rise(options: [Rule], way: Combination, lower: [Marks], higher: [Marks], n: Int) {
+  require lower.size == higher.size, every at in 0..lower.size { lower[at] <= higher[at] }
+  claim worth_of(options, way, lower, n) <= worth_of(options, way, higher, n)
+
+  if 0 < n <= options.size and n <= way.parts.size {
+    parts_rise(options, way, lower, higher, n - 1)
+    worth_rises(options[n - 1], way.parts[n - 1], lower, higher)
+  }
+}

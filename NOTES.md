@@ -22,3 +22,27 @@ Each has an answer for now, which the owner may want to change.
 4. A marker never learns whose answer they're marking.
 5. A second marking is only handed out if it could change a student's class.
 6. No two markers hold the same answer, and a mark that was accepted is never lost or changed.
+
+## Other rules that a user would notice
+- Marks are whole or half, and a question is worth up to 200. Averages and totals aren't rounded.
+- A total exactly on a boundary joins the higher class. The lowest class starts from 0, and classes
+  have no limit on seats.
+- A missing or blank answer scores 0 and is never marked. Answers beyond what the rule counts are
+  all marked once, since any of them could be among the best.
+- A paper can't be edited. A script can be withdrawn until it has a mark, and a mark can't be
+  corrected.
+- A marker holds one answer at a time, for 30 minutes. Claiming the same question again returns that
+  answer and restarts the time. A late mark is refused with 404.
+- On each question, first markings come before second ones, and in random order. A claim doesn't say
+  which it is.
+- A second marking that was already claimed is accepted even if it's no longer needed, unless the
+  exam has been finalized.
+- The head teacher sees every mark, and so can't mark. An exam therefore needs two markers. The head
+  teacher does create the markers' accounts, and is trusted not to use one, or to give one person two.
+- Any marker may mark any question. A dismissed marker's marks still count.
+- Marks aren't adjusted for harshness. Harshness is relative, so someone who was mostly paired with a
+  lenient marker looks harsher than they are.
+- A roll number or a question's label is 1 to 64 letters, digits, hyphens or underscores, and case
+  matters.
+- An exam has up to 20,000 scripts, 50 questions and 100 classes, and an answer up to 20,000 bytes.
+  A rule is up to 6 groups deep, and names questions up to 100 times.

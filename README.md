@@ -1,3 +1,121 @@
 # Marks Worth a Second Look
 
-An exam marking queue that spends second markings only where they could change a student's class.
+An HTTP service for marking written exams. Markers claim anonymous answers to one question at a
+time. The service totals each student under the paper's choice rule, puts a range around the total,
+and orders second markings only where they could change the student's class. The head teacher gets
+the placements, and each marker's tendency toward harshness.
+
+## Running it
+
+    stet build
+    HEAD_NAME=head HEAD_PASSWORD='a long password' tmp/main
+
+It listens on 127.0.0.1:8080 and keeps its data in data/. HOST, PORT and DATA change those. The head
+teacher's account is made at the first start. In another shell:
+
+```sh
+call() { curl -s -H "Authorization: Bearer $1" -H 'Content-Type: application/json' "127.0.0.1:8080$2" "${@:3}"; }
+field() { python3 -c "import json, sys; print(json.load(sys.stdin)['$1'])"; }
+log_in() { curl -s 127.0.0.1:8080/login -d "name=$1" -d 'password=a long password' | field token; }
+
+head=$(log_in head)
+exam=/exams/$(call $head /exams -d '{
+  "title": "Physics",
+  "questions": [{"label": "1", "out_of": 10}, {"label": "2", "out_of": 10}],
+  "rule": {"best": 1, "questions": ["1", "2"]},
+  "classes": [{"name": "Steady", "from": 0}, {"name": "Fast", "from": 6}]}' | field id)
+call $head $exam/scripts -d '{"student": "K-101", "answers": {"1": "F = ma, so a = 2 m/s²"}}'
+
+# Asha's mark is near the boundary, so Bela is given the same answer.
+for turn in asha:6.5 bela:5; do
+  call $head /markers -d "{\"name\": \"${turn%:*}\", \"password\": \"a long password\"}"
+  marker=$(log_in ${turn%:*})
+  claim=$(call $marker $exam/questions/1/claims -X POST | field id)
+  call $marker /claims/$claim/mark -d "{\"mark\": ${turn#*:}}"
+done
+
+call $head $exam/finalize -X POST
+call $head $exam/placements   # K-101 is final in Steady, with 5.75
+call $head $exam/markers      # Bela's harshness is 15.0, and Asha's is -15.0
+```
+
+## Routes
+
+| Who | Route | What it does |
+|-|-|-|
+| Anyone | `POST /login` | Takes `name` and `password`, and gives a bearer `token` |
+| Signed in | `POST /logout`, `PUT /password` | The second takes `old_password` and `new_password` |
+| | `GET /exams`, `GET /exams/:exam` | Lists exams, newest first, and shows a paper |
+| Marker | `POST /exams/:exam/questions/:label/claims` | Gives an answer to mark, or 204 if there's none now |
+| | `GET /claims/current` | Shows the answer that they hold |
+| | `POST /claims/:id/mark`, `DELETE /claims/:id` | Gives it a `mark`, or hands it back |
+| Head teacher | `POST /markers`, `GET /markers`, `DELETE /markers/:id` | Adds, lists and dismisses markers |
+| | `POST /exams` | Sets an exam |
+| | `POST /exams/:exam/scripts` | Enters one student's answers |
+| | `GET`, `DELETE /exams/:exam/scripts/:student` | Shows a script with its marks, or withdraws it |
+| | `GET /exams/:exam/progress` | Shows each question's margin, and how many answers await a mark |
+| | `GET /exams/:exam/placements` | Lists each student's status, class, total and range |
+| | `GET /exams/:exam/markers` | Lists the markers, harshest first |
+| | `POST /exams/:exam/finalize` | Makes the placements final, or gives 409 if anyone isn't settled |
+
+Exams and placements come in pages: pass `limit` (up to 1,000), and the last reply's `next` as
+`from`. To retry a write safely, send an `Idempotency-Key` header. A claim needs none.
+
+## How it decides
+
+**Choice rules.** A rule counts the `best` few of its `questions` and `groups`, and each group is
+another rule. With no `best` they all count, and with no rule the whole paper does. This is best
+four of six, where the sixth is either 6a or 6b:
+
+    {"best": 4, "questions": ["1", "2", "3", "4", "5"], "groups": [{"best": 1, "questions": ["6a", "6b"]}]}
+
+The options of a `"best": 1` may share questions. So for "five in all, with at least two from each
+section", write the better of two groups: three from A with two from B, and two from A with three
+from B.
+
+**Ranges.** Each question has a *margin*, which is the gap between two markers that 19 in 20 second
+marks are expected to stay within. It comes from that question's answers that have two marks, and
+until there are 19 of those it's the question's full value. Two marks are averaged, so an answer
+with one could still move by half the margin, and that span is its *estimate*. A student's range
+runs from their total with every answer at its lowest to their total with every one at its highest.
+
+**Second markings.** A student's status is `first_marking` until every answer has a mark, and then
+`second_marking` while their range crosses a boundary. Just enough of their answers are queued to
+settle them if the second markers agree, and students nearest a boundary go first. They're then
+`settled`, and `final` once the head teacher finalizes the exam. Each mark can change what's needed,
+so a question that has run dry may have more work later.
+
+**Harshness** is how much less a marker gave than the other marker of the same answers, as a
+percentage of what those answers were worth. It's negative for a lenient marker. `compared` says how
+many answers it rests on.
+
+## What's checked
+
+Proved:
+- A total is the best of all the combinations that the choice rule allows, and its class is the one
+  whose boundaries hold it.
+- A placement is never shown as final while its range crosses a boundary.
+- A second mark within the margin keeps an answer inside its estimate, and no scores inside their
+  estimates could move a settled student to another class.
+- A student who has all their first marks has a second marking ordered exactly when they aren't
+  settled, and each one that's ordered could change their class, with scores inside the estimates.
+- Adding a mark to an answer keeps the earlier one, and needs a different marker.
+- The routes for scripts and reports admit only staff, which here is the head teacher.
+
+Checked at every write, whichever route makes it: an answer has at most one holder, only that holder
+adds a mark, the head teacher never marks, no mark is changed or removed, and nothing in a final
+exam changes.
+
+Only tested:
+- Reading a paper's rule, refusing one that could count an answer twice, and which answers are shown
+  as counted.
+- The margins, that an estimate is no wider than its margin calls for, and passing the stored marks
+  and margins to the proved functions.
+- That the queue hands out only what's ordered, and that finalizing waits for every student.
+- That a marker is sent the same replies whatever the first mark was, and whoever the student is.
+- Harshness, markers who act at the same time, and that accepted marks survive a crash.
+
+A margin is a forecast, so a second mark can fall outside it. In test/exam.stet, 2,000 simulated
+students sit a best-four-of-six paper. About a quarter of the answers are marked twice, and marking
+them all twice would have moved about four students. slow/largest.stet marks the largest exam, whose
+slowest request takes about a second.

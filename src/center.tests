@@ -26,6 +26,12 @@ pub const physics: Text = `{"title":"Physics","questions":[`
   + `"rule":{"best":2,"questions":["1","2","3"]},`
   + `"classes":[{"name":"Steady","from":0},{"name":"Fast","from":12}]}`
 
+// All three questions count, and the first is worth neither the most nor the least. A total of 17
+// or more joins the fast class.
+pub const chemistry: Text = `{"title":"Chemistry","questions":[`
+  + `{"label":"1","out_of":10},{"label":"2","out_of":4.5},{"label":"3","out_of":20}],`
+  + `"classes":[{"name":"Steady","from":0},{"name":"Fast","from":17}]}`
+
 // Returns the exam's path.
 pub fn set_exam(head: TestClient, paper: Str = physics) -> Text {
   "/exams/{head.post("/exams", paper).text_at("id")}"
@@ -58,12 +64,13 @@ pub fn mark_all(marker: TestClient, exam: Str, label: Str, bias: Marks = 0) -> I
     held = claim_on(marker, exam, label)
     if held.status() == 204 { return count }
     deserved = Marks.read(held.text_at("answer")) else panic("the answer is a number")
-    expect give(marker, held, (deserved + bias).clamp(0, 10).text()).status() == 204
+    out_of = Marks.read(held.json_at("out_of")) else panic("a question's worth is a number")
+    expect give(marker, held, (deserved + bias).clamp(0, out_of).text()).status() == 204
     count += 1
   }
 }
 
-// The same for all three questions of `physics`.
+// The same for all three questions of `physics` or `chemistry`.
 pub fn mark_paper(marker: TestClient, exam: Str, bias: Marks = 0) -> Int {
   var count = 0
   for label in ["1", "2", "3"] { count += mark_all(marker, exam, label, bias) }

@@ -34,6 +34,22 @@ test "a marker gets an anonymous answer to the question they ask for, and marks 
   })
 }
 
+test "a marker is shown what their own question is worth, and may give up to that" {
+  with_server(() => {
+    head = signed_in("head")
+    (exam, asha) = (set_exam(head, center.chemistry), hire(head, "asha"))
+    hand_in(head, exam, "K-101", ["pH 7", "NaCl", "PV = nRT"])
+    limits = [("1", "10.00", "10.5"), ("2", "4.50", "5"), ("3", "20.00", "20.5")]
+    for (label, out_of, too_much) in limits {
+      held = claim_on(asha, exam, label)
+      expect held.text_at("question") == label and held.json_at("out_of") == out_of
+      expect asha.get("/claims/current").body == held.body
+      expect give(asha, held, too_much).status() == 400
+      expect give(asha, held, out_of).status() == 204
+    }
+  })
+}
+
 test "a marker holds one answer until they release it" {
   with_one_script((_, asha, bela, exam) => {
     held = claim_on(asha, exam, "1")

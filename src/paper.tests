@@ -79,3 +79,16 @@ test "classes that make no sense are refused" {
   )
   expect three_questions(best_two, written) fails error.Error { status: 400, .. }
 }
+
+test "a class may start at full marks, which go by what each question is worth" {
+  var form = PaperForm {
+    title: "Chemistry",
+    questions: [Question { label: "a", out_of: 10 }, Question { label: "b", out_of: 4.5 }],
+    rule: none,
+    classes: [Class { name: "B", from: 0 }, Class { name: "A", from: 14.5 }],
+  }
+
+  expect form.to_paper() succeeds
+  form.classes[1].from = 14.75
+  expect form.to_paper() fails error.Error { status: 400, .. }
+}

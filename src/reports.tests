@@ -89,3 +89,25 @@ test "the head teacher sees which questions need markers" {
     expect progress.int_at("questions.2.awaiting_first") == 1
   })
 }
+
+test "margins, ranges and harshness go by what each question is worth" {
+  with_server(() => {
+    head = signed_in("head")
+    (exam, asha, bela) = (set_exam(head, center.chemistry), hire(head, "asha"), hire(head, "bela"))
+    hand_in(head, exam, "K-101", ["2", "3", "12"])
+    expect mark_paper(asha, exam) == 3
+
+    progress = head.get("{exam}/progress")
+    expect [0, 1, 2].map(at => progress.json_at("questions.{at}.margin"))
+      == ["10.00", "4.50", "20.00"]
+
+    // The answers could come to 1..6, 1.5..3.75 and 6..16.
+    expect center.placement_of(head, exam, "K-101") == "second_marking Fast 17.00 in 8.50..25.75"
+
+    // Bela withholds 1 of 4.5, and then 2 of 24.5.
+    expect mark_all(bela, exam, "2", -1) == 1
+    expect head.get("{exam}/markers").json_at("markers.0.harshness") == "22.2"
+    expect mark_all(bela, exam, "3", -1) == 1
+    expect head.get("{exam}/markers").json_at("markers.0.harshness") == "8.2"
+  })
+}

@@ -94,3 +94,52 @@ test "if a mark that unsettles a student races with finalizing, only one of them
     expect statuses == (204, 404) or statuses == (409, 204)
   })
 }
+
+// All that the head teacher is told about an exam that has a student called "close".
+fn reports_on(head: TestClient, exam: Str) -> List<Text> {
+  ["placements", "progress", "markers", "scripts/close"].map(
+    report => head.get("{exam}/{report}").body
+  )
+}
+
+test "marking other exams doesn't move one that's final" {
+  with_server(() => {
+    head = signed_in("head")
+    (earlier, exam, later) = (set_exam(head), set_exam(head), set_exam(head))
+    chen = hire(head, "chen")
+    _ = settle_with_a_claim_out(head, chen, exam)
+    expect head.post("{exam}/finalize", "").status() == 204
+    published = reports_on(head, exam)
+
+    // The same student sits the other exams, where the markers are 6 apart.
+    devi = hire(head, "devi")
+    for other in [earlier, later] {
+      hand_in(head, other, "close", ["6", "6"])
+      expect mark_paper(chen, other) == 2
+      expect placement_of(head, other, "close") == "second_marking Fast 12.00 in 6.00..16.00"
+      expect mark_paper(devi, other, -6) == 1
+      expect reports_on(head, exam) == published
+    }
+
+    expect placement_of(head, exam, "close") == "final Fast 12.50 in 12.50..12.50"
+  })
+}
+
+test "withdrawing a script and finalizing leave other exams alone" {
+  with_server(() => {
+    head = signed_in("head")
+    (earlier, exam, later) = (set_exam(head), set_exam(head), set_exam(head))
+    for sat in [earlier, exam, later] { hand_in(head, sat, "K-101", [sat]) }
+    holders = [(hire(head, "asha"), earlier), (hire(head, "bela"), later)]
+    for (marker, other) in holders { expect claim_on(marker, other, "1").status() == 200 }
+
+    expect head.delete("{exam}/scripts/K-101").status() == 204
+    expect head.post("{exam}/finalize", "").status() == 204
+    for (marker, other) in holders {
+      held = marker.get("/claims/current")
+      expect held.text_at("answer") == other
+      expect give(marker, held, "0").status() == 204
+      expect placement_of(head, other, "K-101") == "settled Steady 0.00 in 0.00..5.00"
+    }
+  })
+}

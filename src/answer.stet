@@ -32,8 +32,28 @@ pub fn Answer.with_marking(self, marking: Marking) -> Answer? {
   if self is :once(first) { :twice(first, marking) } else { :once(marking) }
 }
 
+// Whether this is the answer's score by the marks that it has been given.
+pub spec fn Answer.has_score(self, score: Marks) -> Bool {
+  match self {
+    :unmarked => false
+    :blank => score == 0
+    :once(first) => score.units == first.mark.units
+    :twice(first, second) => 2 * score.units == first.mark.units + second.mark.units
+  }
+}
+
+// Whether the answer could end up with this score. If it has one mark, the second that would bring
+// the average to it has to be on the question's scale, and within the margin of the first.
+pub spec fn Answer.could_score(self, score: Marks, out_of: Mark, margin: Mark) -> Bool {
+  :once(first) = self else return @has_score(score)
+  second = 2 * score.units - first.mark.units
+  0 <= second <= out_of.units and -margin.units <= second - first.mark.units <= margin.units
+}
+
 // What the answer adds to a total that counts it. Returns none until it has been marked.
 pub fn Answer.score(self) -> Marks? {
+  claim if result is some(score) { @has_score(score) } else { self is :unmarked }
+
   match self {
     :unmarked => none
     :blank => 0
@@ -50,6 +70,13 @@ pub data Estimate { low: Marks, score: Marks, high: Marks } where low <= score <
 
 // `margin` is how far a second mark is expected to be from the first, at most.
 pub fn Answer.estimate(self, out_of: Mark, margin: Mark) -> Estimate? {
+  claim if result is some(estimate) { @has_score(estimate.score) } else { self is :unmarked }
+  claim if result is some(estimate) {
+    every later: Marks {
+      @could_score(later, out_of, margin) == (estimate.low <= later <= estimate.high)
+    }
+  }
+
   score = try @score()
   :once(first) = self else return Estimate { low: score, score, high: score }
   harshest = max(first.mark - margin, 0)

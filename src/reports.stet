@@ -4,12 +4,13 @@ import json { Json }
 import server/http { Request, Staff }
 import server/verbs { Verbs }
 import ./answer { Answer }
+import ./classes { class_of }
 import ./harshness { Percent, Record }
 import ./marks { Mark, Marks }
 import ./paging { PageWanted }
 import ./placement { Status }
 import ./state { Script, database }
-import ./yardstick { Yardstick }
+import ./yardstick { Yardstick, awaits_first_mark, is_total }
 
 pub fn add_routes(edit router: http.Router<Text>) {
   claim before http.Router.adds(_, route, _) { route.entry is :staff }
@@ -33,6 +34,28 @@ data Placement {
 Placement is Json { writes_null = true }
 
 fn placement_of(yardstick: Yardstick, is_final: Bool, student: Str, script: Script) -> Placement {
+  // The numbers and the class are those of this script's stored marks.
+  claim result.student == student
+  claim (result.status is :first_marking) == awaits_first_mark(script.answers)
+  claim match (result.class, result.total, result.low, result.high) {
+    (some(class), some(total), some(low), some(high)) => is_total(
+      yardstick.paper, script.answers, total,
+    )
+      and yardstick.is_range(script.answers, low, high)
+      and class == yardstick.paper.classes[class_of(yardstick.paper.classes, total)].name
+    (none, none, none, none) => result.status is :first_marking
+    else => false
+  }
+
+  // A student is shown as settled or final just when no second marks within the margins could move
+  // them to another class.
+  claim if result.total is some(total) {
+    (result.status is :settled | :final)
+      == yardstick.is_sure_of(script.answers, class_of(yardstick.paper.classes, total))
+  }
+
+  claim if result.status is :settled | :final { (result.status is :final) == is_final }
+
   // A placement is never shown as final while its range crosses a boundary.
   claim if result.status is :final {
     result.low is some(low)

@@ -1,19 +1,69 @@
 // What an exam's scripts are measured by at one moment. Nothing that's worked out from it is saved,
 // so no range or order can be out of date.
+part proofs/yardstick
+
 import ./answer { Answer, Estimate }
-import ./marks { Mark }
+import ./choice
+import ./classes { class_of }
+import ./marks { Mark, Marks }
 import ./paper { Paper }
-import ./placement { Standing }
+import ./placement { Outcome, Standing }
 
 // `margins` has one for each question, from the disagreement that has been seen on it so far.
 pub data Yardstick { paper: Paper, margins: List<Mark> }
 
+// The terms below say what's true of a script from its stored marks alone. They don't use the
+// estimates, so a claim that's put in these terms covers the code that works those out.
+
+pub spec fn awaits_first_mark(answers: [Answer]) -> Bool { answers.any(it => it is :unmarked) }
+
+// Whether this is the best that the choice rule makes of the marks that have been given.
+pub spec fn is_total(paper: Paper, answers: [Answer], total: Marks) -> Bool {
+  any now: Outcome {
+    now.total == total
+      and now.scores.size == answers.size
+      and paper.rule.is_best_total(now.scores, total)
+      and every at in 0..answers.size { answers[at].has_score(now.scores[at]) }
+  }
+}
+
+// Whether second marks could lead to this outcome, if each were within its own question's margin.
+pub spec fn Yardstick.foresees(self, answers: [Answer], outcome: Outcome) -> Bool {
+  answers.size <= min(@paper.questions.size, @margins.size)
+    and outcome.scores.size == answers.size
+    and @paper.rule.is_best_total(outcome.scores, outcome.total)
+    and every at in 0..answers.size {
+      answers[at].could_score(outcome.scores[at], @paper.questions[at].out_of, @margins[at])
+    }
+}
+
+// Whether these are the lowest and the highest totals that second marks could lead to.
+pub spec fn Yardstick.is_range(self, answers: [Answer], low: Marks, high: Marks) -> Bool {
+  (any worst: Outcome { @foresees(answers, worst) and worst.total == low })
+    and (any best: Outcome { @foresees(answers, best) and best.total == high })
+    and every outcome: Outcome {
+      if @foresees(answers, outcome) { low <= outcome.total <= high }
+    }
+}
+
+// Whether the student has a total, and every outcome that's foreseen puts them in this class.
+pub spec fn Yardstick.is_sure_of(self, answers: [Answer], class: Int) -> Bool {
+  not awaits_first_mark(answers) and every outcome: Outcome {
+    if @foresees(answers, outcome) { class_of(@paper.classes, outcome.total) == class }
+  }
+}
+
 // Returns none until every answer has its first mark.
 fn Yardstick.estimates(self, answers: [Answer]) -> List<Estimate>? {
   claim (result is none) == answers.any(it => it is :unmarked)
+  claim if result is some(found) {
+    found.size == answers.size and @are_estimates(answers, found)
+  }
 
   var estimates = List<Estimate>()
   for at, each_answer in answers {
+    invariant estimates.size == at and @are_estimates(answers, estimates)
+
     estimates.push(try each_answer.estimate(@paper.questions[at].out_of, @margins[at]))
   }
 
@@ -21,7 +71,18 @@ fn Yardstick.estimates(self, answers: [Answer]) -> List<Estimate>? {
 }
 
 pub fn Yardstick.standing(self, answers: [Answer]) -> Standing? {
-  placement.standing(@paper, try @estimates(answers))
+  claim (result is none) == awaits_first_mark(answers)
+  claim if result is some(stands) {
+    is_total(@paper, answers, stands.total)
+      and @is_range(answers, stands.low, stands.high)
+      and stands.class == class_of(@paper.classes, stands.total)
+      and stands.is_settled == @is_sure_of(answers, stands.class)
+  }
+
+  estimates = try @estimates(answers)
+  stands = placement.standing(@paper, estimates)
+  proof stands_on_marks(self, answers, estimates, stands.low, stands.total, stands.high)
+  stands
 }
 
 pub fn Yardstick.is_settled(self, answers: [Answer]) -> Bool {

@@ -56,6 +56,20 @@ test "an exam is finalized only when every student is settled, and then nothing 
   })
 }
 
+test "an exam isn't finalized while the last student of many awaits a second marking" {
+  set_time_limit(120s)
+  with_server(() => {
+    head = signed_in("head")
+    exam = set_exam(head)
+    for n in 100..250 { hand_in(head, exam, "K-{n}", []) }
+    hand_in(head, exam, "K-250", ["6", "6"])
+    expect mark_paper(hire(head, "asha"), exam) == 2
+    expect head.post("{exam}/finalize", "").status() == 409
+    expect mark_paper(hire(head, "bela"), exam) == 2
+    expect head.post("{exam}/finalize", "").status() == 204
+  })
+}
+
 // Leaves 19 students who are settled, one who is settled by a margin of 0, and a second marking
 // that Chen claimed before that margin was known. Returns Chen's claim.
 fn settle_with_a_claim_out(head: TestClient, chen: TestClient, exam: Str) -> scenarios.Reply {

@@ -7,11 +7,26 @@ part of state
 // Only this module can make one, and an exam can't be finalized without it.
 pub type AllSettled { exam: Text, revision: Int }
 
+spec fn State.are_all_sure(self, exam: Str, yardstick: Yardstick) -> Bool {
+  every student: Text {
+    if @scripts.row((exam, student)) is some(script) { yardstick.has_sure_class(script.answers) }
+  }
+}
+
 // Fails with 409 if any student isn't settled.
 pub fn State.check_all_settled(self, exam: Str) -> AllSettled {
+  claim succeeds == (@exams.row(exam) is not none and @are_all_sure(exam, @yardstick(exam)))
+  claim if succeeds {
+    result.exam == exam and result.revision == @revision_of(exam)
+  }
+
   yardstick = @yardstick(exam)
   for row in @scripts.all().under(exam) {
     if not yardstick.is_settled(row.value().answers) {
+      spec student = row.key().1
+      prove @scripts.row((exam, student)) is some(script)
+        and not yardstick.has_sure_class(script.answers)
+      prove not @are_all_sure(exam, yardstick)
       fail error.conflict("some students await a first or a second marking", code: "unsettled")
     }
   }

@@ -97,3 +97,18 @@ test "an exam can't be finalized if a script was edited after its students were 
   before.finalize(settled)
   expect before.exam("e").is_final
 }
+
+test "one unsettled student among 20,000 stops an exam from being finalized" {
+  var state = State {}
+  state.exams.insert("e", exam_of_three(is_final: false))
+  blank = Script { answers: [:blank, :blank, :blank], draw: 0 }
+  for roll in 0..20_000 { state.scripts.insert(("e", roll.zero_pad(5)), blank) }
+  expect state.check_all_settled("e") succeeds
+
+  for roll in [0, 10_000, 19_999] {
+    key = ("e", roll.zero_pad(5))
+    state.scripts.put(key, Script { answers: [:blank, :blank, :unmarked], draw: 0 })
+    expect state.check_all_settled("e") fails error.Error { status: 409, .. }
+    state.scripts.put(key, blank)
+  }
+}

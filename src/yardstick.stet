@@ -53,6 +53,10 @@ pub spec fn Yardstick.is_sure_of(self, answers: [Answer], class: Int) -> Bool {
   }
 }
 
+pub spec fn Yardstick.has_sure_class(self, answers: [Answer]) -> Bool {
+  any class: Size { @is_sure_of(answers, class) }
+}
+
 // Returns none until every answer has its first mark.
 fn Yardstick.estimates(self, answers: [Answer]) -> List<Estimate>? {
   claim (result is none) == answers.any(it => it is :unmarked)
@@ -86,6 +90,8 @@ pub fn Yardstick.standing(self, answers: [Answer]) -> Standing? {
 }
 
 pub fn Yardstick.is_settled(self, answers: [Answer]) -> Bool {
+  claim result == @has_sure_class(answers)
+
   @standing(answers) is some(stands) and stands.is_settled
 }
 

@@ -26,6 +26,10 @@ pub data Script { answers: List<Answer>, draw: Int, distance: Marks? = none }
 
 pub fn Script.has_marks(self) -> Bool { @answers.any(it => not it.markings().is_empty()) }
 
+spec fn Script.has_gap(self, question: Int, halves: Int) -> Bool {
+  0 <= question < @answers.size and @answers[question].has_gap(halves)
+}
+
 // A marker's hold on one answer, which keeps other markers from getting it.
 pub data Claim { id: Text, exam: Text, student: Text, question: Size, until: Moment }
 
@@ -42,8 +46,19 @@ pub data ScriptIndexes {
 
 pub ScriptIndexes is store.Indexes<ScriptKey, Script> {
   fn add_keys(edit self, key: ScriptKey, script: Script) {
+    claim every sought: (Text, Int, Int) {
+      @gaps.has(sought)
+        == ((old @gaps).has(sought) or (sought.0 == key.0 and script.has_gap(sought.1, sought.2)))
+    }
+
     (exam, _) = key
     for question, each_answer in script.answers {
+      invariant every sought: (Text, Int, Int) {
+        @gaps.has(sought)
+          == ((old @gaps).has(sought)
+            or (sought.0 == exam and sought.1 < question and script.has_gap(sought.1, sought.2)))
+      }
+
       match each_answer {
         :unmarked => @unmarked.add((exam, question, script.draw))
         :once(_) => if script.distance is some(distance) {
@@ -99,6 +114,20 @@ pub fn State.open_exam(self, id: Str) -> Exam {
 
 // Fails with 404 if there's no such exam.
 pub fn State.yardstick(self, exam: Str) -> Yardstick {
+  claim succeeds == (@exams.row(exam) is not none)
+  claim if succeeds {
+    @exams.row(exam) is some(sat)
+      and identical(result.paper, sat.paper)
+      and result.margins.size == sat.paper.questions.size
+      and every at in 0..result.margins.size {
+        disagreement.is_margin(
+          @gap_tally(exam, at),
+          sat.paper.questions[at].out_of,
+          result.margins[at],
+        )
+      }
+  }
+
   paper = @exam(exam).paper
   margins = List.filled_by(paper.questions.size, at => {
     disagreement.margin(@gap_tally(exam, at), paper.questions[at].out_of)
@@ -107,11 +136,34 @@ pub fn State.yardstick(self, exam: Str) -> Yardstick {
   Yardstick { paper, margins }
 }
 
+// This exam's scripts that have two marks on this question that are so far apart.
+spec fn State.pairs_apart(
+  self,
+  exam: Str,
+  question: Int,
+  halves: Int,
+) -> SpecMap<ScriptKey, Script> {
+  @scripts.contents().filter((key, script) => key.0 == exam and script.has_gap(question, halves))
+}
+
 // How many of a question's answers have two marks that are 0, 1, 2 and more half marks apart.
 fn State.gap_tally(self, exam: Str, question: Size) -> List<Size> {
+  claim every halves in 0..result.size {
+    result[halves] == min(@pairs_apart(exam, question, halves).size(), 1 << 50)
+  }
+
   var tally = List<Size>(), left = @scripts.all_by(it => it.gaps).under((exam, question)).count()
   while left > 0 {
+    invariant every halves in 0..tally.size {
+      tally[halves] == min(@pairs_apart(exam, question, halves).size(), 1 << 50)
+    }
+
     count = @scripts.count_by(it => it.gaps, (exam, question, tally.size))
+    spec rows = @scripts.rows_with(it => it.gaps, (exam, question, tally.size))
+    spec pairs = @pairs_apart(exam, question, tally.size)
+    prove every key: ScriptKey { rows.has(key) == pairs.has(key) }
+    prove rows == pairs
+    prove count == min(pairs.size(), 1 << 50)
     tally.push(count)
     left -= count
   }

@@ -19,7 +19,20 @@ pub fn class_of(classes: Classes, total: Marks) -> Size {
   classes[1..].count(class => class.from <= total)
 }
 
+// Whether a boundary is this far from the total, and none is nearer. One class has no boundary.
+pub spec fn is_distance(classes: Classes, total: Marks, distance: Marks?) -> Bool {
+  nearest = distance else return classes.size == 1
+  (any at in 1..classes.size {
+    (classes[at].from.units - total.units).abs() == nearest.units
+  })
+    and every at in 1..classes.size {
+      (classes[at].from.units - total.units).abs() >= nearest.units
+    }
+}
+
 // Returns none if there's only one class.
 pub fn distance_to_boundary(classes: Classes, total: Marks) -> Marks? {
+  claim is_distance(classes, total, result)
+
   classes[1..].map(class => (class.from - total).abs()).min()
 }

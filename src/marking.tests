@@ -141,6 +141,25 @@ test "the student nearest to a boundary is marked again first" {
   })
 }
 
+test "nearness to a boundary goes by the answers that count" {
+  with_server(() => {
+    head = signed_in("head")
+    (exam, asha, bela) = (set_exam(head), hire(head, "asha"), hire(head, "bela"))
+
+    // The best two make 10, 12 and 13. All three would make 12, 17 and 19.
+    hand_in(head, exam, "K-101", ["5", "5", "2"])
+    hand_in(head, exam, "K-102", ["6", "6", "5"])
+    hand_in(head, exam, "K-103", ["6.5", "6.5", "6"])
+    expect mark_paper(asha, exam) == 9
+
+    for expected in ["6", "6.5", "5"] {
+      held = claim_on(bela, exam, "2")
+      expect held.text_at("answer") == expected
+      expect give(bela, held, expected).status() == 204
+    }
+  })
+}
+
 test "once markers are seen to agree, students far from the boundary aren't marked again" {
   with_server(() => {
     head = signed_in("head")

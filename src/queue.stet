@@ -5,8 +5,9 @@ import ./answer { Answer, Marking }
 import ./classes
 import ./marks { Mark, Marks }
 import ./paper { Paper }
+import ./placement { Outcome }
 import ./state { AnswerKey, Claim, State, head_role }
-import ./yardstick { Yardstick }
+import ./yardstick { Yardstick, awaits_first_mark, is_total }
 
 const claim_lasts = 30m
 
@@ -105,6 +106,22 @@ pub fn release(edit state: State, tx: Tx, id: Str) -> Claim {
 }
 
 pub fn record_mark(edit state: State, tx: Tx, id: Str, mark: Mark) {
+  // A mark is taken just when it's for the claim that they hold, and within that question's worth.
+  claim succeeds
+    == (old state.claim_of(tx.user_id, tx.now) is some(held)
+      and held.id == id
+      and state.exams.row(held.exam) is some(sat)
+      and mark <= sat.paper.questions[held.question].out_of)
+
+  // It's saved as it was given, and the script takes its new place in the queue.
+  claim if succeeds {
+    old state.claim_of(tx.user_id, tx.now) is some(held)
+      and state.exams.row(held.exam) is some(sat)
+      and state.scripts.row((held.exam, held.student)) is some(script)
+      and script.answers[held.question].markings().last() == Marking { marker: tx.user_id, mark }
+      and is_distance_of(sat.paper, script.answers, script.distance)
+  }
+
   Claim { exam, student, question, .. } = release(edit state, tx, id)
   paper = state.exam(exam).paper
   error.check(mark <= paper.questions[question].out_of, "that's more than the question is worth")
@@ -119,8 +136,26 @@ pub fn record_mark(edit state: State, tx: Tx, id: Str, mark: Mark) {
   state.scripts.put((exam, student), script)
 }
 
+// Whether this is how far the student's best total is from the nearest boundary.
+spec fn is_distance_of(paper: Paper, answers: [Answer], distance: Marks?) -> Bool {
+  if awaits_first_mark(answers) { return distance is none }
+  any total: Marks {
+    is_total(paper, answers, total) and classes.is_distance(paper.classes, total, distance)
+  }
+}
+
 fn distance_of(paper: Paper, answers: [Answer]) -> Marks? {
-  scores = answers.filter_map(it => it.score())
-  if scores.size < answers.size { return none }
-  classes.distance_to_boundary(paper.classes, paper.rule.total(scores))
+  claim is_distance_of(paper, answers, result)
+
+  var scores = List<Marks>()
+  for at, answer in answers {
+    invariant scores.size == at and every i in 0..at { answers[i].has_score(scores[i]) }
+
+    scores.push(try answer.score())
+  }
+
+  total = paper.rule.total(scores)
+  spec now = Outcome { scores, total }
+  prove is_total(paper, answers, now.total)
+  classes.distance_to_boundary(paper.classes, total)
 }

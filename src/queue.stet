@@ -11,6 +11,18 @@ import ./yardstick { Yardstick, awaits_first_mark, is_total }
 
 const claim_lasts = 30m
 
+// Whether the answer has no mark, or has one from someone else and a second could decide the class.
+spec fn needs_mark(state: State, yardstick: Yardstick, key: AnswerKey, marker: Str) -> Bool {
+  (exam, student, question) = key
+  script = state.scripts.row((exam, student)) else return false
+  match script.answers.get(question) {
+    some(:unmarked) => true
+    some(:once(first)) =>
+      first.marker != marker and yardstick.could_decide(script.answers, question)
+    else => false
+  }
+}
+
 // Gives the caller an answer to this question, or returns none if there's none for them. If they
 // already hold one, they get that again with more time, so a retry is safe.
 //
@@ -23,6 +35,19 @@ pub fn claim_answer(
   label: Str,
   suggested: Text?,
 ) -> Claim? {
+  // They get an answer to the question that they asked for. Unless they held it already, it needs
+  // their mark.
+  claim if succeeds and result is some(given) {
+    given.exam == exam
+      and state.exams.row(exam) is some(sat)
+      and sat.paper.questions[given.question].label == label
+      and if old state.claim_of(tx.user_id, tx.now) is some(held) {
+        given.answer() == held.answer()
+      } else {
+        needs_mark((old state), (old state).yardstick(exam), given.answer(), tx.user_id)
+      }
+  }
+
   if tx.role >= head_role {
     fail error.forbidden(
       "the head teacher sees every mark, and so can't mark",
@@ -83,6 +108,8 @@ fn may_hand_out(
   marker: Str,
   now: Moment,
 ) -> Bool {
+  claim if result { needs_mark(state, yardstick, key, marker) }
+
   (exam, student, question) = key
   script = state.scripts.get((exam, student)) else return false
   answer = script.answers[question]

@@ -57,6 +57,18 @@ pub spec fn Yardstick.has_sure_class(self, answers: [Answer]) -> Bool {
   any class: Size { @is_sure_of(answers, class) }
 }
 
+// Whether this answer has one mark, and its second could decide the student's class.
+pub spec fn Yardstick.could_decide(self, answers: [Answer], at: Int) -> Bool {
+  0 <= at < answers.size and answers[at] is :once(_) and any a: Outcome {
+    any b: Outcome {
+      @foresees(answers, a)
+        and @foresees(answers, b)
+        and placement.differ_only_at(a.scores, b.scores, at)
+        and class_of(@paper.classes, a.total) != class_of(@paper.classes, b.total)
+    }
+  }
+}
+
 // Returns none until every answer has its first mark.
 fn Yardstick.estimates(self, answers: [Answer]) -> List<Estimate>? {
   claim (result is none) == answers.any(it => it is :unmarked)
@@ -102,5 +114,14 @@ pub fn Yardstick.counted(self, answers: [Answer]) -> List<Size> {
 }
 
 pub fn Yardstick.second_markings(self, answers: [Answer]) -> List<Size> {
-  placement.second_markings(@paper, @estimates(answers) else return [])
+  claim result.is_empty() == (awaits_first_mark(answers) or @is_settled(answers))
+  claim every at in result { @could_decide(answers, at) }
+
+  estimates = @estimates(answers) else return []
+  ordered = placement.second_markings(@paper, estimates)
+  prove every at in ordered { @could_decide(answers, at) } by {
+    decides(self, answers, estimates, at)
+  }
+
+  ordered
 }

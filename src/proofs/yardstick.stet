@@ -58,3 +58,26 @@ proof fn stands_on_marks(
     )
   }
 }
+
+proof fn decides(yardstick: Yardstick, answers: [Answer], estimates: [Estimate], at: Int) {
+  require estimates.size == answers.size, yardstick.are_estimates(answers, estimates)
+  require placement.could_change_class(yardstick.paper, estimates, at)
+  claim yardstick.could_decide(answers, at)
+
+  same_outcomes(yardstick, answers, estimates)
+
+  // An answer that isn't in doubt has the same score in both outcomes, and so they'd be the same.
+  prove every a: Outcome {
+    every b: Outcome {
+      if yardstick.foresees(answers, a)
+          and yardstick.foresees(answers, b)
+          and placement.differ_only_at(a.scores, b.scores, at)
+          and not (0 <= at < answers.size and answers[at] is :once(_)) {
+        a.total == b.total
+      }
+    }
+  } by {
+    choice.total_rises(yardstick.paper.rule, a.scores, b.scores, a.total, b.total)
+    choice.total_rises(yardstick.paper.rule, b.scores, a.scores, b.total, a.total)
+  }
+}

@@ -1,5 +1,5 @@
 // A paper's choice rule, and the best total that it allows.
-part proofs/choice
+part proofs/choice, proofs/counting
 
 import ./marks { Marks }
 
@@ -46,6 +46,31 @@ pub spec fn Rule.is_best_total(self, scores: [Marks], total: Marks) -> Bool {
     and every way: Combination {
       if @allows(way) { @worth(way, scores) <= total.units }
     }
+}
+
+// How many times a combination counts one question.
+pub spec fn Rule.times_counted(self, way: Combination, question: Int) -> Int {
+  match self {
+    :question(at) => if at == question { 1 } else { 0 }
+    :group(group) => times_among(group.options, way, question, group.options.size)
+  }
+}
+
+// The same for a group's first `n` options.
+pub spec fn times_among(options: [Rule], way: Combination, question: Int, n: Int) -> Int {
+  if n <= 0 or n > options.size or n > way.taken.size or n > way.parts.size { return 0 }
+  last = if way.taken[n - 1] { options[n - 1].times_counted(way.parts[n - 1], question) } else { 0 }
+  times_among(options, way, question, n - 1) + last
+}
+
+// No combination that the rule allows counts any question twice.
+pub spec fn Rule.counts_each_once(self) -> Bool {
+  opaque
+  every way: Combination {
+    every question: Size {
+      if @allows(way) { @times_counted(way, question) <= 1 }
+    }
+  }
 }
 
 // The highest total of any combination that the rule allows. `scores` has one for each question.
@@ -125,8 +150,19 @@ fn lowest_kept(totals: [Marks], kept: [Bool]) -> Size {
   lowest else panic("some total is still kept")
 }
 
+pub spec fn Rule.names(self, question: Int) -> Bool {
+  match self {
+    :question(at) => at == question
+    :group(group) => any i in 0..group.options.size { group.options[i].names(question) }
+  }
+}
+
 // Every question that the rule names, once for each time that it does.
 pub fn Rule.questions(self) -> List<Size> {
+  claim every question: Size {
+    if @names(question) { result.has(question) }
+  }
+
   match self {
     :question(at) => [at]
     :group(group) => group.options.flat_map(option => option.questions())
@@ -136,12 +172,22 @@ pub fn Rule.questions(self) -> List<Size> {
 // Whether some combination would count one question twice. Options may share a question if only
 // one of them counts, which is how "five in all, with at least two from each section" is written.
 pub fn Rule.can_count_twice(self) -> Bool {
+  claim result or @counts_each_once()
+
   :group(group) = self else return false
   if group.options.any(option => option.can_count_twice()) { return true }
+  proof once_in_group(group)
   if group.best == 1 { return false }
 
   var seen = Set<Size>()
-  for option in group.options {
+  for done, option in group.options {
+    invariant are_apart(group.options, done)
+    invariant every i in 0..done {
+      every question: Size {
+        if group.options[i].names(question) { seen.has(question) }
+      }
+    }
+
     questions = Set.of(option.questions())
     if seen.has_any(questions) { return true }
     seen.add_all(questions)

@@ -29,6 +29,8 @@ pub RuleForm is Json
 
 // Fails with 400 if the paper doesn't make sense.
 pub fn PaperForm.to_paper(self) -> Paper {
+  claim if succeeds { result.rule.counts_each_once() }
+
   check_questions(@questions)
   labels = @questions.map(it => it.label)
   written = @rule else RuleForm { best: none, questions: labels }

@@ -16,7 +16,11 @@ pub const head_role = 1
 pub type Exam { pub readonly paper: Paper, pub readonly is_final: Bool = false }
 pub Exam is store.Row
 
-pub fn Exam.new(take paper: Paper) -> Exam { Exam { paper } }
+pub fn Exam.new(take paper: Paper) -> Exam {
+  proved require paper.rule.counts_each_once()
+
+  Exam { paper }
+}
 
 // What one student handed in, with an answer for each of the paper's questions, in its order.
 // Scripts are handed out in the order of `draw`, which is random, so that a marker can't work out

@@ -14,6 +14,15 @@ pub fn Answer.markings(self) -> List<Marking> {
   }
 }
 
+// Whether none of the answer's marks is above `out_of`.
+pub fn Answer.is_within(self, out_of: Mark) -> Bool {
+  match self {
+    :blank | :unmarked => true
+    :once(first) => first.mark <= out_of
+    :twice(first, second) => max(first.mark, second.mark) <= out_of
+  }
+}
+
 // Whether this marker could give the answer its next mark.
 pub fn Answer.is_open_to(self, marker: Str) -> Bool {
   match self {

@@ -30,6 +30,11 @@ pub data Script { answers: List<Answer>, draw: Int, distance: Marks? = none }
 
 pub fn Script.has_marks(self) -> Bool { @answers.any(it => not it.markings().is_empty()) }
 
+fn Script.fits(self, paper: Paper) -> Bool {
+  @answers.size == paper.questions.size
+    and every at in 0..@answers.size { @answers[at].is_within(paper.questions[at].out_of) }
+}
+
 spec fn Script.has_gap(self, question: Int, halves: Int) -> Bool {
   0 <= question < @answers.size and @answers[question].has_gap(halves)
 }
@@ -220,6 +225,27 @@ pub State is saved_state.Stored {
     })
 
     tx.guard_rule("a mark is added by the answer's holder, and never changes", marks_kept)
+
+    marks_fit = scripts.all_changes(before.scripts, ((exam, _), _, now) => {
+      script = now else return true
+      exams.get(exam) is some(sat) and script.fits(sat.paper)
+    })
+
+    tx.guard_rule(
+      "a script has an answer for each question, and no mark above its worth",
+      marks_fit,
+    )
+
+    paper_is_fixed =
+      exams.all_changes(before.exams, (_, was, now) => was is none or was?.paper == now?.paper)
+    tx.guard_rule("a paper is never edited or removed", paper_is_fixed)
+
+    // The rules on scripts then cover what the students wrote too.
+    texts_follow_scripts = texts.all_changes(before.texts, ((exam, student, _), _, _) => {
+      scripts.has((exam, student)) != before.scripts.has((exam, student))
+    })
+
+    tx.guard_rule("an answer's text comes and goes only with its script", texts_follow_scripts)
 
     final_is_fixed = exams.all_old_rows(before.exams, exam => not exam.is_final)
       and scripts.all_changes(

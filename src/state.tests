@@ -11,7 +11,11 @@ fn claim_for(question: Size) -> Claim {
 }
 
 fn exam_of_three(is_final: Bool) -> Exam {
-  questions = ["1", "2", "3"].map(label => Question { label, out_of: 10 })
+  questions = [
+    Question { label: "1", out_of: 10 },
+    Question { label: "2", out_of: 5 },
+    Question { label: "3", out_of: 20 },
+  ]
   form = PaperForm {
     title: "Physics",
     questions,
@@ -36,6 +40,7 @@ fn is_allowed(user: Str, make_edit: fn(edit State), now: Moment = start) -> Bool
   before.exams.insert("closed", exam_of_three(is_final: true))
   answers: List<Answer> = [marked_by("asha"), :unmarked, :unmarked]
   before.scripts.insert(("e", "s"), Script { answers, draw: 0 })
+  before.texts.insert(("e", "s", 0), "F = ma")
   before.claims.insert("asha", claim_for(1))
 
   var after = copy before
@@ -46,8 +51,8 @@ fn is_allowed(user: Str, make_edit: fn(edit State), now: Moment = start) -> Bool
 }
 
 test "only the head teacher enters a script, and it has no marks" {
-  clean = Script { answers: [:unmarked], draw: 0 }
-  marked = Script { answers: [marked_by("asha")], draw: 0 }
+  clean = Script { answers: [:unmarked, :blank, :blank], draw: 0 }
+  marked = Script { answers: [marked_by("asha"), :blank, :blank], draw: 0 }
   expect is_allowed("head", state => state.scripts.insert(("e", "t"), clean))
   expect not is_allowed("asha", state => state.scripts.insert(("e", "t"), clean))
   expect not is_allowed("head", state => state.scripts.insert(("e", "t"), marked))
@@ -74,6 +79,35 @@ test "a mark is never changed or removed" {
     set_answer(edit state, 1, marked_by(user))
     set_answer(edit state, 0, :unmarked)
   })
+}
+
+test "a script fits its exam's paper" {
+  over = Answer.once(Marking { marker: "asha", mark: 5.5 })
+  expect not is_allowed("asha", state => set_answer(edit state, 1, over))
+
+  short = Script { answers: [:blank, :blank], draw: 0 }
+  expect not is_allowed("head", state => state.scripts.insert(("e", "t"), short))
+}
+
+test "a paper is never edited or removed" {
+  var edited = exam_of_three(is_final: false)
+  expect is_allowed("head", state => state.exams.insert("new", edited))
+  expect not is_allowed("asha", state => state.exams.insert("new", edited))
+
+  edited.paper.classes.push(Class { name: "Fast", from: 5 })
+  expect not is_allowed("head", state => state.exams.put("e", edited))
+  expect not is_allowed("head", state => state.exams.remove("e"))
+}
+
+test "what a student wrote is entered with their script, and isn't edited" {
+  expect is_allowed("head", state => {
+    state.scripts.insert(("e", "t"), Script { answers: [:unmarked, :blank, :blank], draw: 0 })
+    state.texts.insert(("e", "t", 0), "F = ma")
+  })
+
+  expect not is_allowed("head", state => state.texts.put(("e", "s", 0), "F = mv"))
+  expect not is_allowed("head", state => state.texts.remove(("e", "s", 0)))
+  expect not is_allowed("head", state => state.texts.insert(("closed", "t", 0), "F = ma"))
 }
 
 test "nothing changes in an exam that's final" {

@@ -138,6 +138,7 @@ pub fn record_mark(edit state: State, tx: Tx, id: Str, mark: Mark) {
     == (old state.claim_of(tx.user_id, tx.now) is some(held)
       and held.id == id
       and state.exams.row(held.exam) is some(sat)
+      and not sat.is_final
       and mark <= sat.paper.questions[held.question].out_of)
 
   // It's saved as it was given, and the script takes its new place in the queue.
@@ -150,10 +151,11 @@ pub fn record_mark(edit state: State, tx: Tx, id: Str, mark: Mark) {
   }
 
   Claim { exam, student, question, .. } = release(edit state, tx, id)
-  paper = state.exam(exam).paper
+  paper = state.open_exam(exam).paper
   error.check(mark <= paper.questions[question].out_of, "that's more than the question is worth")
 
   var script = state.scripts.get((exam, student)) else panic("a claimed script is kept")
+  if not script.fits(paper) { panic("a stored script fits its paper") }
   script.answers[question] = script.answers[question].with_marking(Marking {
     marker: tx.user_id,
     mark,

@@ -39,6 +39,8 @@ fn enter(head: Staff<Text>, request: Request, exam: Str, new: NewScript) -> Resp
 
     var answers = List.filled(paper.questions.size, Answer.blank)
     for label, text in new.answers {
+      invariant answers.size == paper.questions.size and answers.all(it => it is :blank | :unmarked)
+
       at = paper.position_of(label) else fail error.bad_request("the paper has no such question")
       if text.is_blank() { continue }
       answers[at] = :unmarked

@@ -30,7 +30,7 @@ pub data Script { answers: List<Answer>, draw: Int, distance: Marks? = none }
 
 pub fn Script.has_marks(self) -> Bool { @answers.any(it => not it.markings().is_empty()) }
 
-fn Script.fits(self, paper: Paper) -> Bool {
+pub fn Script.fits(self, paper: Paper) -> Bool {
   @answers.size == paper.questions.size
     and every at in 0..@answers.size { @answers[at].is_within(paper.questions[at].out_of) }
 }
@@ -210,49 +210,60 @@ pub State is saved_state.Stored {
         (key, was, _) => is_head or (was is not none and scripts.has(key)),
       )
       and texts.all_changes(before.texts, (_, _, _) => is_head)
-    tx.guard_rule("only the head teacher sets exams and enters scripts", set_by_head)
+    kept_set_by_head =
+      tx.keeps_rule("only the head teacher sets exams and enters scripts", set_by_head)
+    proved require kept_set_by_head
 
     held_by_marker = claims.all_changes(before.claims, (marker, _, held) => {
       held is none or (marker == tx.user_id and not is_head)
     })
 
-    tx.guard_rule("only a marker claims an answer, and only for themselves", held_by_marker)
+    kept_held_by_marker =
+      tx.keeps_rule("only a marker claims an answer, and only for themselves", held_by_marker)
+    proved require kept_held_by_marker
 
-    marks_kept = scripts.all_changes(before.scripts, (key, was, now) => match (was, now) {
+    marks_stay = scripts.all_changes(before.scripts, (key, was, now) => match (was, now) {
       (some(old_script), some(script)) => is_marked_by_holder(before, tx, key, old_script, script)
       (some(script), none) | (none, some(script)) => not script.has_marks()
       (none, none) => true
     })
 
-    tx.guard_rule("a mark is added by the answer's holder, and never changes", marks_kept)
+    kept_marks_stay =
+      tx.keeps_rule("a mark is added by the answer's holder, and never changes", marks_stay)
+    proved require kept_marks_stay
 
     marks_fit = scripts.all_changes(before.scripts, ((exam, _), _, now) => {
       script = now else return true
       exams.get(exam) is some(sat) and script.fits(sat.paper)
     })
 
-    tx.guard_rule(
+    kept_marks_fit = tx.keeps_rule(
       "a script has an answer for each question, and no mark above its worth",
       marks_fit,
     )
+    proved require kept_marks_fit
 
     paper_is_fixed =
       exams.all_changes(before.exams, (_, was, now) => was is none or was?.paper == now?.paper)
-    tx.guard_rule("a paper is never edited or removed", paper_is_fixed)
+    kept_paper_is_fixed = tx.keeps_rule("a paper is never edited or removed", paper_is_fixed)
+    proved require kept_paper_is_fixed
 
     // The rules on scripts then cover what the students wrote too.
     texts_follow_scripts = texts.all_changes(before.texts, ((exam, student, _), _, _) => {
       scripts.has((exam, student)) != before.scripts.has((exam, student))
     })
 
-    tx.guard_rule("an answer's text comes and goes only with its script", texts_follow_scripts)
+    kept_texts_follow_scripts =
+      tx.keeps_rule("an answer's text comes and goes only with its script", texts_follow_scripts)
+    proved require kept_texts_follow_scripts
 
     final_is_fixed = exams.all_old_rows(before.exams, exam => not exam.is_final)
       and scripts.all_changes(
         before.scripts,
         ((exam, _), _, _) => exams.get(exam)?.is_final == false,
       )
-    tx.guard_rule("nothing changes in an exam that's final", final_is_fixed)
+    kept_final_is_fixed = tx.keeps_rule("nothing changes in an exam that's final", final_is_fixed)
+    proved require kept_final_is_fixed
   }
 }
 

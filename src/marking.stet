@@ -1,11 +1,16 @@
-// The markers' routes.
+// The markers' routes. blindness.stet proves what their replies can depend on, so keep all that
+// reads the state out of the handlers, and in the functions that it calls.
+part blindness
+
 import error
 import json { Json }
 import server/http { Request, Response, SignedIn }
+import server/saved_state { Tx }
+import server/store
 import server/verbs { Verbs }
 import ./marks { Mark }
 import ./queue
-import ./state { Claim, State, database }
+import ./state { Claim, Script, ScriptIndexes, ScriptKey, State, database }
 
 pub fn add_routes(edit router: http.Router<Text>) {
   router.write("POST /exams/:exam/questions/:label/claims", claim_answer)
@@ -26,6 +31,22 @@ data ClaimView is Json {
 }
 
 fn view_of(state: State, held: Claim) -> ClaimView {
+  claim succeeds == (state.exams.row(held.exam) is not none)
+
+  // Of the student, it shows only what they wrote for this question.
+  claim if succeeds {
+    state.exams.row(held.exam) is some(sat)
+      and state.texts.row(held.answer()) is some(text)
+      and result == ClaimView {
+        id: held.id,
+        exam: held.exam,
+        question: sat.paper.questions[held.question].label,
+        out_of: sat.paper.questions[held.question].out_of,
+        answer: text,
+        until: held.until,
+      }
+  }
+
   question = state.exam(held.exam).paper.questions[held.question]
   ClaimView {
     id: held.id,
@@ -37,15 +58,30 @@ fn view_of(state: State, held: Claim) -> ClaimView {
   }
 }
 
+fn claim_and_view(
+  edit state: State,
+  edit tx: Tx,
+  exam: Str,
+  label: Str,
+  suggested: Text?,
+) -> ClaimView? {
+  held = try queue.claim_answer(edit state, edit tx, exam, label, suggested)
+  view_of(state, held)
+}
+
+fn current_view(state: State, marker: Str, now: Moment) -> ClaimView {
+  view_of(state, error.found(state.claim_of(marker, now)))
+}
+
 // The search for a second marking is a read, so that it doesn't hold up other markers' writes. If
 // someone takes what it found before this does, it searches again.
 fn claim_answer(caller: SignedIn<Text>, request: Request, exam: Str, label: Str) -> Response {
   var suggested: Text? = none
   loop {
-    claimed = database.change(caller, (state, tx) => {
-      held = try queue.claim_answer(edit state, edit tx, exam, label, suggested)
-      some(view_of(state, held))
-    })
+    claimed = database.change(
+      caller,
+      (state, tx) => claim_and_view(edit state, edit tx, exam, label, suggested),
+    )
 
     if claimed is some(view) { return http.json_of(200, view) }
 
@@ -58,7 +94,7 @@ fn claim_answer(caller: SignedIn<Text>, request: Request, exam: Str, label: Str)
 
 fn current(caller: SignedIn<Text>, request: Request) -> ClaimView {
   now = Clock.now()
-  database.read(request, state => view_of(state, error.found(state.claim_of(caller.id, now))))
+  database.read(request, state => current_view(state, caller.id, now))
 }
 
 data NewMark is Json { mark: Mark }

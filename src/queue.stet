@@ -48,6 +48,23 @@ pub fn claim_answer(
       }
   }
 
+  question = question_to_claim(state, tx, exam, label)
+  until = tx.now + claim_lasts
+  if state.claim_of(tx.user_id, tx.now) is some(held) {
+    renewed = Claim { ..held, until }
+    state.claims.put(tx.user_id, renewed)
+    return renewed
+  }
+
+  student = try next_student(state, tx, exam, question, suggested)
+  fresh = Claim { id: tx.new_id(), exam, student, question, until }
+  state.drop_claim_on(fresh.answer())  // Someone may have let their time run out.
+  state.claims.put(tx.user_id, fresh)
+  fresh
+}
+
+// Returns the question's position, or fails if the caller may not claim an answer to it now.
+fn question_to_claim(state: State, tx: Tx, exam: Str, label: Str) -> Size {
   if tx.role >= head_role {
     fail error.forbidden(
       "the head teacher sees every mark, and so can't mark",
@@ -56,29 +73,27 @@ pub fn claim_answer(
   }
 
   question = error.found(state.exam(exam).paper.position_of(label))
-  until = tx.now + claim_lasts
-  if state.claim_of(tx.user_id, tx.now) is some(held) {
-    if held.exam != exam or held.question != question {
-      fail error.conflict("mark or release the answer that you hold", code: "already_holding")
-    }
+  if state.claim_of(tx.user_id, tx.now) is some(held)
+      and (held.exam != exam or held.question != question) {
+    fail error.conflict("mark or release the answer that you hold", code: "already_holding")
+  }
 
-    renewed = Claim { ..held, until }
-    state.claims.put(tx.user_id, renewed)
-    return renewed
+  question
+}
+
+// Returns the student whose answer the caller gets. This is the only part of a claim that reads the
+// scripts.
+fn next_student(state: State, tx: Tx, exam: Str, question: Size, suggested: Text?) -> Text? {
+  claim if state.exams.row(exam) is not none { succeeds }
+  claim if succeeds and result is some(student) {
+    needs_mark(state, state.yardstick(exam), (exam, student, question), tx.user_id)
   }
 
   student = next_unmarked(state, exam, question, tx.now) else try suggested
-  if not may_hand_out(state, state.yardstick(exam), (exam, student, question), tx.user_id, tx.now) {
-    return none
-  }
-
-  fresh = Claim { id: tx.new_id(), exam, student, question, until }
-  state.drop_claim_on(fresh.answer())  // Someone may have let their time run out.
-  state.claims.put(tx.user_id, fresh)
-  fresh
+  key = (exam, student, question)
+  if may_hand_out(state, state.yardstick(exam), key, tx.user_id, tx.now) { student } else { none }
 }
 
-// Returns the student whose answer is next.
 fn next_unmarked(state: State, exam: Str, question: Size, now: Moment) -> Text? {
   for row in state.scripts.all_by(it => it.unmarked).under((exam, question)) {
     (_, student) = row.key()

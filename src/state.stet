@@ -186,6 +186,8 @@ pub fn State.text_of(self, key: AnswerKey) -> Text {
 
 // Returns none if the marker has no claim, or its time has run out.
 pub fn State.claim_of(self, marker: Str, now: Moment) -> Claim? {
+  claim if result is some(held) { @claims.row(marker) == held and now < held.until }
+
   held = try @claims.get(marker)
   if now < held.until { held } else { none }
 }

@@ -1,0 +1,114 @@
+// Proves that the marks reach a marker only through which answer they're handed, if any. Nothing
+// calls this code.
+//
+// Each function answers one request twice: on the stored data, and with any other scripts in place
+// of the stored ones. Marks, and who gave them, are kept nowhere else. `fails nothing` makes sure
+// that refusals are caught and compared too.
+part of marking
+
+pub type Scripts = store.Table<ScriptKey, Script, store.InMemory, ScriptIndexes>
+
+type Outcome<T> = replied(T) | refused(error.Error)
+
+fn outcome<T>(request: fn() -> T fails error.Error) -> Outcome<T> {
+  :replied(request() catch refusal { return :refused(refusal) })
+}
+
+fn with_scripts(state: State, scripts: Scripts) -> State {
+  var other = copy state
+  other.scripts = copy scripts
+  other
+}
+
+pub fn showing_a_claim_is_blind(
+  state: State,
+  scripts: Scripts,
+  marker: Str,
+  now: Moment,
+) -> ProofOnly<Bool> fails nothing {
+  claim result
+
+  other = with_scripts(state, scripts)
+  a = outcome(() => current_view(state, marker, now))
+  b = outcome(() => current_view(other, marker, now))
+  proof_only(identical(a, b))
+}
+
+pub fn marking_is_blind(
+  edit state: State,
+  scripts: Scripts,
+  tx: Tx,
+  id: Str,
+  mark: Mark,
+) -> ProofOnly<Bool> fails nothing {
+  claim result
+
+  var other = with_scripts(state, scripts)
+  a = outcome(() => queue.record_mark(edit state, tx, id, mark))
+
+  // allow(lost-edit): only the reply matters
+  b = outcome(() => queue.record_mark(edit other, tx, id, mark))
+  proof_only(identical(a, b))
+}
+
+pub fn releasing_is_blind(edit state: State, scripts: Scripts, tx: Tx, id: Str) -> ProofOnly<Bool>
+    fails nothing {
+  claim result
+
+  var other = with_scripts(state, scripts)
+  a = outcome(() => queue.release(edit state, tx, id))
+
+  // allow(lost-edit): only the reply matters
+  b = outcome(() => queue.release(edit other, tx, id))
+  proof_only(identical(a, b))
+}
+
+// The search's answer isn't sent, but its refusal is.
+pub fn searching_is_blind(
+  state: State,
+  scripts: Scripts,
+  exam: Str,
+  label: Str,
+  marker: Str,
+  now: Moment,
+) -> ProofOnly<Bool> fails nothing {
+  claim result
+
+  other = with_scripts(state, scripts)
+  a = outcome(() => {
+    _ = queue.next_second_marking(state, exam, label, marker, now)
+  })
+
+  b = outcome(() => {
+    _ = queue.next_second_marking(other, exam, label, marker, now)
+  })
+
+  proof_only(identical(a, b))
+}
+
+// The marks may decide whether there's an answer, and which. Its text is all that shows of that, so
+// nothing tells a second marking from a first, or one student from another.
+pub fn claiming_is_blind(
+  edit state: State,
+  scripts: Scripts,
+  edit tx: Tx,
+  exam: Str,
+  label: Str,
+  suggested: Text?,
+  other_suggested: Text?,
+) -> ProofOnly<Bool> fails nothing {
+  claim result
+
+  var other = with_scripts(state, scripts), other_tx = copy tx
+  a = outcome(() => claim_and_view(edit state, edit tx, exam, label, suggested))
+
+  // allow(lost-edit): only the reply matters
+  b = outcome(() => claim_and_view(edit other, edit other_tx, exam, label, other_suggested))
+  prove a is :replied(_) or identical(a, b)
+  match (a, b) {
+    (:replied(some(one)), :replied(some(two))) =>
+      proof_only(identical(ClaimView { ..one, answer: two.answer }, two))
+    (:replied(_), :replied(_)) => proof_only(true)
+    else => proof_only(identical(a, b))
+  }
+}

@@ -91,19 +91,20 @@ pub fn searching_is_blind(
 pub fn claiming_is_blind(
   edit state: State,
   scripts: Scripts,
-  edit tx: Tx,
+  tx: Tx,
   exam: Str,
   label: Str,
   suggested: Text?,
   other_suggested: Text?,
+  new_id: Str,
 ) -> ProofOnly<Bool> fails nothing {
   claim result
 
-  var other = with_scripts(state, scripts), other_tx = copy tx
-  a = outcome(() => claim_and_view(edit state, edit tx, exam, label, suggested))
+  var other = with_scripts(state, scripts)
+  a = outcome(() => claim_and_view(edit state, tx, exam, label, suggested, new_id))
 
   // allow(lost-edit): only the reply matters
-  b = outcome(() => claim_and_view(edit other, edit other_tx, exam, label, other_suggested))
+  b = outcome(() => claim_and_view(edit other, tx, exam, label, other_suggested, new_id))
   prove a is :replied(_) or identical(a, b)
   match (a, b) {
     (:replied(some(one)), :replied(some(two))) =>

@@ -1,68 +1,13 @@
-// Tests of the whole server: who may call what, what markers can learn, and what survives a
-// failure.
+// Tests of the whole server: who may call what, and what survives a failure.
 import tasks
 import server/access_test { Customer }
 import server/request_search
-import server/scenarios { TestClient, anonymous }
-import server/two_worlds
+import server/scenarios { TestClient }
 import ./center {
   claim_on, give, hand_in, hire, mark_paper, placement_of, set_exam, signed_in, with_server,
 }
 
 with scenarios
-
-// Asha gives an answer 5.5 in one world and 6.5 in the other, and then Bela claims it. Bela and a
-// stranger try every route, and the test fails if they're sent anything different.
-test "a second marker can't tell what the first mark was" {
-  set_time_limit(5m)
-  two_worlds.run(with_server, worlds => {
-    head = signed_in("head")
-    (exam, asha, bela) = (set_exam(head), hire(head, "asha"), hire(head, "bela"))
-    hand_in(head, exam, "K-101", ["F = ma", "V = IR"])
-    expect give(asha, claim_on(asha, exam, "2"), "6").status() == 204
-
-    held = claim_on(asha, exam, "1")
-    _ = worlds.secretly_either(
-      owner: head,
-      outsiders: [bela, anonymous()],
-      () => give(asha, held, "5.5"),
-      () => give(asha, held, "6.5"),
-    )
-    expect claim_on(bela, exam, "1").status() == 200
-  })
-}
-
-test "a marker can't tell whose answer they hold" {
-  set_time_limit(5m)
-  two_worlds.run(with_server, worlds => {
-    head = signed_in("head")
-    (exam, asha) = (set_exam(head), hire(head, "asha"))
-    _ = worlds.secretly_either(
-      owner: head,
-      outsiders: [asha, anonymous()],
-      () => head.post("{exam}/scripts", center.script_of("K-101", ["F = ma"])),
-      () => head.post("{exam}/scripts", center.script_of("K-202", ["F = ma"])),
-    )
-    expect claim_on(asha, exam, "1").status() == 200
-  })
-}
-
-test "answers aren't handed out in the order of the roll" {
-  with_server(() => {
-    head = signed_in("head")
-    (exam, asha) = (set_exam(head), hire(head, "asha"))
-    for n in 10..30 { hand_in(head, exam, "K-{n}", ["answer {n}"]) }
-
-    var seen = List<Text>()
-    for _ in 10..30 {
-      held = claim_on(asha, exam, "1")
-      seen.push(held.text_at("answer"))
-      expect give(asha, held, "5").status() == 204
-    }
-
-    expect Set.of(seen).size == 20 and not seen.is_sorted()
-  })
-}
 
 // Each marker is a customer, and the head teacher is their staff. This takes one exam through every
 // stage, so that the generated requests can reach them all.

@@ -2,6 +2,7 @@
 // reads the state out of the handlers, and in the functions that it calls.
 part blindness
 
+import codec
 import error
 import json { Json }
 import server/http { Request, Response, SignedIn }
@@ -60,12 +61,13 @@ fn view_of(state: State, held: Claim) -> ClaimView {
 
 fn claim_and_view(
   edit state: State,
-  edit tx: Tx,
+  tx: Tx,
   exam: Str,
   label: Str,
   suggested: Text?,
+  new_id: Str,
 ) -> ClaimView? {
-  held = try queue.claim_answer(edit state, edit tx, exam, label, suggested)
+  held = try queue.claim_answer(edit state, tx, exam, label, suggested, new_id)
   view_of(state, held)
 }
 
@@ -76,11 +78,13 @@ fn current_view(state: State, marker: Str, now: Moment) -> ClaimView {
 // The search for a second marking is a read, so that it doesn't hold up other markers' writes. If
 // someone takes what it found before this does, it searches again.
 fn claim_answer(caller: SignedIn<Text>, request: Request, exam: Str, label: Str) -> Response {
+  // This is drawn first, so that it's the same however many changes the claim takes.
+  new_id = codec.hex(Random.bytes(16))
   var suggested: Text? = none
   loop {
     claimed = database.change(
       caller,
-      (state, tx) => claim_and_view(edit state, edit tx, exam, label, suggested),
+      (state, tx) => claim_and_view(edit state, tx, exam, label, suggested, new_id),
     )
 
     if claimed is some(view) { return http.json_of(200, view) }

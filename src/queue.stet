@@ -30,10 +30,11 @@ spec fn needs_mark(state: State, yardstick: Yardstick, key: AnswerKey, marker: S
 // considers the student whom `next_second_marking` has `suggested`.
 pub fn claim_answer(
   edit state: State,
-  edit tx: Tx,
+  tx: Tx,
   exam: Str,
   label: Str,
   suggested: Text?,
+  new_id: Str,
 ) -> Claim? {
   // They get an answer to the question that they asked for. Unless they held it already, it needs
   // their mark.
@@ -57,7 +58,7 @@ pub fn claim_answer(
   }
 
   student = try next_student(state, tx, exam, question, suggested)
-  fresh = Claim { id: tx.new_id(), exam, student, question, until }
+  fresh = Claim { id: new_id, exam, student, question, until }
   state.drop_claim_on(fresh.answer())  // Someone may have let their time run out.
   state.claims.put(tx.user_id, fresh)
   fresh

@@ -1,0 +1,174 @@
+// What a marker can and can't learn, from the whole server's replies.
+import server/scenarios { Reply, TestClient, anonymous }
+import server/two_worlds
+import ./center { claim_on, give, hand_in, hire, set_exam, signed_in, with_server }
+import ./marks { Marks, half_mark }
+
+with scenarios
+
+// One question, out of 10.
+fn quiz(boundary: Int) -> Text {
+  `{"title":"Quiz","questions":[{"label":"1","out_of":10}],`
+    + `"classes":[{"name":"Steady","from":0},{"name":"Fast","from":`
+    + "{boundary}}]}"
+}
+
+// The margin is still 10, so a first mark of m has a range from m / 2 to m / 2 + 5. That crosses 6
+// for any m from 2 up, and it only reaches 10 if m is 10.
+test "being handed an answer tells a marker that its student is in doubt, whatever the mark" {
+  set_time_limit(120s)
+  (boundary, lowest_in_doubt) = each((6, 2), (10, 10))
+  with_server(() => {
+    head = signed_in("head")
+    (asha, bela) = (hire(head, "asha"), hire(head, "bela"))
+    for halves in 0..=20 {
+      exam = set_exam(head, quiz(boundary))
+      hand_in(head, exam, "K-101", ["F = ma"])
+      first = claim_on(asha, exam, "1")
+      expect give(asha, first, (half_mark * halves).text()).status() == 204
+
+      second = claim_on(bela, exam, "1")
+      if halves < 2 * lowest_in_doubt {
+        expect second.status() == 204
+      } else {
+        expect without_id_or_time(second) == without_id_or_time(first)
+        expect give(bela, second, "5").status() == 204
+      }
+    }
+  })
+}
+
+fn without_id_or_time(held: Reply) -> Text {
+  held.body.replace(held.text_at("id"), "").replace(held.text_at("until"), "")
+}
+
+// Goes through all that a marker can do with an answer to question 1.
+fn work_on(marker: TestClient, exam: Str) {
+  _ = marker.delete("/claims/{claim_on(marker, exam, "1").text_at("id")}")
+  held = claim_on(marker, exam, "1")
+  _ = marker.get("/claims/current")
+  _ = give(marker, held, "10.5")
+  expect give(marker, held, "2").status() == 204
+}
+
+// These are the ends of the two spans above. The mark that Bela gives equals one first mark, and is
+// far from the other.
+test "two first marks that are both in doubt, or both out of it, look the same to a marker" {
+  set_time_limit(5m)
+  (one, other, is_in_doubt) = each(("2", "10", true), ("0", "1.5", false))
+  two_worlds.run(with_server, worlds => {
+    head = signed_in("head")
+    (exam, asha, bela) = (set_exam(head, quiz(6)), hire(head, "asha"), hire(head, "bela"))
+    hand_in(head, exam, "K-101", ["F = ma"])
+    held = claim_on(asha, exam, "1")
+    _ = worlds.secretly_either(
+      owner: head,
+      outsiders: [bela, anonymous()],
+      () => give(asha, held, one),
+      () => give(asha, held, other),
+    )
+
+    if is_in_doubt { work_on(bela, exam) }
+    expect claim_on(bela, exam, "1").status() == 204
+    for outsider in [bela, anonymous()] { _ = outsider.delete("{exam}/scripts/K-101") }
+    expect head.post("{exam}/finalize", "").status() == 204
+  })
+}
+
+test "a second marking looks the same as a first" {
+  set_time_limit(5m)
+  two_worlds.run(with_server, worlds => {
+    head = signed_in("head")
+    (exam, asha, bela) = (set_exam(head, quiz(6)), hire(head, "asha"), hire(head, "bela"))
+    hand_in(head, exam, "K-101", ["F = ma"])
+    held = claim_on(asha, exam, "1")
+    _ = worlds.secretly_either(
+      owner: head,
+      outsiders: [bela, anonymous()],
+      () => give(asha, held, "6"),
+      () => asha.delete("/claims/{held.text_at("id")}"),
+    )
+
+    work_on(bela, exam)
+  })
+}
+
+// Asha gives an answer 5.5 in one world and 6.5 in the other, and then Bela claims it. Bela and a
+// stranger try every route, and the test fails if they're sent anything different.
+test "a second marker can't tell what the first mark was" {
+  set_time_limit(5m)
+  two_worlds.run(with_server, worlds => {
+    head = signed_in("head")
+    (exam, asha, bela) = (set_exam(head), hire(head, "asha"), hire(head, "bela"))
+    hand_in(head, exam, "K-101", ["F = ma", "V = IR"])
+    expect give(asha, claim_on(asha, exam, "2"), "6").status() == 204
+
+    held = claim_on(asha, exam, "1")
+    _ = worlds.secretly_either(
+      owner: head,
+      outsiders: [bela, anonymous()],
+      () => give(asha, held, "5.5"),
+      () => give(asha, held, "6.5"),
+    )
+    expect claim_on(bela, exam, "1").status() == 200
+  })
+}
+
+test "a marker can't tell whose answer they hold" {
+  set_time_limit(5m)
+  two_worlds.run(with_server, worlds => {
+    head = signed_in("head")
+    (exam, asha) = (set_exam(head), hire(head, "asha"))
+    _ = worlds.secretly_either(
+      owner: head,
+      outsiders: [asha, anonymous()],
+      () => head.post("{exam}/scripts", center.script_of("K-101", ["F = ma"])),
+      () => head.post("{exam}/scripts", center.script_of("K-202", ["F = ma"])),
+    )
+    expect claim_on(asha, exam, "1").status() == 200
+  })
+}
+
+test "answers aren't handed out in the order of the roll" {
+  with_server(() => {
+    head = signed_in("head")
+    (exam, asha) = (set_exam(head), hire(head, "asha"))
+    for n in 10..30 { hand_in(head, exam, "K-{n}", ["answer {n}"]) }
+
+    var seen = List<Text>()
+    for _ in 10..30 {
+      held = claim_on(asha, exam, "1")
+      seen.push(held.text_at("answer"))
+      expect give(asha, held, "5").status() == 204
+    }
+
+    expect Set.of(seen).size == 20 and not seen.is_sorted()
+  })
+}
+
+// Every student has the same marks, so only the draw can decide who is marked again first.
+test "who wrote which answer makes no difference to the order of first or second markings" {
+  set_time_limit(5m)
+  two_worlds.run(with_server, worlds => {
+    head = signed_in("head")
+    (exam, asha, bela) = (set_exam(head, quiz(6)), hire(head, "asha"), hire(head, "bela"))
+    _ = worlds.secretly_either(
+      owner: head,
+      outsiders: [asha, bela],
+      () => hand_in_all(head, exam, ["K-1", "K-2", "K-3", "K-4"]),
+      () => hand_in_all(head, exam, ["K-4", "K-3", "K-2", "K-1"]),
+    )
+
+    for marker in [asha, bela] {
+      for _ in 0..4 {
+        expect give(marker, claim_on(marker, exam, "1"), "6").status() == 204
+      }
+    }
+  })
+}
+
+// The nth student writes "answer n". Returns the list of placements.
+fn hand_in_all(head: TestClient, exam: Str, students: [Str]) -> Reply {
+  for n, student in students { hand_in(head, exam, student, ["answer {n}"]) }
+  head.get("{exam}/placements")
+}

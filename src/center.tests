@@ -20,6 +20,15 @@ pub fn hire(head: TestClient, name: Str) -> TestClient {
   signed_in(name)
 }
 
+pub fn id_of(head: TestClient, name: Str) -> Text {
+  listed = head.get("/markers")
+  for at in 0..listed.int_at("markers.size") {
+    if listed.text_at("markers.{at}.name") == name { return listed.text_at("markers.{at}.id") }
+  }
+
+  panic("there's a marker of that name")
+}
+
 // Best two of three questions, each out of 10. A total of 12 or more joins the fast class.
 pub const physics: Text = `{"title":"Physics","questions":[`
   + `{"label":"1","out_of":10},{"label":"2","out_of":10},{"label":"3","out_of":10}],`

@@ -39,6 +39,8 @@ fn set_up_marker(name: Str) -> Customer {
   }
 }
 
+// This reports that it can't try a leaver's ids. It only tries reads for that, and a marker has
+// none that takes an id of their own. accounts.tests tries them on every route.
 test "markers are kept from each other's claims, and from the head teacher's routes" {
   set_time_limit(5m)
   shared: List<access_test.Exception> = [

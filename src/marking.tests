@@ -86,10 +86,7 @@ test "an answer returns to the queue half an hour after it was last claimed" {
 test "dismissing a marker or withdrawing a script ends the claim" {
   with_one_script((head, asha, bela, exam) => {
     _ = claim_on(asha, exam, "1")
-    markers = json.parse(head.get("/markers").body).at("markers").items()
-    for marker in markers {
-      if marker.at("name").text() == "asha" { _ = head.delete("/markers/{marker.at("id").text()}") }
-    }
+    _ = head.delete("/markers/{center.id_of(head, "asha")}")
 
     held = claim_on(bela, exam, "1")
     expect head.delete("{exam}/scripts/K-101").status() == 204

@@ -1,0 +1,249 @@
+// Marks two exams side by side, and compares the server with a plain model. The proofs stop at the
+// functions that the handlers call, so this covers what's passed to those and what's sent back, and
+// the order of the queue. The model shares no code with the server.
+import random
+import server/scenarios { Reply, TestClient }
+import ./center { claim_on, give, hand_in, hire, set_exam, signed_in, with_server }
+
+with scenarios
+
+type Hundredths = Decimal(2)
+type Tenths = Decimal(1)
+
+// Marks are in hundredths here. A blank answer is none.
+data Given { marker: Int, mark: Int }
+type Sheet = List<List<Given>?>
+
+// `combinations` lists each set of questions that may count, and `starts` is the classes' totals.
+data Model {
+  path: Text,
+  worths: List<Int>,
+  combinations: List<List<Int>>,
+  starts: List<Int>,
+  sheets: List<Sheet> = [],
+}
+
+const names = ["asha", "bela", "chen"]
+
+// Question 3 and the better of 1 and 2.
+const biology: Text = `{"title":"Biology","questions":[`
+  + `{"label":"1","out_of":6},{"label":"2","out_of":8},{"label":"3","out_of":3}],`
+  + `"rule":{"questions":["3"],"groups":[{"best":1,"questions":["2","1"]}]},`
+  + `"classes":[{"name":"C2","from":7.5},{"name":"C0","from":0},{"name":"C1","from":5}]}`
+
+fn set_exams(head: TestClient) -> List<Model> {
+  chemistry = center.chemistry.replace("Steady", "C0").replace("Fast", "C1")
+  [
+    Model {
+      path: set_exam(head, biology),
+      worths: [600, 800, 300],
+      combinations: [[0, 2], [1, 2]],
+      starts: [0, 500, 750],
+    },
+    Model {
+      path: set_exam(head, chemistry),
+      worths: [1000, 450, 2000],
+      combinations: [[0, 1, 2]],
+      starts: [0, 1700],
+    },
+  ]
+}
+
+fn Model.margin(self, at: Int) -> Int {
+  var gaps = List<Int>()
+  for sheet in @sheets {
+    if sheet[at] is some([a, b]) { gaps.push((a.mark - b.mark).abs()) }
+  }
+
+  gaps.sorted().get((95 * (gaps.size + 1)).ceil_div(100) - 1) else @worths[at]
+}
+
+// The total if every missing second mark were a margin below (-1), equal to (0) or above (1) the
+// first. It's none until every answer has a mark.
+fn Model.total(self, sheet: Sheet, lean: Int) -> Int? {
+  var scores = List<Int>()
+  for at, answer in sheet {
+    scores.push(match answer {
+      none => 0
+      some([a]) => (a.mark + (a.mark + lean * @margin(at)).clamp(0, @worths[at])) / 2
+      some([a, b]) => (a.mark + b.mark) / 2
+      else => return none
+    })
+  }
+
+  @combinations.map(questions => questions.sum(at => scores[at])).max()
+}
+
+fn Model.class(self, sheet: Sheet, lean: Int) -> Int? {
+  total = try @total(sheet, lean)
+  @starts.count(from => from <= total) - 1
+}
+
+fn Model.status(self, sheet: Sheet) -> Text {
+  if @total(sheet, 0) is none { return "first_marking" }
+  if @class(sheet, -1) == @class(sheet, 1) { "settled" } else { "second_marking" }
+}
+
+fn Model.distance(self, sheet: Sheet) -> Int {
+  total = @total(sheet, 0) else panic("a student in doubt has a total")
+  @starts[1..].map(from => (from - total).abs()).min() else panic("there's a boundary")
+}
+
+fn shown(amount: Int?) -> Text { amount.map(it => Hundredths.units(it).text()) else "null" }
+
+// An answer's text is its student's number.
+fn Model.enter(edit self, head: TestClient, edit rng: random.Rng) {
+  student = @sheets.size.zero_pad(2)
+  attempts = List.filled_by(3, _ => rng.below(8) > 0)
+  hand_in(head, @path, student, attempts.map<Str>(it => if it { student } else { "" }))
+  @sheets.push(attempts.map<List<Given>?>(it => if it { some([]) } else { none }))
+}
+
+// The students whose answers the marker may be handed: any with no mark, or else the nearest to a
+// boundary of those whose second marking the head teacher is told is awaited.
+fn Model.next_up(self, head: TestClient, marker: Int, at: Int) -> List<Int> {
+  var unmarked = List<Int>(), in_doubt = List<Int>()
+  for student, sheet in @sheets {
+    if sheet[at] is some([]) { unmarked.push(student) }
+    if sheet[at] is some([first])
+        and first.marker != marker
+        and @status(sheet) == "second_marking" {
+      in_doubt.push(student)
+    }
+  }
+
+  if not unmarked.is_empty() { return unmarked }
+
+  var nearest = List<Int>()
+  for student in in_doubt.sorted_by(it => @distance(@sheets[it])) {
+    sheet = @sheets[student]
+    if nearest.first() is some(other) and @distance(@sheets[other]) < @distance(sheet) { break }
+    row = sheet[..at].count(it => it is not none)
+    script = head.get("{@path}/scripts/{student.zero_pad(2)}")
+    if script.json_at("answers.{row}.awaits_second_marking") == "true" { nearest.push(student) }
+  }
+
+  nearest
+}
+
+// Has a marker claim an answer and mark it. Returns false if there was none for them.
+fn Model.mark_one(
+  edit self,
+  head: TestClient,
+  markers: [TestClient],
+  marker: Int,
+  at: Int,
+  edit rng: random.Rng,
+) -> Bool {
+  allowed = @next_up(head, marker, at)
+  held = claim_on(markers[marker], @path, "{at + 1}")
+  expect held.status() == if allowed.is_empty() { 204 } else { 200 }
+  if allowed.is_empty() { return false }
+
+  student = held.text_at("answer").to_int() else panic("the answer is a number")
+  expect allowed.has(student)
+  worth = @worths[at]
+  edit given = @sheets[student][at] else panic("a blank answer isn't handed out")
+
+  // Markers disagree more on the later questions, and now and then by a lot.
+  spread = if rng.below(15) == 0 { 5 } else { at + 1 }
+  near = given.first()?.mark else (50 * rng.below(worth / 50 + 1))
+  mark = (near + 50 * (rng.below(2 * spread + 1) - spread)).clamp(0, worth)
+  expect give(markers[marker], held, shown(mark)).status() == 204
+  given.push(Given { marker, mark })
+  true
+}
+
+fn Model.check_placements(self, placements: Reply, is_final: Bool) {
+  expect placements.int_at("placements.size") == @sheets.size
+  for student, sheet in @sheets {
+    status = if is_final { "final" } else { @status(sheet) }
+    class = @class(sheet, 0).map(it => "\"C{it}\"") else "null"
+    (low, total, high) =
+      (shown(@total(sheet, -1)), shown(@total(sheet, 0)), shown(@total(sheet, 1)))
+    expect placements.json_at("placements.{student}")
+      == "\{\"student\":\"{student.zero_pad(2)}\",\"status\":\"{status}\",\"class\":{class},"
+        + "\"total\":{total},\"low\":{low},\"high\":{high}}"
+  }
+}
+
+fn Model.check_progress(self, progress: Reply) {
+  expect progress.int_at("settled") == @sheets.count(sheet => @status(sheet) == "settled")
+  for at in 0..3 {
+    expect progress.json_at("questions.{at}.margin") == shown(@margin(at))
+    expect progress.int_at("questions.{at}.awaiting_first")
+      == @sheets.count(it => it[at] is some([]))
+    expect progress.int_at("questions.{at}.marked_twice")
+      == @sheets.count(it => it[at] is some([_, _]))
+  }
+}
+
+fn Model.check_harshness(self, report: Reply) {
+  var withheld = [0; 3], available = [0; 3]
+  for sheet in @sheets {
+    for at, answer in sheet {
+      some([a, b]) = answer else continue
+      for (own, other) in [(a, b), (b, a)] {
+        withheld[own.marker] += other.mark - own.mark
+        available[own.marker] += @worths[at]
+      }
+    }
+  }
+
+  for row in 0..report.int_at("markers.size") {
+    marker = names.find(report.text_at("markers.{row}.name")) else panic("it's one of the three")
+    share = Tenths.from_ratio(100 * withheld[marker], available[marker], :half_even)
+    expect report.json_at("markers.{row}.harshness") == (share?.text() else "null")
+  }
+}
+
+// Compares every report, and finalizes the exam if the model says that it can be. Returns whether
+// it's final.
+fn Model.check_and_finalize(self, head: TestClient, was_final: Bool) -> Bool {
+  @check_placements(head.get("{@path}/placements"), was_final)
+  @check_progress(head.get("{@path}/progress"))
+  @check_harshness(head.get("{@path}/markers"))
+
+  is_ready = @sheets.all(sheet => @status(sheet) == "settled")
+  expect head.post("{@path}/finalize", "").status() == if is_ready { 204 } else { 409 }
+  is_ready
+}
+
+type Seed = Int where 0 <= it < 50  // Each takes about a second.
+
+test "two exams that are marked side by side agree with a plain model" (seed: Seed) {
+  set_time_limit(5m)
+  with_server(() => {
+    var rng = random.new(u64(seed))
+    head = signed_in("head")
+    markers = names.map(name => hire(head, name))
+    var exams = set_exams(head), are_final = [false, false]
+    for edit exam in exams {
+      for _ in 0..40 { exam.enter(head, edit rng) }
+    }
+
+    while are_final.has(false) {
+      var has_marked = false
+      for edit exam in exams {
+        for marker in 0..3 {
+          for at in 0..3 {
+            for _ in 0..=rng.below(6) {
+              if not exam.mark_one(head, markers, marker, at, edit rng) { break }
+              has_marked = true
+            }
+          }
+        }
+      }
+
+      for n, exam in exams { are_final[n] = exam.check_and_finalize(head, are_final[n]) }
+
+      // The queue never runs dry while someone is unsettled.
+      expect has_marked
+    }
+
+    for exam in exams { expect exam.check_and_finalize(head, was_final: true) }
+
+    // Otherwise the margins would only have been tried at their widest.
+    expect exams.any(exam => [0, 1, 2].any(at => exam.margin(at) < exam.worths[at]))
+  })
+}

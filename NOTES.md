@@ -3,6 +3,10 @@
 ## Open questions about the spec
 Each has an answer for now, which the owner may want to change.
 
+- **How much may the queue give away about a first mark?** Being handed a second marking shows that
+  the student is near a boundary, which on a one-question paper can fix the first mark exactly.
+  README.md says what can be learned. Hiding it would take second markings that aren't needed, so
+  there are none.
 - **How do two marks become one?** They're averaged, however far apart they are. There's no third
   marking.
 - **What is the range before any disagreement has been seen?** As wide as a second marker could make
@@ -18,10 +22,14 @@ Each has an answer for now, which the owner may want to change.
 1. My total is the best that the paper's choice rules allow, and no answer counts twice.
 2. My placement isn't final while my range crosses a boundary and an answer awaits second marking.
    Once it's final, it never changes.
-3. A second marker never sees the first mark, and is never the first marker.
+3. A second marker never sees the first mark, and is never the first marker. No reply to them depends
+   on it, except in which answer they're handed, if any, and in when the exam becomes final.
 4. A marker never learns whose answer they're marking.
 5. A second marking is only handed out if it could change a student's class.
 6. No two markers hold the same answer, and a mark that was accepted is never lost or changed.
+7. A mark is never above what its own question is worth, and a paper or a student's text is never
+   edited.
+8. Nothing that happens in one exam changes another's margins or placements.
 
 ## Other rules that a user would notice
 - Marks are whole or half, and a question is worth up to 200. Averages and totals aren't rounded.
@@ -34,7 +42,8 @@ Each has an answer for now, which the owner may want to change.
 - A marker holds one answer at a time, for 30 minutes. Claiming the same question again returns that
   answer and restarts the time. A late mark is refused with 404.
 - On each question, first markings come before second ones, and in random order. A claim doesn't say
-  which it is.
+  which it is. Every question's first markings go through the scripts in the same order, so a marker
+  may be able to tell that two answers are from one script.
 - A second marking that was already claimed is accepted even if it's no longer needed, unless the
   exam has been finalized.
 - The head teacher sees every mark, and so can't mark. An exam therefore needs two markers. The head

@@ -89,30 +89,73 @@ so a question that has run dry may have more work later.
 percentage of what those answers were worth. It's negative for a lenient marker. `compared` says how
 many answers it rests on.
 
+## What a marker can learn
+
+A marker is never sent a mark, a roll number or another marker's name. A second marking looks just
+like a first, and no refusal says anything of the marks. The marks reach a marker in three ways:
+
+- **Whether they're handed an answer.** A second marking is only handed out if its student is in
+  doubt. On one question out of 10 with a boundary at 6, while the margin is still 10, a claim gets
+  200 if the first mark was 2 or more, and 204 if it was less.
+- **The order of the answers.** Each second marking is for the nearest to a boundary of those that
+  the marker could be given.
+- **When the exam is finalized,** which shows that every student is settled, and ends their claim.
+
+So a marker who can guess that they're second may narrow the first mark down. On a short paper that
+can leave one value: with that boundary at 10, only a first mark of 10 is handed out. How long a
+reply takes may also show that it's a second marking, and nothing checks that.
+
 ## What's checked
 
-Proved:
-- A total is the best of all the combinations that the choice rule allows, and its class is the one
-  whose boundaries hold it.
-- A placement is never shown as final while its range crosses a boundary.
-- A second mark within the margin keeps an answer inside its estimate, and no scores inside their
-  estimates could move a settled student to another class.
+### Proved
+Totals and placements:
+- A placement's total is the best that the choice rule makes of the script's stored marks, and its
+  class is the one whose boundaries hold it.
+- No exam is set with a rule that could count an answer twice.
+- Its range runs from exactly the lowest to exactly the highest total that second marks could lead
+  to, if each were within its own question's margin and worth.
+- A student is shown as settled or final exactly when all of those totals are in one class, and so
+  never while their range crosses a boundary.
+- A margin is the 19-in-20 gap of a tally that counts only that exam's marks on that question. With
+  fewer than 19 pairs in the tally, it's what that question is worth.
+- The check before finalizing passes exactly when every student of the exam is settled.
+
+Marking:
 - A student who has all their first marks has a second marking ordered exactly when they aren't
-  settled, and each one that's ordered could change their class, with scores inside the estimates.
-- Adding a mark to an answer keeps the earlier one, and needs a different marker.
+  settled, and each one that's ordered could change their class.
+- A marker is only handed an answer that has no mark, or that has one from someone else and could
+  change its student's class. They may keep it after that stops being so.
+- They're shown that answer's text, and its own question's label and worth.
+- A mark for a claim that they hold, in an open exam, is taken exactly when it's within the question's
+  worth, and is saved as given. The script's distance to a boundary is then that of its best total.
+- Claiming, showing, marking and releasing give the same replies and refusals whatever marks are
+  stored. The only exception is whether a claim finds an answer, and which text it gets.
 - The routes for scripts and reports admit only staff, which here is the head teacher.
 
-Checked at every write, whichever route makes it: an answer has at most one holder, only that holder
-adds a mark, the head teacher never marks, no mark is changed or removed, and nothing in a final
-exam changes.
+For every route, and checked again at every write:
+- Only the head teacher sets exams and enters scripts, and only a marker claims an answer.
+- Only an answer's holder adds a mark, in their own name. No mark is changed or removed, and nobody
+  gives an answer both of its marks.
+- A script has an answer for each question, and no mark is above its question's worth.
+- A paper or a student's text is never edited, and no script or mark in a final exam changes.
 
-Only tested:
-- Reading a paper's rule, refusing one that could count an answer twice, and which answers are shown
-  as counted.
-- The margins, that an estimate is no wider than its margin calls for, and passing the stored marks
-  and margins to the proved functions.
-- That the queue hands out only what's ordered, and that finalizing waits for every student.
-- That a marker is sent the same replies whatever the first mark was, and whoever the student is.
+These proofs take the store's word for its tables and indexes, and say nothing of a request that
+panics. Apart from the last group, each is about a function that a handler calls, and not about the
+handler. The store also checks at every write that an answer has at most one holder.
+
+### Only tested
+- That handlers pass the right exam, script and caller to the proved functions, and send what those
+  return. src/model.tests marks two exams side by side, and compares the placements, margins, queue
+  and harshness with a plain model.
+- Reading a paper's rule, that a sound paper is accepted, and which answers are shown as counted.
+- That the tally leaves out no pair of marks, and so that other exams can't move one that's final.
+- That the queue hands out everything that's ordered, with first markings first, and then the
+  nearest to a boundary.
+- That a mark which arrives between the check and the finalizing stops it.
+- That the order of answers doesn't depend on who wrote them, and that no other route tells a marker
+  about a mark or a student. src/privacy.tests tries every first mark in the two examples above, and
+  compares every route's replies for a few pairs of marks and of students.
+- That a marker who has logged out or been dismissed is refused on every route that needs a login.
 - Harshness, markers who act at the same time, and that accepted marks survive a crash.
 
 A margin is a forecast, so a second mark can fall outside it. In test/exam.stet, 2,000 simulated

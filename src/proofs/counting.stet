@@ -15,10 +15,6 @@ spec fn are_apart(options: [Rule], n: Int) -> Bool {
 proof fn unnamed_is_uncounted(rule: Rule, way: Combination, question: Size) {
   require not rule.names(question)
   claim rule.times_counted(way, question) == 0
-
-  if rule is :group(group) {
-    none_counted(group.options, way, question, group.options.size)
-  }
 }
 
 proof fn none_counted(options: [Rule], way: Combination, question: Size, n: Int) {
@@ -44,11 +40,7 @@ proof fn once_per_option(options: [Rule], way: Combination, question: Size, n: I
 
   if n > 0 {
     once_per_option(options, way, question, n - 1)
-    prove options[n - 1].counts_each_once()
-    prove options[n - 1].times_counted(way.parts[n - 1], question) <= 1
-    if not options[n - 1].names(question) {
-      unnamed_is_uncounted(options[n - 1], way.parts[n - 1], question)
-    } else if are_apart(options, options.size) {
+    if options[n - 1].names(question) and are_apart(options, options.size) {
       none_counted(options, way, question, n - 1)
     }
   }

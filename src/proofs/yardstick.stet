@@ -64,8 +64,6 @@ proof fn decides(yardstick: Yardstick, answers: [Answer], estimates: [Estimate],
   require placement.could_change_class(yardstick.paper, estimates, at)
   claim yardstick.could_decide(answers, at)
 
-  same_outcomes(yardstick, answers, estimates)
-
   // An answer that isn't in doubt has the same score in both outcomes, and so they'd be the same.
   prove every a: Outcome {
     every b: Outcome {
@@ -76,8 +74,5 @@ proof fn decides(yardstick: Yardstick, answers: [Answer], estimates: [Estimate],
         a.total == b.total
       }
     }
-  } by {
-    choice.total_rises(yardstick.paper.rule, a.scores, b.scores, a.total, b.total)
-    choice.total_rises(yardstick.paper.rule, b.scores, a.scores, b.total, a.total)
   }
 }

@@ -109,6 +109,22 @@ test "if a mark that unsettles a student races with finalizing, only one of them
   })
 }
 
+// This scene is short, so it's tried in many more orders than the one above.
+test "if a late script races with finalizing, only one of them is saved" {
+  with_server(() => {
+    head = signed_in("head")
+    exam = set_exam(head)
+    statuses = simulate(
+      only: [],
+      () => tasks.all(
+        () => head.post("{exam}/finalize", "").status(),
+        () => head.post("{exam}/scripts", script_of("K-101", ["F = ma"])).status(),
+      ),
+    )
+    expect statuses == (204, 409) or statuses == (409, 201)
+  })
+}
+
 // All that the head teacher is told about an exam that has a student called "close".
 fn reports_on(head: TestClient, exam: Str) -> List<Text> {
   ["placements", "progress", "markers", "scripts/close"].map(

@@ -172,3 +172,23 @@ fn hand_in_all(head: TestClient, exam: Str, students: [Str]) -> Reply {
   for n, student in students { hand_in(head, exam, student, ["answer {n}"]) }
   head.get("{exam}/placements")
 }
+
+// Marks every answer to a question that the marker can get, and returns their texts in order.
+fn order_seen(marker: TestClient, exam: Str, label: Str) -> List<Text> {
+  var seen = List<Text>()
+  loop {
+    held = claim_on(marker, exam, label)
+    if held.status() == 204 { return seen }
+    seen.push(held.text_at("answer"))
+    expect give(marker, held, "5").status() == 204
+  }
+}
+
+test "two questions don't go through the scripts in the same order" {
+  with_server(() => {
+    head = signed_in("head")
+    (exam, asha) = (set_exam(head), hire(head, "asha"))
+    for n in 0..12 { hand_in(head, exam, "K-{n}", ["by {n}", "by {n}"]) }
+    expect order_seen(asha, exam, "1") != order_seen(asha, exam, "2")
+  })
+}

@@ -180,7 +180,7 @@ fn order_seen(marker: TestClient, exam: Str, label: Str) -> List<Text> {
     held = claim_on(marker, exam, label)
     if held.status() == 204 { return seen }
     seen.push(held.text_at("answer"))
-    expect give(marker, held, "5").status() == 204
+    expect give(marker, held, "6").status() == 204
   }
 }
 
@@ -190,5 +190,39 @@ test "two questions don't go through the scripts in the same order" {
     (exam, asha) = (set_exam(head), hire(head, "asha"))
     for n in 0..12 { hand_in(head, exam, "K-{n}", ["by {n}", "by {n}"]) }
     expect order_seen(asha, exam, "1") != order_seen(asha, exam, "2")
+  })
+}
+
+// How many neighbors in one order are neighbors in the other, either way round. Unrelated orders
+// share about two. An order that's a copy of another, even reversed or shifted, shares nearly all.
+fn shared_neighbors(one: [Text], other: [Text]) -> Int {
+  places = one.map(text => other.find(text) else panic("both orders have every script"))
+  List.filled_by(places.size - 1, at => (places[at] - places[at + 1]).abs()).count(gap => gap == 1)
+}
+
+// Every student is on the boundary, so their marks decide nothing about the order. There are too
+// few of them to narrow a margin, so every answer is marked twice.
+test "the order of one question's answers says nothing about the roll, or any other question's" {
+  with_server(() => {
+    head = signed_in("head")
+    markers = [hire(head, "asha"), hire(head, "bela")]
+    roll = List.filled_by(18, n => "K-{n.zero_pad(2)}")
+    var orders: List<(Text, List<Text>)> = [("the roll", roll)]
+    for exam in [set_exam(head), set_exam(head)] {
+      for student in roll { hand_in(head, exam, student, [student, student]) }
+      for marker in markers {
+        for label in ["1", "2"] {
+          orders.push(("{exam} {label}", order_seen(marker, exam, label)))
+        }
+      }
+    }
+
+    for (source, order) in orders {
+      expect order.sorted() == roll
+      for (other_source, other) in orders {
+        // Chance alone would fail this less than once in a million runs.
+        if source != other_source { expect shared_neighbors(order, other) < 13 }
+      }
+    }
   })
 }

@@ -41,9 +41,8 @@ Each has an answer for now, which the owner may want to change.
   corrected.
 - A marker holds one answer at a time, for 30 minutes. Claiming the same question again returns that
   answer and restarts the time. A late mark is refused with 404.
-- On each question, first markings come before second ones, and in random order. A claim doesn't say
-  which it is. Every question's first markings go through the scripts in the same order, so a marker
-  may be able to tell that two answers are from one script.
+- On each question, first markings come before second ones, and in a random order of that question's
+  own. A claim doesn't say which it is.
 - A second marking that was already claimed is accepted even if it's no longer needed, unless the
   exam has been finalized.
 - The head teacher sees every mark, and so can't mark. An exam therefore needs two markers. The head

@@ -152,9 +152,10 @@ handler. The store also checks at every write that an answer has at most one hol
 - That the queue hands out everything that's ordered, with first markings first, and then the
   nearest to a boundary.
 - That a mark which arrives between the check and the finalizing stops it.
-- That the order of answers doesn't depend on who wrote them, and that no other route tells a marker
-  about a mark or a student. src/privacy.tests tries every first mark in the two examples above, and
-  compares every route's replies for a few pairs of marks and of students.
+- That the order of answers doesn't depend on who wrote them, that each question draws its own, and
+  that no other route tells a marker about a mark or a student. src/privacy.tests tries every first
+  mark in the two examples above, and compares every route's replies for a few pairs of marks and of
+  students.
 - That a marker who has logged out or been dismissed is refused on every route that needs a login.
 - Harshness, markers who act at the same time, and that accepted marks survive a crash.
 

@@ -2,6 +2,7 @@
 part finality
 
 import error
+import random
 import server/saved_state { Tx }
 import server/store
 import ./answer { Answer }
@@ -23,10 +24,16 @@ pub fn Exam.new(take paper: Paper) -> Exam {
 }
 
 // What one student handed in, with an answer for each of the paper's questions, in its order.
-// Scripts are handed out in the order of `draw`, which is random, so that a marker can't work out
-// the student from the roll. Second markings go by `distance` first, which is from the total to the
-// nearest boundary, and is none until there's a total.
+// `draw` is random, and seeds its places in the queue. Second markings go by `distance` first,
+// which is from the total to the nearest boundary, and is none until there's a total.
 pub data Script { answers: List<Answer>, draw: Int, distance: Marks? = none }
+
+// Each question has a random order of its own, so that a marker can't work out the student from the
+// roll, or match up one student's answers.
+fn Script.place_in(self, question: Size) -> Int {
+  var rng = random.stream(@draw, question)
+  rng.below(1 << 62)
+}
 
 pub fn Script.has_marks(self) -> Bool { @answers.any(it => not it.markings().is_empty()) }
 
@@ -48,8 +55,8 @@ pub type ScriptKey = (Text, Text)       // exam and student
 pub type AnswerKey = (Text, Text, Int)  // exam, student and question
 
 pub data ScriptIndexes {
-  unmarked: store.Index<(Text, Int, Int)>,  // exam, question and draw
-  marked_once: store.Index<(Text, Int, Int, Int)>,  // exam, question, distance and draw
+  unmarked: store.Index<(Text, Int, Int)>,  // exam, question and place
+  marked_once: store.Index<(Text, Int, Int, Int)>,  // exam, question, distance and place
   gaps: store.Index<(Text, Int, Int)>,  // exam, question, and half marks between its two marks
 }
 
@@ -69,9 +76,9 @@ pub ScriptIndexes is store.Indexes<ScriptKey, Script> {
       }
 
       match each_answer {
-        :unmarked => @unmarked.add((exam, question, script.draw))
+        :unmarked => @unmarked.add((exam, question, script.place_in(question)))
         :once(_) => if script.distance is some(distance) {
-          @marked_once.add((exam, question, distance.units, script.draw))
+          @marked_once.add((exam, question, distance.units, script.place_in(question)))
         }
         :twice(first, second) => {
           gap = (first.mark - second.mark).abs().units / half_mark.units

@@ -190,3 +190,12 @@ test "markers who ask at once each get a second marking of their own" {
       == ["6", "6.5"]
   })
 }
+
+test "a marker who hands back an answer that they can't read gets a different one" {
+  with_one_script((head, asha, _, exam) => {
+    hand_in(head, exam, "K-102", ["F = mv"])
+    unreadable = claim_on(asha, exam, "1")
+    expect asha.delete("/claims/{unreadable.text_at("id")}").status() == 204
+    expect claim_on(asha, exam, "1").text_at("answer") != unreadable.text_at("answer")
+  })
+}

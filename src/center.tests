@@ -65,6 +65,10 @@ pub fn give(marker: TestClient, held: Reply, mark: Str) -> Reply {
   marker.post("/claims/{held.text_at("id")}/mark", "\{\"mark\":{mark}}")
 }
 
+pub fn hand_back(marker: TestClient, held: Reply) -> Reply {
+  marker.delete("/claims/{held.text_at("id")}")
+}
+
 // Marks every answer to a question that the marker can get, and returns how many there were. Each
 // answer's text is the mark that it deserves, and the marker gives `bias` more.
 pub fn mark_all(marker: TestClient, exam: Str, label: Str, bias: Marks = 0) -> Int {

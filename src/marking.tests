@@ -1,7 +1,7 @@
 import tasks
 import server/scenarios { TestClient, move_clock }
 import ./center {
-  claim_on, give, hand_in, hire, mark_all, mark_paper, placement_of, set_exam, signed_in,
+  claim_on, give, hand_back, hand_in, hire, mark_all, mark_paper, placement_of, set_exam, signed_in,
   with_server,
 }
 
@@ -195,7 +195,50 @@ test "a marker who hands back an answer that they can't read gets a different on
   with_one_script((head, asha, _, exam) => {
     hand_in(head, exam, "K-102", ["F = mv"])
     unreadable = claim_on(asha, exam, "1")
-    expect asha.delete("/claims/{unreadable.text_at("id")}").status() == 204
+    expect hand_back(asha, unreadable).status() == 204
     expect claim_on(asha, exam, "1").text_at("answer") != unreadable.text_at("answer")
+  })
+}
+
+// Each student's answer to question 1 awaits either its first mark or its second, and those that
+// await a second are at different distances from the boundary.
+data Waiting { has_first_mark: Bool, is_readable: Bool }
+
+test "answers that are handed back hold up no others, and are never dropped" (
+  waiting: [Waiting; 6],
+  takes_turns: Bool,
+) {
+  set_time_limit(120s)
+  with_server(() => {
+    head = signed_in("head")
+    exam = set_exam(head)
+    texts = List.filled_by(waiting.size, n => "{n + 3}")
+    var unreadable = List<Text>()
+    for n, text in texts {
+      if not waiting[n].is_readable { unreadable.push(text) }
+      if waiting[n].has_first_mark { hand_in(head, exam, "K-{n}", [text, "6"]) }
+    }
+
+    _ = mark_paper(hire(head, "asha"), exam)
+
+    // These have no total until question 2 is marked, so their first mark leads to no second.
+    for n, text in texts {
+      if not waiting[n].has_first_mark { hand_in(head, exam, "K-{n}", [text, "6"]) }
+    }
+
+    markers = [hire(head, "bela"), hire(head, "chen")]
+    var offered = List<Text>()
+    for turn in 0..texts.size + unreadable.size {
+      marker = markers[if takes_turns { turn % 2 } else { 0 }]
+      held = claim_on(marker, exam, "1")
+      text = held.text_at("answer")
+      offered.push(text)
+      done = if unreadable.has(text) { hand_back(marker, held) } else { give(marker, held, text) }
+      expect done.status() == 204
+    }
+
+    // Every answer is offered once before any comes round again.
+    expect offered[..texts.size].sorted() == texts
+    expect offered[texts.size..].sorted() == unreadable
   })
 }

@@ -43,6 +43,8 @@ Each has an answer for now, which the owner may want to change.
   answer and restarts the time. A late mark is refused with 404.
 - On each question, first markings come before second ones, and in a random order of that question's
   own. A claim doesn't say which it is.
+- An answer that's handed back goes behind all of its question's others, for every marker, until it
+  gets its next mark. One whose claim runs out keeps its place.
 - A second marking that was already claimed is accepted even if it's no longer needed, unless the
   exam has been finalized.
 - The head teacher sees every mark, and so can't mark. An exam therefore needs two markers. The head

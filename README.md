@@ -48,7 +48,7 @@ call $head $exam/markers      # Bela's harshness is 15.0, and Asha's is -15.0
 | | `GET /exams`, `GET /exams/:exam` | Lists exams, newest first, and shows a paper |
 | Marker | `POST /exams/:exam/questions/:label/claims` | Gives an answer to mark, or 204 if there's none now |
 | | `GET /claims/current` | Shows the answer that they hold |
-| | `POST /claims/:id/mark`, `DELETE /claims/:id` | Gives it a `mark`, or hands it back |
+| | `POST /claims/:id/mark`, `DELETE /claims/:id` | Gives it a `mark`, or hands it back to the end of the queue |
 | Head teacher | `POST /markers`, `GET /markers`, `DELETE /markers/:id` | Adds, lists and dismisses markers |
 | | `POST /exams` | Sets an exam |
 | | `POST /exams/:exam/scripts` | Enters one student's answers |
@@ -98,7 +98,7 @@ like a first, and no refusal says anything of the marks. The marks reach a marke
   doubt. On one question out of 10 with a boundary at 6, while the margin is still 10, a claim gets
   200 if the first mark was 2 or more, and 204 if it was less.
 - **The order of the answers.** Each second marking is for the nearest to a boundary of those that
-  the marker could be given.
+  the marker could be given, apart from any that were handed back.
 - **When the exam is finalized,** which shows that every student is settled, and ends their claim.
 
 So a marker who can guess that they're second may narrow the first mark down. On a short paper that
@@ -149,8 +149,8 @@ handler. The store also checks at every write that an answer has at most one hol
   and harshness with a plain model.
 - Reading a paper's rule, that a sound paper is accepted, and which answers are shown as counted.
 - That the tally leaves out no pair of marks, and so that other exams can't move one that's final.
-- That the queue hands out everything that's ordered, with first markings first, and then the
-  nearest to a boundary.
+- That the queue hands out everything that's ordered, with first markings first, then the
+  nearest to a boundary, and last those that were handed back.
 - That a mark which arrives between the check and the finalizing stops it.
 - That the order of answers doesn't depend on who wrote them, that each question draws its own, and
   that no other route tells a marker about a mark or a student. src/privacy.tests tries every first

@@ -51,15 +51,20 @@ pub fn marking_is_blind(
   proof_only(identical(a, b))
 }
 
-pub fn releasing_is_blind(edit state: State, scripts: Scripts, tx: Tx, id: Str) -> ProofOnly<Bool>
-    fails nothing {
+pub fn releasing_is_blind(
+  edit state: State,
+  scripts: Scripts,
+  tx: Tx,
+  id: Str,
+  turn: Str,
+) -> ProofOnly<Bool> fails nothing {
   claim result
 
   var other = with_scripts(state, scripts)
-  a = outcome(() => queue.release(edit state, tx, id))
+  a = outcome(() => queue.release(edit state, tx, id, turn))
 
   // allow(lost-edit): only the reply matters
-  b = outcome(() => queue.release(edit other, tx, id))
+  b = outcome(() => queue.release(edit other, tx, id, turn))
   proof_only(identical(a, b))
 }
 
@@ -75,13 +80,9 @@ pub fn searching_is_blind(
   claim result
 
   other = with_scripts(state, scripts)
-  a = outcome(() => {
-    _ = queue.next_second_marking(state, exam, label, marker, now)
-  })
+  a = outcome(() => { _ = queue.search(state, exam, label, marker, now) })
 
-  b = outcome(() => {
-    _ = queue.next_second_marking(other, exam, label, marker, now)
-  })
+  b = outcome(() => { _ = queue.search(other, exam, label, marker, now) })
 
   proof_only(identical(a, b))
 }

@@ -75,8 +75,8 @@ fn current_view(state: State, marker: Str, now: Moment) -> ClaimView {
   view_of(state, error.found(state.claim_of(marker, now)))
 }
 
-// The search for a second marking is a read, so that it doesn't hold up other markers' writes. If
-// someone takes what it found before this does, it searches again.
+// The search is a read, so that it doesn't hold up other markers' writes. If someone takes what it
+// found before this does, it searches again.
 fn claim_answer(caller: SignedIn<Text>, request: Request, exam: Str, label: Str) -> Response {
   // This is drawn first, so that it's the same however many changes the claim takes.
   new_id = codec.hex(Random.bytes(16))
@@ -90,8 +90,7 @@ fn claim_answer(caller: SignedIn<Text>, request: Request, exam: Str, label: Str)
     if claimed is some(view) { return http.json_of(200, view) }
 
     now = Clock.now()
-    suggested =
-      database.read(request, state => queue.next_second_marking(state, exam, label, caller.id, now))
+    suggested = database.read(request, state => queue.search(state, exam, label, caller.id, now))
     if suggested is none { return http.empty(204) }
   }
 }
@@ -112,7 +111,8 @@ fn give_mark(caller: SignedIn<Text>, request: Request, id: Str, new: NewMark) ->
 
 fn release(caller: SignedIn<Text>, request: Request, id: Str) -> Response {
   database.write(request, caller, (state, tx) => {
-    _ = queue.release(edit state, tx, id)
+    turn = tx.new_id()
+    queue.release(edit state, tx, id, turn)
     http.empty(204)
   })
 }

@@ -1,5 +1,5 @@
 import tasks
-import server/scenarios { TestClient, move_clock }
+import server/scenarios { TestClient, kill, move_clock, start }
 import ./center {
   claim_on, give, hand_back, hand_in, hire, mark_all, mark_paper, placement_of, set_exam, signed_in,
   with_server,
@@ -240,5 +240,49 @@ test "answers that are handed back hold up no others, and are never dropped" (
     // Every answer is offered once before any comes round again.
     expect offered[..texts.size].sorted() == texts
     expect offered[texts.size..].sorted() == unreadable
+  })
+}
+
+test "an answer that was handed back stays at the back after a restart, until it's marked" {
+  with_one_script((head, asha, bela, exam) => {
+    expect hand_back(asha, claim_on(asha, exam, "1")).status() == 204
+    kill()
+    start([])
+
+    hand_in(head, exam, "K-102", ["F = mv", "V = IR"])
+    for (text, mark) in [("F = mv", "7"), ("F = ma", "6")] {
+      held = claim_on(asha, exam, "1")
+      expect held.text_at("answer") == text and give(asha, held, mark).status() == 204
+    }
+
+    // Its second marking is the nearer to the boundary, and so comes first.
+    for _ in 0..2 {
+      expect give(asha, claim_on(asha, exam, "2"), "6").status() == 204
+    }
+
+    expect claim_on(bela, exam, "1").text_at("answer") == "F = ma"
+  })
+}
+
+test "a script that's withdrawn and entered again is no longer at the back" {
+  with_one_script((head, asha, _, exam) => {
+    hand_in(head, exam, "K-102", ["F = mv"])
+    _ = hand_back(asha, claim_on(asha, exam, "1"))
+    last = claim_on(asha, exam, "1")
+    _ = hand_back(asha, last)
+
+    student = if last.text_at("answer") == "F = ma" { "K-101" } else { "K-102" }
+    expect head.delete("{exam}/scripts/{student}").status() == 204
+    hand_in(head, exam, student, ["mended"])
+    expect claim_on(asha, exam, "1").text_at("answer") == "mended"
+  })
+}
+
+test "when two markers ask at once for an answer that was handed back, only one gets it" {
+  with_one_script((_, asha, bela, exam) => {
+    _ = hand_back(asha, claim_on(asha, exam, "1"))
+    markers = [asha, bela]
+    statuses = simulate(only: [], () => tasks.map(markers, it => claim_on(it, exam, "1").status()))
+    expect statuses.sorted() == [200, 204]
   })
 }

@@ -26,8 +26,8 @@ spec fn needs_mark(state: State, yardstick: Yardstick, key: AnswerKey, marker: S
 // Gives the caller an answer to this question, or returns none if there's none for them. If they
 // already hold one, they get that again with more time, so a retry is safe.
 //
-// First markings come first. Finding a second marking can take too long for a change, so this only
-// considers the student whom `next_second_marking` has `suggested`.
+// First markings come first, unless they've been handed back. Finding any other answer can take too
+// long for a change, so this only considers the student whom `search` has `suggested`.
 pub fn claim_answer(
   edit state: State,
   tx: Tx,
@@ -98,19 +98,28 @@ fn next_student(state: State, tx: Tx, exam: Str, question: Size, suggested: Text
 fn next_unmarked(state: State, exam: Str, question: Size, now: Moment) -> Text? {
   for row in state.scripts.all_by(it => it.unmarked).under((exam, question)) {
     (_, student) = row.key()
-    if not is_held(state, (exam, student, question), now) { return student }
+    key = (exam, student, question)
+    if not state.handed_back.has(key) and not is_held(state, key, now) { return student }
   }
 
   none
 }
 
 // Returns the student who is nearest to a boundary, of those whose answer this marker may mark
-// again.
-pub fn next_second_marking(state: State, exam: Str, label: Str, marker: Str, now: Moment) -> Text? {
+// again. Answers that were handed back come last, and take turns, so that one that nobody can mark
+// holds up no other.
+pub fn search(state: State, exam: Str, label: Str, marker: Str, now: Moment) -> Text? {
   yardstick = state.yardstick(exam)
   question = error.found(yardstick.paper.position_of(label))
   for row in state.scripts.all_by(it => it.marked_once).under((exam, question)) {
     (_, student) = row.key()
+    key = (exam, student, question)
+    if state.handed_back.has(key) { continue }
+    if may_hand_out(state, yardstick, key, marker, now) { return student }
+  }
+
+  for row in state.handed_back.all_by(it => it.turn).under((exam, question)) {
+    (_, student, _) = row.key()
     if may_hand_out(state, yardstick, (exam, student, question), marker, now) { return student }
   }
 
@@ -139,13 +148,19 @@ fn is_held(state: State, answer: AnswerKey, now: Moment) -> Bool {
 }
 
 // Ends the caller's claim, and returns it.
-pub fn release(edit state: State, tx: Tx, id: Str) -> Claim {
+fn end_claim(edit state: State, tx: Tx, id: Str) -> Claim {
   if state.claim_of(tx.user_id, tx.now) is some(held) and held.id == id {
     state.claims.remove(tx.user_id)
     return held
   }
 
   fail error.not_found("you don't hold that claim, or its time has run out")
+}
+
+// Ends the caller's claim, and sends its answer to the back of the queue.
+pub fn release(edit state: State, tx: Tx, id: Str, turn: Str) {
+  held = end_claim(edit state, tx, id)
+  state.handed_back.put(held.answer(), turn)
 }
 
 pub fn record_mark(edit state: State, tx: Tx, id: Str, mark: Mark) {
@@ -166,7 +181,7 @@ pub fn record_mark(edit state: State, tx: Tx, id: Str, mark: Mark) {
       and is_distance_of(sat.paper, script.answers, script.distance)
   }
 
-  Claim { exam, student, question, .. } = release(edit state, tx, id)
+  Claim { exam, student, question, .. } = end_claim(edit state, tx, id)
   paper = state.open_exam(exam).paper
   error.check(mark <= paper.questions[question].out_of, "that's more than the question is worth")
 
@@ -179,6 +194,7 @@ pub fn record_mark(edit state: State, tx: Tx, id: Str, mark: Mark) {
 
   script.distance = distance_of(paper, script.answers)
   state.scripts.put((exam, student), script)
+  state.handed_back.remove((exam, student, question))
 }
 
 // Whether this is how far the student's best total is from the nearest boundary.

@@ -65,6 +65,7 @@ fn withdraw(head: Staff<Text>, request: Request, exam: Str, student: Str) -> Res
     for question in 0..script.answers.size { state.drop_claim_on((exam, student, question)) }
     state.scripts.remove((exam, student))
     _ = state.texts.remove_range(:under((exam, student)))
+    _ = state.handed_back.remove_range(:under((exam, student)))
     http.empty(204)
   })
 }

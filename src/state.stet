@@ -97,12 +97,25 @@ pub ClaimIndexes is store.Indexes<Text, Claim> {
   fn add_keys(edit self, _marker: Text, held: Claim) { @answer.add_unique(held.answer()) }
 }
 
+pub data HandedBackIndexes { turn: store.Index<(Text, Int, Text)> }  // exam, question and turn
+
+pub HandedBackIndexes is store.Indexes<AnswerKey, Text> {
+  fn add_keys(edit self, key: AnswerKey, turn: Text) {
+    (exam, _, question) = key
+    @turn.add((exam, question, turn))
+  }
+}
+
 pub type State {
   pub exams: store.Table<Text, Exam> = store.Table(),
   pub scripts: store.Table<ScriptKey, Script, store.InMemory, ScriptIndexes> = store.Table(),
 
   // These are keyed by marker, since each holds one answer at a time.
   pub claims: store.Table<Text, Claim, store.InMemory, ClaimIndexes> = store.Table(),
+
+  // The answers that wait at the back of the queue, until their next mark. Each has a turn, which
+  // is an id that sorts after those of the answers that were handed back before it.
+  pub handed_back: store.Table<AnswerKey, Text, store.InMemory, HandedBackIndexes> = store.Table(),
 
   // What the students wrote is most of the data, and is only read when it's marked.
   pub texts: store.Table<AnswerKey, Text, store.OnDisk> = store.Table(),
@@ -210,7 +223,7 @@ pub State is saved_state.Stored {
 
   fn rules(before: State, after: State, edit tx: Tx) {
     // A new table won't compile until it's listed here.
-    State { exams, scripts, claims, texts, revisions: _ } = after
+    State { exams, scripts, claims, texts, handed_back: _, revisions: _ } = after
 
     is_head = tx.role >= head_role
     set_by_head = exams.all_changes(before.exams, (_, _, _) => is_head)

@@ -2,6 +2,7 @@
 // the best 25 count. It prints how long the slowest requests take. Run it as the scripts in test/
 // are run (see test/support/driver.stet), and allow half an hour.
 import exec
+import json { Json }
 import random
 import tasks
 import web
@@ -23,6 +24,8 @@ fn timed<E>(what: Str, work: fn() fails E) {
   _ = Stdout.flush()
 }
 
+data Progress is Json { settled: Int }
+
 fn time_reports(head: web.Client, exam: Str) {
   timed("  progress", () => { _ = head.get("/exams/{exam}/progress") })
   timed("  markers", () => { _ = head.get("/exams/{exam}/markers") })
@@ -33,7 +36,7 @@ fn main() {
   var server = driver.start()
   head = driver.log_in("head")
   markers = List.filled_by(questions, at => driver.hire(head, "marker{at}"))
-  exam = driver.set_exam(head, best: 25, of: questions, out_of: 10, starts: [0, 225])
+  exam = driver.set_exam(head, best: 25, of: questions, out_of: 10, starts: [0, 190])
   timed("entering scripts", () => {
     _ = tasks.map_index(students, 32, student => {
       driver.hand_in(
@@ -55,6 +58,7 @@ fn main() {
     insist(given.sum() == students * questions, "every answer has a first mark")
   })
 
+  insist(head.get_json<Progress>("/exams/{exam}/progress").settled == 0, "everyone is in doubt")
   time_reports(head, exam)
 
   timed("second marking", () => {

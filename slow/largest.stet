@@ -61,8 +61,11 @@ fn main() {
   insist(head.get_json<Progress>("/exams/{exam}/progress").settled == 0, "everyone is in doubt")
   time_reports(head, exam)
 
+  // These markers catch up with each other, and then compete for the same answers. However often
+  // one of them loses, no request may keep them waiting for long.
+  rivals = markers[..8].map(marker => web.Client { ..marker, timeout: 10s })
   timed("second marking", () => {
-    while driver.mark_round(markers[..4], exam, questions, judge) > 0 {}
+    while driver.mark_round(rivals, exam, questions, judge) > 0 {}
   })
 
   time_reports(head, exam)

@@ -72,6 +72,8 @@ pub fn releasing_is_blind(
 pub fn searching_is_blind(
   state: State,
   scripts: Scripts,
+  search: queue.Search,
+  other_search: queue.Search,
   exam: Str,
   label: Str,
   marker: Str,
@@ -80,9 +82,9 @@ pub fn searching_is_blind(
   claim result
 
   other = with_scripts(state, scripts)
-  a = outcome(() => { _ = queue.search(state, exam, label, marker, now) })
+  a = outcome(() => { _ = search.next(state, exam, label, marker, now) })
 
-  b = outcome(() => { _ = queue.search(other, exam, label, marker, now) })
+  b = outcome(() => { _ = other_search.next(other, exam, label, marker, now) })
 
   proof_only(identical(a, b))
 }

@@ -76,22 +76,22 @@ fn current_view(state: State, marker: Str, now: Moment) -> ClaimView {
 }
 
 // The search is a read, so that it doesn't hold up other markers' writes. If someone takes what it
-// found before this does, it searches again.
+// found before this does, the search carries on.
 fn claim_answer(caller: SignedIn<Text>, request: Request, exam: Str, label: Str) -> Response {
   // This is drawn first, so that it's the same however many changes the claim takes.
   new_id = codec.hex(Random.bytes(16))
-  var suggested: Text? = none
+  var search = queue.Search {}
   loop {
     claimed = database.change(
       caller,
-      (state, tx) => claim_and_view(edit state, tx, exam, label, suggested, new_id),
+      (state, tx) => claim_and_view(edit state, tx, exam, label, search.found, new_id),
     )
 
     if claimed is some(view) { return http.json_of(200, view) }
 
     now = Clock.now()
-    suggested = database.read(request, state => queue.search(state, exam, label, caller.id, now))
-    if suggested is none { return http.empty(204) }
+    search = database.read(request, state => search.next(state, exam, label, caller.id, now))
+    if search.found is none { return http.empty(204) }
   }
 }
 

@@ -27,7 +27,7 @@ spec fn needs_mark(state: State, yardstick: Yardstick, key: AnswerKey, marker: S
 // already hold one, they get that again with more time, so a retry is safe.
 //
 // First markings come first, unless they've been handed back. Finding any other answer can take too
-// long for a change, so this only considers the student whom `search` has `suggested`.
+// long for a change, so this only considers the student whom a `Search` has `suggested`.
 pub fn claim_answer(
   edit state: State,
   tx: Tx,
@@ -105,25 +105,34 @@ fn next_unmarked(state: State, exam: Str, question: Size, now: Moment) -> Text? 
   none
 }
 
-// Returns the student who is nearest to a boundary, of those whose answer this marker may mark
-// again. Answers that were handed back come last, and take turns, so that one that nobody can mark
-// holds up no other.
-pub fn search(state: State, exam: Str, label: Str, marker: Str, now: Moment) -> Text? {
+// How far one claim's search has come. If someone else takes what it `found`, it carries on without
+// looking at any script again, so that a marker can't keep losing to others who search beside them.
+pub data Search { found: Text? = none, tried: Set<Text> = Set() }
+
+// Finds the student who is nearest to a boundary, of those whose answer this marker may mark again.
+// Answers that were handed back come last, and take turns, so that one that nobody can mark holds
+// up no other.
+pub fn Search.next(self, state: State, exam: Str, label: Str, marker: Str, now: Moment) -> Search {
   yardstick = state.yardstick(exam)
   question = error.found(yardstick.paper.position_of(label))
+  var tried = copy @tried
   for row in state.scripts.all_by(it => it.marked_once).under((exam, question)) {
     (_, student) = row.key()
     key = (exam, student, question)
-    if state.handed_back.has(key) { continue }
-    if may_hand_out(state, yardstick, key, marker, now) { return student }
+    if tried.has(student) or state.handed_back.has(key) { continue }
+    tried.add(student)
+    if may_hand_out(state, yardstick, key, marker, now) { return Search { found: student, tried } }
   }
 
   for row in state.handed_back.all_by(it => it.turn).under((exam, question)) {
     (_, student, _) = row.key()
-    if may_hand_out(state, yardstick, (exam, student, question), marker, now) { return student }
+    key = (exam, student, question)
+    if tried.has(student) { continue }
+    tried.add(student)
+    if may_hand_out(state, yardstick, key, marker, now) { return Search { found: student, tried } }
   }
 
-  none
+  Search { found: none, tried }
 }
 
 fn may_hand_out(

@@ -6,6 +6,8 @@ import ./paper { PaperForm, Question }
 
 const start = Moment.epoch()
 
+pub fn empty_state() -> State { State {} }
+
 fn claim_for(question: Size) -> Claim {
   Claim { id: "c", exam: "e", student: "s", question, until: start + 30m }
 }

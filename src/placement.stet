@@ -162,3 +162,17 @@ pub fn second_markings(paper: Paper, estimates: [Estimate]) -> List<Size> {
 
   needed
 }
+
+// Whether `second_markings` has this question. A search asks that of thousands of students, so it
+// first tries a much quicker test: an answer isn't needed if confirming the more doubtful ones
+// would settle the student.
+pub fn is_ordered(paper: Paper, estimates: [Estimate], at: Size) -> Bool {
+  claim if result { could_change_class(paper, estimates, at) }
+
+  doubt = estimates[at].high - estimates[at].low
+  confirmed = estimates.map(it => {
+    if it.high - it.low > doubt { Estimate { ..it, low: it.score, high: it.score } } else { it }
+  })
+
+  not standing(paper, confirmed).is_settled and second_markings(paper, estimates).has(at)
+}

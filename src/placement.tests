@@ -80,6 +80,7 @@ test "second markings are ordered just where they could change the class" (seed:
   is_certain = Set.of(possible.map(scores => class_for(paper, scores))).size == 1
   expect standing(paper, estimates).is_settled == is_certain
   expect ordered.is_empty() == is_certain
+  for at in 0..5 { expect is_ordered(paper, estimates, at) == ordered.has(at) }
 
   var confirmed = copy estimates
   for at in ordered {

@@ -148,7 +148,7 @@ fn may_hand_out(
   script = state.scripts.get((exam, student)) else return false
   answer = script.answers[question]
   answer.is_open_to(marker)
-    and (answer is :unmarked or yardstick.second_markings(script.answers).has(question))
+    and (answer is :unmarked or yardstick.is_ordered(script.answers, question))
     and not is_held(state, key, now)
 }
 

@@ -125,3 +125,12 @@ pub fn Yardstick.second_markings(self, answers: [Answer]) -> List<Size> {
 
   ordered
 }
+
+pub fn Yardstick.is_ordered(self, answers: [Answer], at: Size) -> Bool {
+  claim if result { @could_decide(answers, at) }
+
+  estimates = @estimates(answers) else return false
+  if not placement.is_ordered(@paper, estimates, at) { return false }
+  proof decides(self, answers, estimates, at)
+  true
+}

@@ -3,10 +3,28 @@
 ## Open questions about the spec
 Each has an answer for now, which the owner may want to change.
 
+- **Should every marker be checked before an exam is final?** They aren't. A margin comes from
+  whoever has been compared so far, and applies to everyone. If the first 19 pairs agree it's 0, and
+  that question is never marked twice again. A harsh marker who joins then can put students in the
+  wrong class for good, and the only sign is `compared: 0`. The alternative is to mark some of each
+  marker's answers twice, which spends second markings on students who seem settled.
+- **Who mends a mistake?** Nobody can. A mark of 1 that was meant as 10 stands, and so does an
+  unreadable answer once its script has any mark. That answer stops the exam from being finalized
+  until someone gives it a mark. Finalizing can't be undone either, even if scripts are still to
+  come. The alternative is to let the head teacher void a mark or replace a text.
 - **How much may the queue give away about a first mark?** Being handed a second marking shows that
   the student is near a boundary, which on a one-question paper can fix the first mark exactly.
   README.md says what can be learned. Hiding it would take second markings that aren't needed, so
-  there are none.
+  there are none. Markers are also shown the boundaries with the paper, which they don't need.
+- **May a marker skip answers freely?** Yes, so that one that can't be marked holds up no other. But
+  a marker can then leaf through a question for an answer that they recognize, and the head teacher
+  isn't told. The alternative is a limit, or a report of who handed back what.
+- **May second markings link a student's answers?** They go nearest to a boundary first on every
+  question, so the same students tend to come up in the same order. A random order would hide that,
+  but wouldn't settle the closest cases first.
+- **What if a password is lost?** There's no reset. A marker needs a new account, which could be
+  handed their own first markings. A new HEAD_NAME adds a head teacher, and the old one can't be
+  removed.
 - **How do two marks become one?** They're averaged, however far apart they are. There's no third
   marking.
 - **What is the range before any disagreement has been seen?** As wide as a second marker could make

@@ -157,6 +157,7 @@ handler. The store also checks at every write that an answer has at most one hol
   mark in the two examples above, and compares every route's replies for a few pairs of marks and of
   students.
 - That a marker who has logged out or been dismissed is refused on every route that needs a login.
+- That an answer isn't taken from its holder before their time runs out.
 - Harshness, markers who act at the same time, and that accepted marks survive a crash.
 
 A margin is a forecast, so a second mark can fall outside it. In test/exam.stet, 2,000 simulated

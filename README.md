@@ -162,5 +162,7 @@ handler. The store also checks at every write that an answer has at most one hol
 
 A margin is a forecast, so a second mark can fall outside it. In test/exam.stet, 2,000 simulated
 students sit a best-four-of-six paper. About a quarter of the answers are marked twice, and marking
-them all twice would have moved about four students. slow/largest.stet marks the largest exam, whose
-slowest request takes about a second.
+them all twice would have moved about four students. slow/largest.stet marks the largest exam, with
+eight markers competing for its second markings. While every student is in doubt, its progress report
+takes about three seconds, and a claim may take as long. A rule with hundreds of groups takes about
+four times that.

@@ -32,11 +32,9 @@ fn time_reports(head: web.Client, exam: Str) {
   timed("  1,000 placements", () => { _ = head.get("/exams/{exam}/placements?limit=1000") })
 }
 
-fn main() {
-  var server = driver.start()
-  head = driver.log_in("head")
-  markers = List.filled_by(questions, at => driver.hire(head, "marker{at}"))
-  exam = driver.set_exam(head, best: 25, of: questions, out_of: 10, starts: [0, 190])
+// Sets an exam with one boundary, and gives every answer its first mark. Returns the exam's id.
+fn mark_once(head: web.Client, markers: [web.Client], boundary: Int) -> Text {
+  exam = driver.set_exam(head, best: 25, of: questions, out_of: 10, starts: [0, boundary])
   timed("entering scripts", () => {
     _ = tasks.map_index(students, 32, student => {
       driver.hand_in(
@@ -48,8 +46,7 @@ fn main() {
     })
   })
 
-  // Each marker keeps to one question, so nobody can give a second mark yet. Every student is then
-  // in doubt, which is when the reports have the most to work out.
+  // Each marker keeps to one question, so nobody can give a second mark yet.
   timed("first marking", () => {
     given = tasks.map_index(
       questions,
@@ -58,12 +55,29 @@ fn main() {
     insist(given.sum() == students * questions, "every answer has a first mark")
   })
 
-  insist(head.get_json<Progress>("/exams/{exam}/progress").settled == 0, "everyone is in doubt")
   time_reports(head, exam)
+  exam
+}
+
+fn main() {
+  var server = driver.start()
+  head = driver.log_in("head")
+  markers = List.filled_by(questions, at => driver.hire(head, "marker{at}"))
 
   // These markers catch up with each other, and then compete for the same answers. However often
   // one of them loses, no request may keep them waiting for long.
   rivals = markers[..8].map(marker => web.Client { ..marker, timeout: 10s })
+
+  // A boundary among the totals leaves the reports and the queue the most to work out. Marking all
+  // of this exam's questions again would take about an hour.
+  crowded = mark_once(head, markers, 190)
+  insist(head.get_json<Progress>("/exams/{crowded}/progress").settled == 0, "everyone is in doubt")
+  timed("second marking of ten questions", () => {
+    _ = driver.mark_round(rivals, crowded, 10, judge)
+  })
+
+  // Fewer students can reach this boundary, so this exam is marked to the end.
+  exam = mark_once(head, markers, 225)
   timed("second marking", () => {
     while driver.mark_round(rivals, exam, questions, judge) > 0 {}
   })

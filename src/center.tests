@@ -41,6 +41,13 @@ pub const chemistry: Text = `{"title":"Chemistry","questions":[`
   + `{"label":"1","out_of":10},{"label":"2","out_of":4.5},{"label":"3","out_of":20}],`
   + `"classes":[{"name":"Steady","from":0},{"name":"Fast","from":17}]}`
 
+// One question, out of 10.
+pub fn quiz(boundary: Int) -> Text {
+  `{"title":"Quiz","questions":[{"label":"1","out_of":10}],`
+    + `"classes":[{"name":"Steady","from":0},{"name":"Fast","from":`
+    + "{boundary}}]}"
+}
+
 // Returns the exam's path.
 pub fn set_exam(head: TestClient, paper: Str = physics) -> Text {
   "/exams/{head.post("/exams", paper).text_at("id")}"

@@ -1,17 +1,10 @@
 // What a marker can and can't learn, from the whole server's replies.
 import server/scenarios { Reply, TestClient, anonymous }
 import server/two_worlds
-import ./center { claim_on, give, hand_in, hire, set_exam, signed_in, with_server }
+import ./center { claim_on, give, hand_in, hire, quiz, set_exam, signed_in, with_server }
 import ./marks { Marks, half_mark }
 
 with scenarios
-
-// One question, out of 10.
-fn quiz(boundary: Int) -> Text {
-  `{"title":"Quiz","questions":[{"label":"1","out_of":10}],`
-    + `"classes":[{"name":"Steady","from":0},{"name":"Fast","from":`
-    + "{boundary}}]}"
-}
 
 // The margin is still 10, so a first mark of m has a range from m / 2 to m / 2 + 5. That crosses 6
 // for any m from 2 up, and it only reaches 10 if m is 10.

@@ -1,0 +1,65 @@
+import server/scenarios { TestClient }
+import ./center {
+  claim_on, give, hand_in, hire, mark_all, placement_of, quiz, set_exam, signed_in, with_server,
+}
+
+with scenarios
+
+// Enters this many answers that are worth 7, and has both markers give them that.
+fn agree_on(head: TestClient, exam: Str, count: Int, one: TestClient, other: TestClient) {
+  entered = head.get("{exam}/progress").int_at("students")
+  for n in entered..entered + count { hand_in(head, exam, "K-{n}", ["7"]) }
+  expect mark_all(one, exam, "1") == count and mark_all(other, exam, "1") == count
+}
+
+fn enter_and_mark(head: TestClient, exam: Str, student: Str, marker: TestClient, mark: Str) {
+  hand_in(head, exam, student, ["by {student}"])
+  held = claim_on(marker, exam, "1")
+  expect held.text_at("answer") == "by {student}" and give(marker, held, mark).status() == 204
+}
+
+fn question_margin(head: TestClient, exam: Str) -> Text {
+  head.get("{exam}/progress").json_at("questions.0.margin")
+}
+
+test "a mark from a marker whom nobody has checked is checked, however well others agree" {
+  with_server(() => {
+    head = signed_in("head")
+    (exam, asha, bela) = (set_exam(head, quiz(6)), hire(head, "asha"), hire(head, "bela"))
+    agree_on(head, exam, 19, asha, bela)
+    enter_and_mark(head, exam, "X", hire(head, "chand"), "5.5")
+    expect placement_of(head, exam, "X") == "second_marking Steady 5.50 in 2.75..7.75"
+    expect head.post("{exam}/finalize", "").status() == 409
+    expect question_margin(head, exam) == "0.00"
+
+    held = claim_on(asha, exam, "1")
+    expect held.text_at("answer") == "by X" and give(asha, held, "7").status() == 204
+    expect placement_of(head, exam, "X") == "settled Fast 6.25 in 6.25..6.25"
+    expect question_margin(head, exam) == "1.50"
+
+    // The question's margin is now larger than Bela's own.
+    enter_and_mark(head, exam, "Y", bela, "5.5")
+    enter_and_mark(head, exam, "Z", bela, "5")
+    expect placement_of(head, exam, "Y") == "second_marking Steady 5.50 in 4.75..6.25"
+    expect placement_of(head, exam, "Z") == "settled Steady 5.00 in 4.25..5.75"
+  })
+}
+
+test "a marker's own disagreement widens their ranges, and nobody else's" {
+  with_server(() => {
+    head = signed_in("head")
+    exam = set_exam(head, quiz(6))
+    (asha, bela, chand) = (hire(head, "asha"), hire(head, "bela"), hire(head, "chand"))
+    agree_on(head, exam, 19, asha, bela)
+    agree_on(head, exam, 18, chand, asha)
+    enter_and_mark(head, exam, "disputed", chand, "7")
+    expect give(asha, claim_on(asha, exam, "1"), "9").status() == 204
+    agree_on(head, exam, 1, hire(head, "dev"), bela)
+    expect question_margin(head, exam) == "0.00"
+
+    enter_and_mark(head, exam, "X", chand, "5.5")
+    enter_and_mark(head, exam, "Y", bela, "5.5")
+    expect placement_of(head, exam, "X") == "second_marking Steady 5.50 in 4.50..6.50"
+    expect placement_of(head, exam, "Y") == "settled Steady 5.50 in 5.50..5.50"
+  })
+}

@@ -1,7 +1,9 @@
+import random
 import server/scenarios { TestClient }
 import ./center {
   claim_on, give, hand_in, hire, mark_all, placement_of, quiz, set_exam, signed_in, with_server,
 }
+import ./marks { half_mark }
 
 with scenarios
 
@@ -61,5 +63,34 @@ test "a marker's own disagreement widens their ranges, and nobody else's" {
     enter_and_mark(head, exam, "Y", bela, "5.5")
     expect placement_of(head, exam, "X") == "second_marking Steady 5.50 in 4.50..6.50"
     expect placement_of(head, exam, "Y") == "settled Steady 5.50 in 5.50..5.50"
+  })
+}
+
+type Bias = Int where -6 <= it <= 6  // in half marks
+
+// This knows nothing of margins. Two markers give each answer what it's worth, and a third, who may
+// join before or after they're seen to agree, is always out by the same amount.
+test "whenever a biased marker joins, each student gets the class that two marks would give" (
+  bias: Bias,
+  joins_late: Bool,
+  seed: u8,
+) {
+  set_time_limit(5m)
+  with_server(() => {
+    var rng = random.new(seed)
+    head = signed_in("head")
+    (exam, asha, bela) = (set_exam(head, quiz(6)), hire(head, "asha"), hire(head, "bela"))
+    agree_on(head, exam, if joins_late { 19 } else { rng.below(19) }, asha, bela)
+
+    worths = List.filled_by(1 + rng.below(40), _ => half_mark * (6 + rng.below(9)))
+    for n, worth in worths { hand_in(head, exam, "late-{n}", [worth.text()]) }
+    expect mark_all(hire(head, "chand"), exam, "1", half_mark * bias) == worths.size
+    _ = mark_all(asha, exam, "1")
+    expect head.post("{exam}/finalize", "").status() == 204
+
+    for n, worth in worths {
+      class = if worth * 2 + half_mark * bias >= 12 { "Fast" } else { "Steady" }
+      expect head.get("{exam}/scripts/late-{n}").text_at("placement.class") == class
+    }
   })
 }

@@ -49,10 +49,14 @@ fn set_exams(head: TestClient) -> List<Model> {
   ]
 }
 
-fn Model.margin(self, at: Int) -> Int {
+// The question's margin, or a marker's own.
+fn Model.margin(self, at: Int, marker: Int? = none) -> Int {
   var gaps = List<Int>()
   for sheet in @sheets {
-    if sheet[at] is some([a, b]) { gaps.push((a.mark - b.mark).abs()) }
+    some([a, b]) = sheet[at] else continue
+    if marker is none or marker == a.marker or marker == b.marker {
+      gaps.push((a.mark - b.mark).abs())
+    }
   }
 
   gaps.sorted().get((95 * (gaps.size + 1)).ceil_div(100) - 1) else @worths[at]
@@ -65,7 +69,10 @@ fn Model.total(self, sheet: Sheet, lean: Int) -> Int? {
   for at, answer in sheet {
     scores.push(match answer {
       none => 0
-      some([a]) => (a.mark + (a.mark + lean * @margin(at)).clamp(0, @worths[at])) / 2
+      some([a]) => {
+        margin = max(@margin(at), @margin(at, a.marker))
+        (a.mark + (a.mark + lean * margin).clamp(0, @worths[at])) / 2
+      }
       some([a, b]) => (a.mark + b.mark) / 2
       else => return none
     })

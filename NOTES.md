@@ -32,6 +32,7 @@ None.
   displace one that is, and so change the class.
 - A student who is settled today may not be tomorrow, since ranges move as more disagreement is seen.
   So finalizing takes the whole exam. It can't be undone, even if scripts are still to come.
+- An exam that was finalized before markers had their own margins keeps the ranges that it had then.
 - A total exactly on a boundary joins the higher class. The lowest class starts from 0, and classes
   have no limit on seats.
 - An answer is text: a transcript, or a link to a scan. Whoever uploads it has to leave the

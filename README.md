@@ -75,9 +75,15 @@ from B.
 
 **Ranges.** Each question has a *margin*, which is the gap between two markers that 19 in 20 second
 marks are expected to stay within. It comes from that question's answers that have two marks, and
-until there are 19 of those it's the question's full value. Two marks are averaged, so an answer
-with one could still move by half the margin, and that span is its *estimate*. A student's range
-runs from their total with every answer at its lowest to their total with every one at its highest.
+until there are 19 of those it's the question's full value. Each marker also has their *own margin*
+on each question, which is worked out in the same way from just the pairs in which they gave either
+mark. An answer with one mark uses the larger of its question's margin and its marker's own. Two
+marks are averaged, so it could still move by half of that, and that span is its *estimate*. A
+student's range runs from their total with every answer at its lowest to their total with every one
+at its highest.
+
+A margin only measures disagreement. Markers who share a mistake seem to agree, so their margins
+narrow and the mistake stands.
 
 **Second markings.** A student's status is `first_marking` until every answer has a mark, and then
 `second_marking` while their range crosses a boundary. Just enough of their answers are queued to

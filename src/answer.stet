@@ -74,9 +74,12 @@ pub fn Answer.score(self) -> Marks? {
 // This is exact for whole and half marks.
 fn average(a: Marks, b: Marks) -> Marks { (a + b).div(2, :down) }
 
-// Whether the answer has two marks, which are this many half marks apart.
-pub spec fn Answer.has_gap(self, halves: Int) -> Bool {
-  self is :twice(first, second) and (first.mark.units - second.mark.units).abs() == 50 * halves
+// Whether the answer has two marks, which are this many half marks apart. With a marker, one of the
+// two has to be theirs.
+pub spec fn Answer.has_gap(self, marker: Str?, halves: Int) -> Bool {
+  self is :twice(first, second)
+    and (first.mark.units - second.mark.units).abs() == 50 * halves
+    and if marker is some(own) { own == first.marker or own == second.marker }
 }
 
 // An answer's score, and the lowest and highest that a second marking is expected to make it.

@@ -7,26 +7,25 @@ part of state
 // Only this module can make one, and an exam can't be finalized without it.
 pub type AllSettled { exam: Text, revision: Int }
 
-spec fn State.are_all_sure(self, exam: Str, yardstick: Yardstick) -> Bool {
+spec fn State.are_all_sure(self, exam: Str) -> Bool {
   every student: Text {
-    if @scripts.row((exam, student)) is some(script) { yardstick.has_sure_class(script.answers) }
+    if @scripts.row((exam, student)) is some(script) { is_sure(self, exam, script.answers) }
   }
 }
 
 // Fails with 409 if any student isn't settled.
 pub fn State.check_all_settled(self, exam: Str) -> AllSettled {
-  claim succeeds == (@exams.row(exam) is not none and @are_all_sure(exam, @yardstick(exam)))
+  claim succeeds == (@exams.row(exam) is not none and @are_all_sure(exam))
   claim if succeeds {
     result.exam == exam and result.revision == @revision_of(exam)
   }
 
-  yardstick = @yardstick(exam)
+  var margins = Margins(self, exam)
   for row in @scripts.all().under(exam) {
-    if not yardstick.is_settled(row.value().answers) {
-      spec student = row.key().1
-      prove @scripts.row((exam, student)) is some(script)
-        and not yardstick.has_sure_class(script.answers)
-      prove not @are_all_sure(exam, yardstick)
+    answers = row.value().answers
+    yardstick = margins.yardstick(answers)
+    proof sure_by(self, exam, answers, yardstick)
+    if not yardstick.is_settled(answers) {
       fail error.conflict("some students await a first or a second marking", code: "unsettled")
     }
   }
@@ -40,7 +39,8 @@ pub fn State.finalize(edit self, settled: AllSettled) {
     fail error.conflict("a mark or a script has just arrived, so try again", code: "unsettled")
   }
 
-  @exams.put(exam, Exam { ..@exam(exam), is_final: true })
+  sat = @exam(exam)
+  @exams.put(exam, Exam { ..sat, is_final: true, is_final_by_own_margins: sat.uses_own_margins() })
 
   // A marker may still hold a second marking that has turned out not to be needed.
   _ = @claims.remove_range_by(it => it.answer, :under(exam))

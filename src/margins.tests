@@ -66,6 +66,20 @@ test "a marker's own disagreement widens their ranges, and nobody else's" {
   })
 }
 
+test "a range that comes from a marker's own margin is the same once it's final" {
+  with_server(() => {
+    head = signed_in("head")
+    exam = set_exam(head, quiz(6))
+    agree_on(head, exam, 19, hire(head, "asha"), hire(head, "bela"))
+    enter_and_mark(head, exam, "X", hire(head, "chand"), "1")
+    expect placement_of(head, exam, "X") == "settled Steady 1.00 in 0.50..5.50"
+    for _ in 0..2 {
+      expect head.post("{exam}/finalize", "").status() == 204
+      expect placement_of(head, exam, "X") == "final Steady 1.00 in 0.50..5.50"
+    }
+  })
+}
+
 type Bias = Int where -6 <= it <= 6  // in half marks
 
 // This knows nothing of margins. Two markers give each answer what it's worth, and a third, who may

@@ -3,6 +3,7 @@ import error
 import server/saved_state { Tx }
 import ./answer { Answer, Marking }
 import ./classes
+import ./margins { Margins, is_yardstick }
 import ./marks { Mark, Marks }
 import ./paper { Paper }
 import ./placement { Outcome }
@@ -12,13 +13,15 @@ import ./yardstick { Yardstick, awaits_first_mark, is_total }
 const claim_lasts = 30m
 
 // Whether the answer has no mark, or has one from someone else and a second could decide the class.
-spec fn needs_mark(state: State, yardstick: Yardstick, key: AnswerKey, marker: Str) -> Bool {
+spec fn needs_mark(state: State, key: AnswerKey, marker: Str) -> Bool {
   (exam, student, question) = key
   script = state.scripts.row((exam, student)) else return false
   match script.answers.get(question) {
     some(:unmarked) => true
-    some(:once(first)) =>
-      first.marker != marker and yardstick.could_decide(script.answers, question)
+    some(:once(first)) => first.marker != marker and any yardstick: Yardstick {
+      is_yardstick(state, exam, script.answers, yardstick)
+        and yardstick.could_decide(script.answers, question)
+    }
     else => false
   }
 }
@@ -45,7 +48,7 @@ pub fn claim_answer(
       and if old state.claim_of(tx.user_id, tx.now) is some(held) {
         given.answer() == held.answer()
       } else {
-        needs_mark((old state), (old state).yardstick(exam), given.answer(), tx.user_id)
+        needs_mark((old state), given.answer(), tx.user_id)
       }
   }
 
@@ -87,12 +90,13 @@ fn question_to_claim(state: State, tx: Tx, exam: Str, label: Str) -> Size {
 fn next_student(state: State, tx: Tx, exam: Str, question: Size, suggested: Text?) -> Text? {
   claim if state.exams.row(exam) is not none { succeeds }
   claim if succeeds and result is some(student) {
-    needs_mark(state, state.yardstick(exam), (exam, student, question), tx.user_id)
+    needs_mark(state, (exam, student, question), tx.user_id)
   }
 
   student = next_unmarked(state, exam, question, tx.now) else try suggested
   key = (exam, student, question)
-  if may_hand_out(state, state.yardstick(exam), key, tx.user_id, tx.now) { student } else { none }
+  var margins = Margins(state, exam)
+  if may_hand_out(edit margins, key, tx.user_id, tx.now) { student } else { none }
 }
 
 fn next_unmarked(state: State, exam: Str, question: Size, now: Moment) -> Text? {
@@ -113,15 +117,15 @@ pub data Search { found: Text? = none, tried: Set<Text> = Set() }
 // Answers that were handed back come last, and take turns, so that one that nobody can mark holds
 // up no other.
 pub fn Search.next(self, state: State, exam: Str, label: Str, marker: Str, now: Moment) -> Search {
-  yardstick = state.yardstick(exam)
-  question = error.found(yardstick.paper.position_of(label))
+  var margins = Margins(state, exam)
+  question = error.found(margins.paper.position_of(label))
   var tried = copy @tried
   for row in state.scripts.all_by(it => it.marked_once).under((exam, question)) {
     (_, student) = row.key()
     key = (exam, student, question)
     if tried.has(student) or state.handed_back.has(key) { continue }
     tried.add(student)
-    if may_hand_out(state, yardstick, key, marker, now) { return Search { found: student, tried } }
+    if may_hand_out(edit margins, key, marker, now) { return Search { found: student, tried } }
   }
 
   for row in state.handed_back.all_by(it => it.turn).under((exam, question)) {
@@ -129,27 +133,23 @@ pub fn Search.next(self, state: State, exam: Str, label: Str, marker: Str, now: 
     key = (exam, student, question)
     if tried.has(student) { continue }
     tried.add(student)
-    if may_hand_out(state, yardstick, key, marker, now) { return Search { found: student, tried } }
+    if may_hand_out(edit margins, key, marker, now) { return Search { found: student, tried } }
   }
 
   Search { found: none, tried }
 }
 
-fn may_hand_out(
-  state: State,
-  yardstick: Yardstick,
-  key: AnswerKey,
-  marker: Str,
-  now: Moment,
-) -> Bool {
-  claim if result { needs_mark(state, yardstick, key, marker) }
+fn may_hand_out(edit margins: Margins, key: AnswerKey, marker: Str, now: Moment) -> Bool {
+  proved require key.0 == margins.exam
+  claim if result { needs_mark(margins.state, key, marker) }
 
   (exam, student, question) = key
-  script = state.scripts.get((exam, student)) else return false
+  script = margins.state.scripts.get((exam, student)) else return false
   answer = script.answers[question]
   answer.is_open_to(marker)
-    and (answer is :unmarked or yardstick.is_ordered(script.answers, question))
-    and not is_held(state, key, now)
+    and (answer is :unmarked
+      or margins.yardstick(script.answers).is_ordered(script.answers, question))
+    and not is_held(margins.state, key, now)
 }
 
 fn is_held(state: State, answer: AnswerKey, now: Moment) -> Bool {

@@ -6,6 +6,7 @@ import server/verbs { Verbs }
 import ./answer { Answer }
 import ./classes { class_of }
 import ./harshness { Percent, Record }
+import ./margins { Margins }
 import ./marks { Mark, Marks }
 import ./paging { PageWanted }
 import ./placement { Status }
@@ -80,11 +81,11 @@ data Placements is Json { placements: List<Placement>, next: Text? }
 
 fn list_placements(_: Staff<Text>, request: Request, exam: Str, wanted: PageWanted) -> Placements {
   database.read(request, state => {
-    yardstick = state.yardstick(exam)
+    var margins = Margins(state, exam)
     is_final = state.exam(exam).is_final
     rows = state.scripts.all().under(exam)
     page = rows.page(wanted.from, wanted.limit, ((_, student), script) => {
-      placement_of(yardstick, is_final, student, script)
+      placement_of(margins.yardstick(script.answers), is_final, student, script)
     })
 
     Placements { placements: page.items, next: page.next }
@@ -106,9 +107,10 @@ data MarkedScript is Json { placement: Placement, answers: List<MarkedAnswer> }
 // Shows how one student's placement came about.
 fn show_script(_: Staff<Text>, request: Request, exam: Str, student: Str) -> MarkedScript {
   database.read(request, state => {
-    yardstick = state.yardstick(exam)
+    var margins = Margins(state, exam)
     is_final = state.exam(exam).is_final
     script = error.found(state.scripts.get((exam, student)))
+    yardstick = margins.yardstick(script.answers)
     counted = yardstick.counted(script.answers)
     ordered = yardstick.second_markings(script.answers)
 
@@ -173,14 +175,18 @@ data Progress is Json { students: Int = 0, settled: Int = 0, questions: List<Que
 // Shows where markers are needed. An answer that someone holds still awaits its mark.
 fn show_progress(_: Staff<Text>, request: Request, exam: Str) -> Progress {
   database.read(request, state => {
-    yardstick = state.yardstick(exam)
-    questions = List.filled_by(yardstick.margins.size, at => QuestionProgress {
-      question: yardstick.paper.questions[at].label,
-      margin: yardstick.margins[at],
+    var margins = Margins(state, exam)
+    questions = List.filled_by(margins.of_questions.size, at => QuestionProgress {
+      question: margins.paper.questions[at].label,
+      margin: margins.of_questions[at],
     })
 
     var progress = Progress { questions }
-    for row in state.scripts.all().under(exam) { progress.add(yardstick, row.value().answers) }
+    for row in state.scripts.all().under(exam) {
+      answers = row.value().answers
+      progress.add(margins.yardstick(answers), answers)
+    }
+
     progress
   })
 }

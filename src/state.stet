@@ -6,7 +6,7 @@ import random
 import server/saved_state { Tx }
 import server/store
 import ./answer { Answer }
-import ./disagreement
+import ./margins { Margins, is_sure, sure_by }
 import ./marks { Marks, half_mark }
 import ./paper { Paper }
 import ./yardstick { Yardstick }
@@ -14,7 +14,12 @@ import ./yardstick { Yardstick }
 // The head teacher's role. Everyone else who can sign in is a marker.
 pub const head_role = 1
 
-pub type Exam { pub readonly paper: Paper, pub readonly is_final: Bool = false }
+pub type Exam {
+  pub readonly paper: Paper,
+  pub readonly is_final: Bool = false,
+  is_final_by_own_margins: Bool = false,
+}
+
 pub Exam is store.Row
 
 pub fn Exam.new(take paper: Paper) -> Exam {
@@ -22,6 +27,9 @@ pub fn Exam.new(take paper: Paper) -> Exam {
 
   Exam { paper }
 }
+
+// An exam that was finalized before markers had margins of their own keeps the ranges that it had.
+pub fn Exam.uses_own_margins(self) -> Bool { not @is_final or @is_final_by_own_margins }
 
 // What one student handed in, with an answer for each of the paper's questions, in its order.
 // `draw` is random, and seeds its places in the queue. Second markings go by `distance` first,
@@ -42,8 +50,8 @@ pub fn Script.fits(self, paper: Paper) -> Bool {
     and every at in 0..@answers.size { @answers[at].is_within(paper.questions[at].out_of) }
 }
 
-spec fn Script.has_gap(self, question: Int, halves: Int) -> Bool {
-  0 <= question < @answers.size and @answers[question].has_gap(halves)
+pub spec fn Script.has_gap(self, question: Int, marker: Str?, halves: Int) -> Bool {
+  0 <= question < @answers.size and @answers[question].has_gap(marker, halves)
 }
 
 // A marker's hold on one answer, which keeps other markers from getting it.
@@ -58,13 +66,21 @@ pub data ScriptIndexes {
   unmarked: store.Index<(Text, Int, Int)>,  // exam, question and place
   marked_once: store.Index<(Text, Int, Int, Int)>,  // exam, question, distance and place
   gaps: store.Index<(Text, Int, Int)>,  // exam, question, and half marks between its two marks
+  own_gaps: store.Index<(Text, Int, Text, Int)>,  // the same, with each of its markers
 }
 
 pub ScriptIndexes is store.Indexes<ScriptKey, Script> {
   fn add_keys(edit self, key: ScriptKey, script: Script) {
     claim every sought: (Text, Int, Int) {
       @gaps.has(sought)
-        == ((old @gaps).has(sought) or (sought.0 == key.0 and script.has_gap(sought.1, sought.2)))
+        == ((old @gaps).has(sought)
+          or (sought.0 == key.0 and script.has_gap(sought.1, none, sought.2)))
+    }
+
+    claim every sought: (Text, Int, Text, Int) {
+      @own_gaps.has(sought)
+        == ((old @own_gaps).has(sought)
+          or (sought.0 == key.0 and script.has_gap(sought.1, sought.2, sought.3)))
     }
 
     (exam, _) = key
@@ -72,7 +88,17 @@ pub ScriptIndexes is store.Indexes<ScriptKey, Script> {
       invariant every sought: (Text, Int, Int) {
         @gaps.has(sought)
           == ((old @gaps).has(sought)
-            or (sought.0 == exam and sought.1 < question and script.has_gap(sought.1, sought.2)))
+            or (sought.0 == exam
+              and sought.1 < question
+              and script.has_gap(sought.1, none, sought.2)))
+      }
+
+      invariant every sought: (Text, Int, Text, Int) {
+        @own_gaps.has(sought)
+          == ((old @own_gaps).has(sought)
+            or (sought.0 == exam
+              and sought.1 < question
+              and script.has_gap(sought.1, sought.2, sought.3)))
       }
 
       match each_answer {
@@ -83,6 +109,8 @@ pub ScriptIndexes is store.Indexes<ScriptKey, Script> {
         :twice(first, second) => {
           gap = (first.mark - second.mark).abs().units / half_mark.units
           @gaps.add((exam, question, gap))
+          @own_gaps.add((exam, question, first.marker, gap))
+          @own_gaps.add((exam, question, second.marker, gap))
         }
         :blank => {}
       }
@@ -139,65 +167,6 @@ pub fn State.open_exam(self, id: Str) -> Exam {
   }
 
   exam
-}
-
-// Fails with 404 if there's no such exam.
-pub fn State.yardstick(self, exam: Str) -> Yardstick {
-  claim succeeds == (@exams.row(exam) is not none)
-  claim if succeeds {
-    @exams.row(exam) is some(sat)
-      and identical(result.paper, sat.paper)
-      and result.margins.size == sat.paper.questions.size
-      and every at in 0..result.margins.size {
-        disagreement.is_margin(
-          @gap_tally(exam, at),
-          sat.paper.questions[at].out_of,
-          result.margins[at],
-        )
-      }
-  }
-
-  paper = @exam(exam).paper
-  margins = List.filled_by(paper.questions.size, at => {
-    disagreement.margin(@gap_tally(exam, at), paper.questions[at].out_of)
-  })
-
-  Yardstick { paper, margins }
-}
-
-// This exam's scripts that have two marks on this question that are so far apart.
-spec fn State.pairs_apart(
-  self,
-  exam: Str,
-  question: Int,
-  halves: Int,
-) -> SpecMap<ScriptKey, Script> {
-  @scripts.contents().filter((key, script) => key.0 == exam and script.has_gap(question, halves))
-}
-
-// How many of a question's answers have two marks that are 0, 1, 2 and more half marks apart.
-fn State.gap_tally(self, exam: Str, question: Size) -> List<Size> {
-  claim every halves in 0..result.size {
-    result[halves] == min(@pairs_apart(exam, question, halves).size(), 1 << 50)
-  }
-
-  var tally = List<Size>(), left = @scripts.all_by(it => it.gaps).under((exam, question)).count()
-  while left > 0 {
-    invariant every halves in 0..tally.size {
-      tally[halves] == min(@pairs_apart(exam, question, halves).size(), 1 << 50)
-    }
-
-    count = @scripts.count_by(it => it.gaps, (exam, question, tally.size))
-    spec rows = @scripts.rows_with(it => it.gaps, (exam, question, tally.size))
-    spec pairs = @pairs_apart(exam, question, tally.size)
-    prove every key: ScriptKey { rows.has(key) == pairs.has(key) }
-    prove rows == pairs
-    prove count == min(pairs.size(), 1 << 50)
-    tally.push(count)
-    left -= count
-  }
-
-  tally
 }
 
 pub fn State.text_of(self, key: AnswerKey) -> Text {
@@ -269,6 +238,13 @@ pub State is saved_state.Stored {
       exams.all_changes(before.exams, (_, was, now) => was is none or was?.paper == now?.paper)
     kept_paper_is_fixed = tx.keeps_rule("a paper is never edited or removed", paper_is_fixed)
     proved require kept_paper_is_fixed
+
+    ranges_stay = exams.all_changes(before.exams, (_, was, now) => {
+      now?.uses_own_margins() == (was?.uses_own_margins() else true)
+    })
+
+    kept_ranges_stay = tx.keeps_rule("an exam keeps the kind of margins that it has", ranges_stay)
+    proved require kept_ranges_stay
 
     // The rules on scripts then cover what the students wrote too.
     texts_follow_scripts = texts.all_changes(before.texts, ((exam, student, _), _, _) => {

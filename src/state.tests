@@ -3,6 +3,7 @@
 import ./answer { Marking }
 import ./classes { Class }
 import ./paper { PaperForm, Question }
+import ./placement { Standing }
 
 const start = Moment.epoch()
 
@@ -117,6 +118,61 @@ test "nothing changes in an exam that's final" {
   open = exam_of_three(is_final: false)
   expect not is_allowed("head", state => state.scripts.insert(("closed", "t"), script))
   expect not is_allowed("head", state => state.exams.put("closed", open))
+}
+
+test "finalizing doesn't drop the markers' own margins" {
+  closed = exam_of_three(is_final: true)
+  expect not is_allowed("head", state => state.exams.put("e", closed))
+  expect is_allowed("head", state => state.exams.put("e", Exam {
+    ..closed,
+    is_final_by_own_margins: true,
+  }))
+}
+
+// As it was saved before markers had margins of their own. Two markers agreed on 19 answers, and a
+// third gave 5.5 to 100 more.
+fn add_old_exam(edit state: State, id: Str, is_final: Bool) {
+  form = PaperForm {
+    title: "Quiz",
+    questions: [Question { label: "1", out_of: 10 }],
+    rule: none,
+    classes: [Class { name: "Steady", from: 0 }, Class { name: "Fast", from: 6 }],
+  }
+
+  state.exams.insert(id, Exam { paper: form.to_paper(), is_final })
+  agreed = Answer.twice(Marking { marker: "asha", mark: 7 }, Marking { marker: "bela", mark: 7 })
+  unchecked = Answer.once(Marking { marker: "chand", mark: 5.5 })
+  for n in 0..19 {
+    state.scripts.insert((id, "A-{n}"), Script { answers: [agreed], draw: 0 })
+  }
+
+  for n in 0..100 {
+    state.scripts.insert((id, "K-{n}"), Script { answers: [unchecked], draw: 0 })
+  }
+}
+
+fn count_standing(state: State, exam: Str, expected: Standing) -> Int {
+  var margins = Margins(state, exam), count = 0
+  for script in state.scripts.all().under(exam).values() {
+    if margins.yardstick(script.answers).standing(script.answers) == expected { count += 1 }
+  }
+
+  count
+}
+
+test "an exam that was final before markers had their own margins keeps its ranges" {
+  var state = State {}
+  add_old_exam(edit state, "final", is_final: true)
+  add_old_exam(edit state, "open", is_final: false)
+  as_published = Standing { low: 5.5, total: 5.5, high: 5.5, class: 0, is_settled: true }
+  in_doubt = Standing { low: 2.75, total: 5.5, high: 7.75, class: 0, is_settled: false }
+  expect count_standing(state, "final", as_published) == 100
+  expect count_standing(state, "open", in_doubt) == 100
+  expect state.check_all_settled("open") fails error.Error { status: 409, .. }
+
+  // Finalizing it again changes nothing.
+  state.finalize(state.check_all_settled("final"))
+  expect count_standing(state, "final", as_published) == 100
 }
 
 test "an exam can't be finalized if a script was edited after its students were checked" {

@@ -1,5 +1,5 @@
-// What an exam's scripts are measured by at one moment. Nothing that's worked out from it is saved,
-// so no range or order can be out of date.
+// What a script is measured by at one moment. Nothing that's worked out from it is saved, so no
+// range or order can be out of date.
 part proofs/yardstick
 
 import ./answer { Answer, Estimate }
@@ -9,8 +9,8 @@ import ./marks { Mark, Marks }
 import ./paper { Paper }
 import ./placement { Outcome, Standing }
 
-// `margins` has one for each question, from the disagreement that has been seen on it so far.
-pub data Yardstick { paper: Paper, margins: List<Mark> }
+// `margins` has one for each of the script's answers, from the disagreement that has been seen.
+pub data Yardstick { paper: Frozen<Paper>, margins: List<Mark> }
 
 // The terms below say what's true of a script from its stored marks alone. They don't use the
 // estimates, so a claim that's put in these terms covers the code that works those out.
@@ -27,7 +27,7 @@ pub spec fn is_total(paper: Paper, answers: [Answer], total: Marks) -> Bool {
   }
 }
 
-// Whether second marks could lead to this outcome, if each were within its own question's margin.
+// Whether second marks could lead to this outcome, if each were within its own answer's margin.
 pub spec fn Yardstick.foresees(self, answers: [Answer], outcome: Outcome) -> Bool {
   answers.size <= min(@paper.questions.size, @margins.size)
     and outcome.scores.size == answers.size

@@ -8,8 +8,15 @@ import ./marks { Mark, Marks }
 pub type Percent = Decimal(1)
 
 // Of the answers that a marker has `marked`, someone else marked `compared`. Those were worth
-// `available` in all, and this marker gave them `withheld` less than the others did.
-pub data Record { marked: Int = 0, compared: Int = 0, available: Marks = 0, withheld: Marks = 0 }
+// `available` in all, and this marker gave them `withheld` less than the others did. `questions`
+// are those on which they've given a mark.
+pub data Record {
+  questions: Set<Size> = Set(),
+  marked: Int = 0,
+  compared: Int = 0,
+  available: Marks = 0,
+  withheld: Marks = 0,
+}
 
 // The share of the available marks that were withheld. It's negative for a lenient marker, and none
 // if there's nothing to compare.
@@ -20,8 +27,13 @@ pub fn Record.harshness(self) -> Percent? {
 }
 
 // Adds an answer to the records of its markers.
-pub fn add_answer(edit records: Map<Text, Record>, answer: Answer, out_of: Mark) {
-  for marking in answer.markings() { records.get_or_insert(marking.marker, Record {}).marked += 1 }
+pub fn add_answer(edit records: Map<Text, Record>, answer: Answer, question: Size, out_of: Mark) {
+  for marking in answer.markings() {
+    edit record = records.get_or_insert(marking.marker, Record {})
+    record.marked += 1
+    record.questions.add(question)
+  }
+
   if answer is :twice(first, second) {
     compare(edit records, first, second, out_of)
     compare(edit records, second, first, out_of)

@@ -24,6 +24,15 @@ fn question_margin(head: TestClient, exam: Str) -> Text {
   head.get("{exam}/progress").json_at("questions.0.margin")
 }
 
+fn own_margins(head: TestClient, exam: Str, name: Str) -> Text {
+  report = head.get("{exam}/markers")
+  for at in 0..report.int_at("markers.size") {
+    if report.text_at("markers.{at}.name") == name { return report.json_at("markers.{at}.margins") }
+  }
+
+  panic("that marker has given a mark")
+}
+
 test "a mark from a marker whom nobody has checked is checked, however well others agree" {
   with_server(() => {
     head = signed_in("head")
@@ -33,11 +42,15 @@ test "a mark from a marker whom nobody has checked is checked, however well othe
     expect placement_of(head, exam, "X") == "second_marking Steady 5.50 in 2.75..7.75"
     expect head.post("{exam}/finalize", "").status() == 409
     expect question_margin(head, exam) == "0.00"
+    expect own_margins(head, exam, "chand") == `{"1":10.00}`
+    expect own_margins(head, exam, "asha") == `{"1":0.00}`
 
     held = claim_on(asha, exam, "1")
     expect held.text_at("answer") == "by X" and give(asha, held, "7").status() == 204
     expect placement_of(head, exam, "X") == "settled Fast 6.25 in 6.25..6.25"
     expect question_margin(head, exam) == "1.50"
+    expect ["asha", "bela", "chand"].map(name => own_margins(head, exam, name))
+      == [`{"1":1.50}`, `{"1":0.00}`, `{"1":10.00}`]
 
     // The question's margin is now larger than Bela's own.
     enter_and_mark(head, exam, "Y", bela, "5.5")
@@ -58,6 +71,8 @@ test "a marker's own disagreement widens their ranges, and nobody else's" {
     expect give(asha, claim_on(asha, exam, "1"), "9").status() == 204
     agree_on(head, exam, 1, hire(head, "dev"), bela)
     expect question_margin(head, exam) == "0.00"
+    expect own_margins(head, exam, "chand") == `{"1":2.00}`
+    expect own_margins(head, exam, "bela") == `{"1":0.00}`
 
     enter_and_mark(head, exam, "X", chand, "5.5")
     enter_and_mark(head, exam, "Y", bela, "5.5")
@@ -77,6 +92,16 @@ test "a range that comes from a marker's own margin is the same once it's final"
       expect head.post("{exam}/finalize", "").status() == 204
       expect placement_of(head, exam, "X") == "final Steady 1.00 in 0.50..5.50"
     }
+  })
+}
+
+test "a marker is shown with a margin for just the questions that they've marked" {
+  with_server(() => {
+    head = signed_in("head")
+    (exam, asha) = (set_exam(head, center.chemistry), hire(head, "asha"))
+    hand_in(head, exam, "K-101", ["2", "3", "12"])
+    expect mark_all(asha, exam, "3") == 1 and mark_all(asha, exam, "2") == 1
+    expect own_margins(head, exam, "asha") == `{"2":4.50,"3":20.00}`
   })
 }
 

@@ -185,7 +185,7 @@ fn Model.check_progress(self, progress: Reply) {
   }
 }
 
-fn Model.check_harshness(self, report: Reply) {
+fn Model.check_markers(self, report: Reply) {
   var withheld = [0; 3], available = [0; 3]
   for sheet in @sheets {
     for at, answer in sheet {
@@ -201,6 +201,12 @@ fn Model.check_harshness(self, report: Reply) {
     marker = names.find(report.text_at("markers.{row}.name")) else panic("it's one of the three")
     share = Tenths.from_ratio(100 * withheld[marker], available[marker], :half_even)
     expect report.json_at("markers.{row}.harshness") == (share?.text() else "null")
+
+    marked = [0, 1, 2].filter(
+      at => @sheets.any(sheet => sheet[at] is some(given) and given.any(it => it.marker == marker))
+    )
+    margins = marked.map(at => "\"{at + 1}\":{shown(@margin(at, marker))}").join(",")
+    expect report.json_at("markers.{row}.margins") == "\{{margins}}"
   }
 }
 
@@ -209,7 +215,7 @@ fn Model.check_harshness(self, report: Reply) {
 fn Model.check_and_finalize(self, head: TestClient, was_final: Bool) -> Bool {
   @check_placements(head.get("{@path}/placements"), was_final)
   @check_progress(head.get("{@path}/progress"))
-  @check_harshness(head.get("{@path}/markers"))
+  @check_markers(head.get("{@path}/markers"))
 
   is_ready = @sheets.all(sheet => @status(sheet) == "settled")
   expect head.post("{@path}/finalize", "").status() == if is_ready { 204 } else { 409 }

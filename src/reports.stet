@@ -130,7 +130,16 @@ fn show_script(_: Staff<Text>, request: Request, exam: Str, student: Str) -> Mar
   })
 }
 
-data Tendency { marker: Text, name: Text, marked: Int, compared: Int, harshness: Percent? }
+// `margins` has their own margin on each question that they've marked, by its label.
+data Tendency {
+  marker: Text,
+  name: Text,
+  marked: Int,
+  compared: Int,
+  harshness: Percent?,
+  margins: Map<Text, Mark>,
+}
+
 Tendency is Json { writes_null = true }
 
 data Tendencies is Json { markers: List<Tendency> }
@@ -138,28 +147,38 @@ data Tendencies is Json { markers: List<Tendency> }
 // The harshest come first, and those who can't be compared yet come last.
 fn list_tendencies(_: Staff<Text>, request: Request, exam: Str) -> Tendencies {
   records = database.read(request, state => {
-    questions = state.exam(exam).paper.questions
-    var found = Map<Text, Record>()
+    var margins = Margins(state, exam), found = Map<Text, Record>()
     for row in state.scripts.all().under(exam) {
       for at, answer in row.value().answers {
-        harshness.add_answer(edit found, answer, questions[at].out_of)
+        harshness.add_answer(edit found, answer, at, margins.paper.questions[at].out_of)
       }
     }
 
-    found
+    found.map((marker, record) => (copy marker, record, own_margins(edit margins, marker, record)))
   })
 
   accounts = database.members()
-  var markers = records.map((marker, record) => Tendency {
+  var markers = records.map(((marker, record, margins)) => Tendency {
     marker,
     name: accounts.get(marker)?.name else panic("a marker's account is never removed"),
     marked: record.marked,
     compared: record.compared,
     harshness: record.harshness(),
+    margins,
   })
 
   markers.sort_by(it => (it.harshness is none, -(it.harshness?.units else 0), it.name[..]))
   Tendencies { markers }
+}
+
+fn own_margins(edit margins: Margins, marker: Str, record: Record) -> Map<Text, Mark> {
+  var by_label = Map<Text, Mark>()
+  for at in record.questions.keys().sorted() {
+    margin = margins.of_marker(at, marker)
+    by_label[margins.paper.questions[at].label] = margin
+  }
+
+  by_label
 }
 
 data QuestionProgress {

@@ -48,6 +48,13 @@ pub fn quiz(boundary: Int) -> Text {
     + "{boundary}}]}"
 }
 
+// Two questions, each out of 10, of which this many count. A total of 6 or more joins the fast class.
+pub fn best_of_two(best: Int) -> Text {
+  `{"title":"Quiz","questions":[{"label":"1","out_of":10},{"label":"2","out_of":10}],`
+    + `"classes":[{"name":"Steady","from":0},{"name":"Fast","from":6}],`
+    + `"rule":{"questions":["1","2"],"best":` + "{best}}}"
+}
+
 // Returns the exam's path.
 pub fn set_exam(head: TestClient, paper: Str = physics) -> Text {
   "/exams/{head.post("/exams", paper).text_at("id")}"
@@ -74,6 +81,18 @@ pub fn give(marker: TestClient, held: Reply, mark: Str) -> Reply {
 
 pub fn hand_back(marker: TestClient, held: Reply) -> Reply {
   marker.delete("/claims/{held.text_at("id")}")
+}
+
+pub fn rule_on(
+  head: TestClient,
+  exam: Str,
+  student: Str,
+  label: Str,
+  mark: Str,
+  reason: Str = "checked",
+) -> Reply {
+  body = "\{\"question\":\"{label}\",\"mark\":{mark},\"reason\":{json.quote(reason)}}"
+  head.post("{exam}/scripts/{student}/rulings", body)
 }
 
 // Marks every answer to a question that the marker can get, and returns how many there were. Each

@@ -3,7 +3,7 @@
 // the order of the queue. The model shares no code with the server.
 import random
 import server/scenarios { Reply, TestClient }
-import ./center { claim_on, give, hand_in, hire, set_exam, signed_in, with_server }
+import ./center { claim_on, give, hand_in, hire, rule_on, set_exam, signed_in, with_server }
 
 with scenarios
 
@@ -12,7 +12,8 @@ type Tenths = Decimal(1)
 
 // Marks are in hundredths here. A blank answer is none.
 data Given { marker: Int, mark: Int }
-type Sheet = List<List<Given>?>
+data Written { given: List<Given> = [], rulings: List<Int> = [] }
+type Sheet = List<Written?>
 
 // `combinations` lists each set of questions that may count, and `starts` is the classes' totals.
 data Model {
@@ -53,7 +54,7 @@ fn set_exams(head: TestClient) -> List<Model> {
 fn Model.margin(self, at: Int, marker: Int? = none) -> Int {
   var gaps = List<Int>()
   for sheet in @sheets {
-    some([a, b]) = sheet[at] else continue
+    some(Written { given: [a, b], .. }) = sheet[at] else continue
     if marker is none or marker == a.marker or marker == b.marker {
       gaps.push((a.mark - b.mark).abs())
     }
@@ -67,13 +68,13 @@ fn Model.margin(self, at: Int, marker: Int? = none) -> Int {
 fn Model.total(self, sheet: Sheet, lean: Int) -> Int? {
   var scores = List<Int>()
   for at, answer in sheet {
-    scores.push(match answer {
-      none => 0
-      some([a]) => {
+    written = answer else Written { rulings: [0] }
+    scores.push(written.rulings.last() else match written.given {
+      [a] => {
         margin = max(@margin(at), @margin(at, a.marker))
         (a.mark + (a.mark + lean * margin).clamp(0, @worths[at])) / 2
       }
-      some([a, b]) => (a.mark + b.mark) / 2
+      [a, b] => (a.mark + b.mark) / 2
       else => return none
     })
   }
@@ -103,7 +104,7 @@ fn Model.enter(edit self, head: TestClient, edit rng: random.Rng) {
   student = @sheets.size.zero_pad(2)
   attempts = List.filled_by(3, _ => rng.below(8) > 0)
   hand_in(head, @path, student, attempts.map<Str>(it => if it { student } else { "" }))
-  @sheets.push(attempts.map<List<Given>?>(it => if it { some([]) } else { none }))
+  @sheets.push(attempts.map<Written?>(it => if it { some(Written {}) } else { none }))
 }
 
 // The students whose answers the marker may be handed: any with no mark, or else the nearest to a
@@ -111,8 +112,8 @@ fn Model.enter(edit self, head: TestClient, edit rng: random.Rng) {
 fn Model.next_up(self, head: TestClient, marker: Int, at: Int) -> List<Int> {
   var unmarked = List<Int>(), in_doubt = List<Int>()
   for student, sheet in @sheets {
-    if sheet[at] is some([]) { unmarked.push(student) }
-    if sheet[at] is some([first])
+    if sheet[at] is some(Written { given: [], rulings: [] }) { unmarked.push(student) }
+    if sheet[at] is some(Written { given: [first], rulings: [] })
         and first.marker != marker
         and @status(sheet) == "second_marking" {
       in_doubt.push(student)
@@ -150,15 +151,33 @@ fn Model.mark_one(
   student = held.text_at("answer").to_int() else panic("the answer is a number")
   expect allowed.has(student)
   worth = @worths[at]
-  edit given = @sheets[student][at] else panic("a blank answer isn't handed out")
+  edit written = @sheets[student][at] else panic("a blank answer isn't handed out")
 
   // Markers disagree more on the later questions, and now and then by a lot.
   spread = if rng.below(15) == 0 { 5 } else { at + 1 }
-  near = given.first()?.mark else (50 * rng.below(worth / 50 + 1))
+  near = written.given.first()?.mark else (50 * rng.below(worth / 50 + 1))
   mark = (near + 50 * (rng.below(2 * spread + 1) - spread)).clamp(0, worth)
   expect give(markers[marker], held, shown(mark)).status() == 204
-  given.push(Given { marker, mark })
+  written.given.push(Given { marker, mark })
   true
+}
+
+// Has the head teacher rule on an answer, however far its marking has come. A few students get many
+// of the rulings, so that some answers have several.
+fn Model.rule_on_one(edit self, head: TestClient, is_final: Bool, edit rng: random.Rng) {
+  (student, at) = (rng.below(if rng.below(2) == 0 { 2 } else { @sheets.size }), rng.below(3))
+  mark = 50 * rng.below(@worths[at] / 50 + 2)
+  status = rule_on(head, @path, student.zero_pad(2), "{at + 1}", shown(mark), "for {mark}").status()
+  is_bad = mark > @worths[at] or @sheets[student][at] is none
+  expect status == if is_final { 409 } else if is_bad { 400 } else { 204 }
+
+  row = @sheets[student][..at].count(it => it is not none)
+  edit written = @sheets[student][at] else return
+  if status == 204 { written.rulings.push(mark) }
+  script = head.get("{@path}/scripts/{student.zero_pad(2)}")
+  rulings = written.rulings.map(it => "\{\"mark\":{shown(it)},\"reason\":\"for {it}\"}")
+  expect script.json_at("answers.{row}.rulings") == "[{rulings.join(",")}]"
+  expect script.int_at("answers.{row}.marks.size") == written.given.size
 }
 
 fn Model.check_placements(self, placements: Reply, is_final: Bool) {
@@ -179,9 +198,9 @@ fn Model.check_progress(self, progress: Reply) {
   for at in 0..3 {
     expect progress.json_at("questions.{at}.margin") == shown(@margin(at))
     expect progress.int_at("questions.{at}.awaiting_first")
-      == @sheets.count(it => it[at] is some([]))
+      == @sheets.count(it => it[at] is some(Written { given: [], rulings: [] }))
     expect progress.int_at("questions.{at}.marked_twice")
-      == @sheets.count(it => it[at] is some([_, _]))
+      == @sheets.count(it => it[at]?.given.size == 2)
   }
 }
 
@@ -189,7 +208,7 @@ fn Model.check_markers(self, report: Reply) {
   var withheld = [0; 3], available = [0; 3]
   for sheet in @sheets {
     for at, answer in sheet {
-      some([a, b]) = answer else continue
+      some(Written { given: [a, b], .. }) = answer else continue
       for (own, other) in [(a, b), (b, a)] {
         withheld[own.marker] += other.mark - own.mark
         available[own.marker] += @worths[at]
@@ -203,7 +222,9 @@ fn Model.check_markers(self, report: Reply) {
     expect report.json_at("markers.{row}.harshness") == (share?.text() else "null")
 
     marked = [0, 1, 2].filter(
-      at => @sheets.any(sheet => sheet[at] is some(given) and given.any(it => it.marker == marker))
+      at => @sheets.any(
+        sheet => sheet[at] is some(written) and written.given.any(it => it.marker == marker)
+      )
     )
     margins = marked.map(at => "\"{at + 1}\":{shown(@margin(at, marker))}").join(",")
     expect report.json_at("markers.{row}.margins") == "\{{margins}}"
@@ -248,10 +269,13 @@ test "two exams that are marked side by side agree with a plain model" (seed: Se
         }
       }
 
-      for n, exam in exams { are_final[n] = exam.check_and_finalize(head, are_final[n]) }
-
       // The queue never runs dry while someone is unsettled.
       expect has_marked
+
+      for n, edit exam in exams {
+        exam.rule_on_one(head, are_final[n], edit rng)
+        are_final[n] = exam.check_and_finalize(head, are_final[n])
+      }
     }
 
     for exam in exams { expect exam.check_and_finalize(head, was_final: true) }

@@ -52,7 +52,8 @@ call $head $exam/markers      # Bela's harshness is 15.0, and Asha's is -15.0
 | Head teacher | `POST /markers`, `GET /markers`, `DELETE /markers/:id` | Adds, lists and dismisses markers |
 | | `POST /exams` | Sets an exam |
 | | `POST /exams/:exam/scripts` | Enters one student's answers |
-| | `GET`, `DELETE /exams/:exam/scripts/:student` | Shows a script with its marks, or withdraws it |
+| | `GET`, `DELETE /exams/:exam/scripts/:student` | Shows a script with its marks and rulings, or withdraws it |
+| | `POST /exams/:exam/scripts/:student/rulings` | Rules on an answer. Takes `question`, `mark` and `reason` |
 | | `GET /exams/:exam/progress` | Shows each question's margin, and how many answers await a mark |
 | | `GET /exams/:exam/placements` | Lists each student's status, class, total and range |
 | | `GET /exams/:exam/markers` | Lists the markers, harshest first, each with their own `margins` |
@@ -85,11 +86,16 @@ at its highest.
 A margin only measures disagreement. Markers who share a mistake seem to agree, so their margins
 narrow and the mistake stands.
 
-**Second markings.** A student's status is `first_marking` until every answer has a mark, and then
-`second_marking` while their range crosses a boundary. Just enough of their answers are queued to
-settle them if the second markers agree, and students nearest a boundary go first. They're then
-`settled`, and `final` once the head teacher finalizes the exam. Each mark can change what's needed,
-so a question that has run dry may have more work later.
+**Second markings.** A student's status is `first_marking` until every answer has a mark or a ruling,
+and then `second_marking` while their range crosses a boundary. Just enough of their answers are
+queued to settle them if the second markers agree, and students nearest a boundary go first. They're
+then `settled`, and `final` once the head teacher finalizes the exam. Each mark can change what's
+needed, so a question that has run dry may have more work later.
+
+**Rulings.** The head teacher can rule on any answer that a student attempted, until the exam is
+final. Its latest ruling is then its score, with no range, whether it had no mark, one or two. It
+awaits nothing and is never handed out again, and any claim on it ends. The markers' marks stay on
+record, and still count toward margins and harshness. Rulings don't. A reason is up to 500 bytes.
 
 **Harshness** is how much less a marker gave than the other marker of the same answers, as a
 percentage of what those answers were worth. It's negative for a lenient marker. `compared` says how

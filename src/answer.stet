@@ -3,23 +3,49 @@ import ./marks { Mark, Marks }
 
 pub data Marking { marker: Text, mark: Mark }
 
+pub type Reason = Text
+  where not it.is_blank() and it.size <= 500, "must be 1 to 500 bytes, and not blank"
+
+// The head teacher's word on what an answer is worth.
+pub data Ruling { mark: Mark, reason: Reason }
+
+// The marks that an answer had when it was first ruled on, and its rulings, oldest first.
+pub data Ruled { markings: List<Marking>, rulings: List<Ruling> } where rulings.size > 0
+
+fn Ruled.latest(self) -> Mark { @rulings[@rulings.size - 1].mark }
+
 // An answer is `blank` if the student didn't attempt the question.
-pub type Answer = blank | unmarked | once(Marking) | twice(Marking, Marking)
+pub type Answer = blank | unmarked | once(Marking) | twice(Marking, Marking) | ruled(Ruled)
 
 pub fn Answer.markings(self) -> List<Marking> {
   match self {
     :blank | :unmarked => []
     :once(first) => [first]
     :twice(first, second) => [first, second]
+    :ruled(ruled) => ruled.markings
   }
 }
 
-// Whether none of the answer's marks is above `out_of`.
+// The answer's two marks, if it has two. A ruling doesn't change them.
+pub fn Answer.pair(self) -> (Marking, Marking)? {
+  match self {
+    :twice(first, second) | :ruled(Ruled { markings: [first, second], .. }) => (first, second)
+    :blank | :unmarked | :once(_) | :ruled(_) => none
+  }
+}
+
+pub fn Answer.rulings(self) -> List<Ruling> {
+  if self is :ruled(ruled) { ruled.rulings } else { [] }
+}
+
+// Whether none of the answer's marks or rulings is above `out_of`.
 pub fn Answer.is_within(self, out_of: Mark) -> Bool {
   match self {
     :blank | :unmarked => true
     :once(first) => first.mark <= out_of
     :twice(first, second) => max(first.mark, second.mark) <= out_of
+    :ruled(ruled) =>
+      ruled.markings.all(it => it.mark <= out_of) and ruled.rulings.all(it => it.mark <= out_of)
   }
 }
 
@@ -28,7 +54,7 @@ pub fn Answer.is_open_to(self, marker: Str) -> Bool {
   match self {
     :unmarked => true
     :once(first) => first.marker != marker
-    :blank | :twice(_, _) => false
+    :blank | :twice(_, _) | :ruled(_) => false
   }
 }
 
@@ -41,13 +67,36 @@ pub fn Answer.with_marking(self, marking: Marking) -> Answer? {
   if self is :once(first) { :twice(first, marking) } else { :once(marking) }
 }
 
-// Whether this is the answer's score by the marks that it has been given.
+// Returns none if the student didn't attempt the question.
+pub fn Answer.with_ruling(self, ruling: Ruling) -> Answer? {
+  claim (result is none) == (self is :blank)
+  claim if result is some(ruled) {
+    ruled.markings() == @markings() and ruled.rulings() == @rulings() + [ruling]
+  }
+
+  // The ruling is its score, with no range, and no marker can give it another.
+  claim if result is some(ruled) {
+    (every out_of: Mark {
+      every margin: Mark {
+        every score: Marks {
+          ruled.could_score(score, out_of, margin) == (score == ruling.mark)
+        }
+      }
+    }) and every marker: Text { not ruled.is_open_to(marker) }
+  }
+
+  if self is :blank { return none }
+  :ruled(Ruled { markings: @markings(), rulings: @rulings() + [ruling] })
+}
+
+// Whether this is the answer's score by its latest ruling, or else by the marks that it has.
 pub spec fn Answer.has_score(self, score: Marks) -> Bool {
   match self {
     :unmarked => false
     :blank => score == 0
     :once(first) => score.units == first.mark.units
     :twice(first, second) => 2 * score.units == first.mark.units + second.mark.units
+    :ruled(ruled) => ruled.rulings.last() is some(latest) and score.units == latest.mark.units
   }
 }
 
@@ -68,6 +117,7 @@ pub fn Answer.score(self) -> Marks? {
     :blank => 0
     :once(first) => first.mark
     :twice(first, second) => average(first.mark, second.mark)
+    :ruled(ruled) => ruled.latest()
   }
 }
 
@@ -77,7 +127,7 @@ fn average(a: Marks, b: Marks) -> Marks { (a + b).div(2, :down) }
 // Whether the answer has two marks, which are this many half marks apart. With a marker, one of the
 // two has to be theirs.
 pub spec fn Answer.has_gap(self, marker: Str?, halves: Int) -> Bool {
-  self is :twice(first, second)
+  @markings() is [first, second]
     and (first.mark.units - second.mark.units).abs() == 50 * halves
     and if marker is some(own) { own == first.marker or own == second.marker }
 }

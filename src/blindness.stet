@@ -1,9 +1,9 @@
-// Proves that the marks reach a marker only through which answer they're handed, if any. Nothing
-// calls this code.
+// Proves that stored marks and rulings reach a marker only through which answer they're handed, if
+// any. Nothing calls this code.
 //
 // Each function answers one request twice: on the stored data, and with any other scripts in place
-// of the stored ones. Marks, and who gave them, are kept nowhere else. `fails nothing` makes sure
-// that refusals are caught and compared too.
+// of the stored ones. Rulings, marks and who gave them are kept nowhere else. `fails nothing` makes
+// sure that refusals are caught and compared too.
 part of marking
 
 pub type Scripts = store.Table<ScriptKey, Script, store.InMemory, ScriptIndexes>

@@ -48,11 +48,13 @@ pub fn quiz(boundary: Int) -> Text {
     + "{boundary}}]}"
 }
 
-// Two questions, each out of 10, of which this many count. A total of 6 or more joins the fast class.
+// Two questions, each out of 10, of which this many count. A total of 6 or more joins the fast
+// class.
 pub fn best_of_two(best: Int) -> Text {
   `{"title":"Quiz","questions":[{"label":"1","out_of":10},{"label":"2","out_of":10}],`
     + `"classes":[{"name":"Steady","from":0},{"name":"Fast","from":6}],`
-    + `"rule":{"questions":["1","2"],"best":` + "{best}}}"
+    + `"rule":{"questions":["1","2"],"best":`
+    + "{best}}}"
 }
 
 // Returns the exam's path.

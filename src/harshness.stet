@@ -34,7 +34,7 @@ pub fn add_answer(edit records: Map<Text, Record>, answer: Answer, question: Siz
     record.questions.add(question)
   }
 
-  if answer is :twice(first, second) {
+  if answer.pair() is some((first, second)) {
     compare(edit records, first, second, out_of)
     compare(edit records, second, first, out_of)
   }

@@ -1,7 +1,7 @@
-// Which answer a marker gets next, and what happens when they mark it.
+// Which answer a marker gets next, and what happens when it's marked or ruled on.
 import error
 import server/saved_state { Tx }
-import ./answer { Answer, Marking }
+import ./answer { Answer, Marking, Ruling }
 import ./classes
 import ./margins { Margins, is_yardstick }
 import ./marks { Mark, Marks }
@@ -204,6 +204,48 @@ pub fn record_mark(edit state: State, tx: Tx, id: Str, mark: Mark) {
   script.distance = distance_of(paper, script.answers)
   state.scripts.put((exam, student), script)
   state.handed_back.remove((exam, student, question))
+}
+
+// Makes the ruling the answer's score, and takes the answer out of the queue for good.
+pub fn record_ruling(edit state: State, exam: Str, student: Str, label: Str, ruling: Ruling) {
+  // It's taken just when the exam is open, the student attempted the question, and it's within that
+  // question's worth.
+  claim succeeds
+    == (state.exams.row(exam) is some(sat)
+      and not sat.is_final
+      and (old state).scripts.row((exam, student)) is some(script)
+      and sat.paper.position_of(label) is some(question)
+      and script.answers[question] is not :blank
+      and ruling.mark <= sat.paper.questions[question].out_of)
+
+  // It's saved as it was given, nobody holds the answer, and the script takes its new place in the
+  // queue.
+  claim if succeeds {
+    state.exams.row(exam) is some(sat)
+      and state.scripts.row((exam, student)) is some(script)
+      and sat.paper.position_of(label) is some(question)
+      and script.answers[question].rulings().last() == ruling
+      and every marker: Text {
+        state.claims.row(marker)?.answer() != (exam, student, question)
+      }
+      and is_distance_of(sat.paper, script.answers, script.distance)
+  }
+
+  paper = state.open_exam(exam).paper
+  var script = error.found(state.scripts.get((exam, student)))
+  if not script.fits(paper) { panic("a stored script fits its paper") }
+  question = paper.position_of(label) else fail error.bad_request("the paper has no such question")
+  error.check(
+    ruling.mark <= paper.questions[question].out_of,
+    "that's more than the question is worth",
+  )
+  script.answers[question] = script.answers[question].with_ruling(ruling)
+    else fail error.bad_request("the student didn't attempt that question")
+
+  script.distance = distance_of(paper, script.answers)
+  state.scripts.put((exam, student), script)
+  state.handed_back.remove((exam, student, question))
+  state.drop_claim_on((exam, student, question))
 }
 
 // Whether this is how far the student's best total is from the nearest boundary.

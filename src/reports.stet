@@ -3,7 +3,7 @@ import error
 import json { Json }
 import server/http { Request, Staff }
 import server/verbs { Verbs }
-import ./answer { Answer }
+import ./answer { Answer, Ruling }
 import ./classes { class_of }
 import ./harshness { Percent, Record }
 import ./margins { Margins }
@@ -98,6 +98,7 @@ data MarkedAnswer {
   question: Text,
   text: Text,
   marks: List<GivenMark>,
+  rulings: List<Ruling>,
   is_counted: Bool,
   awaits_second_marking: Bool,
 }
@@ -121,6 +122,7 @@ fn show_script(_: Staff<Text>, request: Request, exam: Str, student: Str) -> Mar
         question: yardstick.paper.questions[at].label,
         text: state.text_of((exam, student, at)),
         marks: answer.markings().map(it => GivenMark { marker: it.marker, mark: it.mark }),
+        rulings: answer.rulings(),
         is_counted: counted.has(at),
         awaits_second_marking: ordered.has(at),
       })
@@ -215,10 +217,7 @@ fn Progress.add(edit self, yardstick: Yardstick, answers: [Answer]) {
   if yardstick.is_settled(answers) { @settled += 1 }
   for at in yardstick.second_markings(answers) { @questions[at].awaiting_second += 1 }
   for at, answer in answers {
-    match answer {
-      :unmarked => @questions[at].awaiting_first += 1
-      :twice(_, _) => @questions[at].marked_twice += 1
-      :blank | :once(_) => {}
-    }
+    if answer is :unmarked { @questions[at].awaiting_first += 1 }
+    if answer.pair() is not none { @questions[at].marked_twice += 1 }
   }
 }

@@ -1,10 +1,12 @@
-// The head teacher's routes for entering what the students wrote.
+// The head teacher's routes for entering what the students wrote, and ruling on it.
 import error
 import json { Json }
 import server/http { Created, Reply, Request, Response, Staff }
 import server/verbs { Verbs }
-import ./answer { Answer }
+import ./answer { Answer, Reason, Ruling }
+import ./marks { Mark }
 import ./names { Code }
+import ./queue
 import ./state { database, Script }
 
 const max_scripts = 20_000  // in one exam
@@ -18,6 +20,7 @@ pub fn add_routes(edit router: http.Router<Text>) {
   })
 
   router.write("DELETE /exams/:exam/scripts/:student", withdraw)
+  router.write("POST /exams/:exam/scripts/:student/rulings", give_ruling)
 }
 
 type AnswerText = Text where it.size <= 20_000
@@ -66,6 +69,22 @@ fn withdraw(head: Staff<Text>, request: Request, exam: Str, student: Str) -> Res
     state.scripts.remove((exam, student))
     _ = state.texts.remove_range(:under((exam, student)))
     _ = state.handed_back.remove_range(:under((exam, student)))
+    http.empty(204)
+  })
+}
+
+data NewRuling is Json { question: Text, mark: Mark, reason: Reason }
+
+fn give_ruling(
+  head: Staff<Text>,
+  request: Request,
+  exam: Str,
+  student: Str,
+  new: NewRuling,
+) -> Response {
+  ruling = Ruling { mark: new.mark, reason: new.reason }
+  database.write(request, head, (state, _) => {
+    queue.record_ruling(edit state, exam, student, new.question, ruling)
     http.empty(204)
   })
 }

@@ -43,7 +43,8 @@ fn Script.place_in(self, question: Size) -> Int {
   rng.below(1 << 62)
 }
 
-pub fn Script.has_marks(self) -> Bool { @answers.any(it => not it.markings().is_empty()) }
+// A ruling counts as a mark here.
+pub fn Script.has_marks(self) -> Bool { @answers.any(it => it is not :blank | :unmarked) }
 
 pub fn Script.fits(self, paper: Paper) -> Bool {
   @answers.size == paper.questions.size
@@ -106,13 +107,14 @@ pub ScriptIndexes is store.Indexes<ScriptKey, Script> {
         :once(_) => if script.distance is some(distance) {
           @marked_once.add((exam, question, distance.units, script.place_in(question)))
         }
-        :twice(first, second) => {
-          gap = (first.mark - second.mark).abs().units / half_mark.units
-          @gaps.add((exam, question, gap))
-          @own_gaps.add((exam, question, first.marker, gap))
-          @own_gaps.add((exam, question, second.marker, gap))
-        }
-        :blank => {}
+        :blank | :twice(_, _) | :ruled(_) => {}
+      }
+
+      if each_answer.pair() is some((first, second)) {
+        gap = (first.mark - second.mark).abs().units / half_mark.units
+        @gaps.add((exam, question, gap))
+        @own_gaps.add((exam, question, first.marker, gap))
+        @own_gaps.add((exam, question, second.marker, gap))
       }
     }
   }
@@ -141,8 +143,8 @@ pub type State {
   // These are keyed by marker, since each holds one answer at a time.
   pub claims: store.Table<Text, Claim, store.InMemory, ClaimIndexes> = store.Table(),
 
-  // The answers that wait at the back of the queue, until their next mark. Each has a turn, which
-  // is an id that sorts after those of the answers that were handed back before it.
+  // The answers that wait at the back of the queue, until their next mark or a ruling. Each has a
+  // turn, which is an id that sorts after those of the answers that were handed back before it.
   pub handed_back: store.Table<AnswerKey, Text, store.InMemory, HandedBackIndexes> = store.Table(),
 
   // What the students wrote is most of the data, and is only read when it's marked.
@@ -214,13 +216,19 @@ pub State is saved_state.Stored {
     proved require kept_held_by_marker
 
     marks_stay = scripts.all_changes(before.scripts, (key, was, now) => match (was, now) {
-      (some(old_script), some(script)) => is_marked_by_holder(before, tx, key, old_script, script)
+      (some(old_script), some(script)) => if is_head {
+        is_only_ruled_on(old_script, script)
+      } else {
+        is_marked_by_holder(before, tx, key, old_script, script)
+      }
       (some(script), none) | (none, some(script)) => not script.has_marks()
       (none, none) => true
     })
 
-    kept_marks_stay =
-      tx.keeps_rule("a mark is added by the answer's holder, and never changes", marks_stay)
+    kept_marks_stay = tx.keeps_rule(
+      "a mark is added by the answer's holder and a ruling by the head teacher, and neither changes",
+      marks_stay,
+    )
     proved require kept_marks_stay
 
     marks_fit = scripts.all_changes(before.scripts, ((exam, _), _, now) => {
@@ -274,4 +282,13 @@ fn is_marked_by_holder(before: State, tx: Tx, key: ScriptKey, was: Script, now: 
   var expected = copy was.answers
   expected[held.question] = expected[held.question].with_marking(added) else return false
   added.marker == tx.user_id and now.answers == expected
+}
+
+// Whether each of a script's answers is as it was, or has just one more ruling.
+fn is_only_ruled_on(was: Script, now: Script) -> Bool {
+  was.answers.size == now.answers.size and every at in 0..now.answers.size {
+    now.answers[at] == was.answers[at]
+      or (now.answers[at].rulings().last() is some(added)
+        and was.answers[at].with_ruling(added) == now.answers[at])
+  }
 }

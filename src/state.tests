@@ -1,7 +1,8 @@
 // These tests break each rule in `State.rules` on purpose. The routes never do, so nothing else
 // would notice if a rule were weakened or removed.
-import ./answer { Marking }
+import ./answer { Marking, Ruled, Ruling }
 import ./classes { Class }
+import ./marks { Mark }
 import ./paper { PaperForm, Question }
 import ./placement { Standing }
 
@@ -31,18 +32,19 @@ fn exam_of_three(is_final: Bool) -> Exam {
 
 fn marked_by(marker: Str) -> Answer { :once(Marking { marker, mark: 5 }) }
 
-fn set_answer(edit state: State, question: Size, take new: Answer) {
-  expect state.scripts.update(("e", "s"), script => { script.answers[question] = new })
+fn set_answer(edit state: State, question: Size, take new: Answer, student: Str = "s") {
+  expect state.scripts.update(("e", student), script => { script.answers[question] = new })
 }
 
-// Whether the rules let `user` make this edit. It starts from one script, in which Asha has marked
-// the first answer and holds the second.
+// Whether the rules let `user` make this edit. It starts from script "s", in which Asha has marked
+// the first answer and holds the second, and script "r", whose one answer has been ruled on.
 fn is_allowed(user: Str, make_edit: fn(edit State), now: Moment = start) -> Bool {
   var before = State {}
   before.exams.insert("e", exam_of_three(is_final: false))
   before.exams.insert("closed", exam_of_three(is_final: true))
   answers: List<Answer> = [marked_by("asha"), :unmarked, :unmarked]
   before.scripts.insert(("e", "s"), Script { answers, draw: 0 })
+  before.scripts.insert(("e", "r"), Script { answers: [ruled([], [3]), :blank, :blank], draw: 0 })
   before.texts.insert(("e", "s", 0), "F = ma")
   before.claims.insert("asha", claim_for(1))
 
@@ -82,6 +84,31 @@ test "a mark is never changed or removed" {
     set_answer(edit state, 1, marked_by(user))
     set_answer(edit state, 0, :unmarked)
   })
+}
+
+fn ruled(markings: [Marking], given: [Mark]) -> Answer {
+  :ruled(Ruled { markings, rulings: given.map(mark => Ruling { mark, reason: "checked" }) })
+}
+
+test "only the head teacher adds a ruling, and it leaves the marks as they were" {
+  given = marked_by("asha").markings()
+  expect is_allowed("head", state => set_answer(edit state, 0, ruled(given, [10])))
+  expect not is_allowed("head", state => set_answer(edit state, 0, ruled(given, [10.5])))
+  expect not is_allowed("head", state => set_answer(edit state, 0, ruled([], [10])))
+  expect not is_allowed("head", state => set_answer(edit state, 2, ruled(given, [10])))
+  expect not is_allowed("asha", state => set_answer(edit state, 0, ruled(given, [10])))
+  expect not is_allowed("asha", state => set_answer(edit state, 1, ruled(given, [5])))
+
+  entered = Script { answers: [ruled([], [10]), :blank, :blank], draw: 0 }
+  expect not is_allowed("head", state => state.scripts.insert(("e", "t"), entered))
+}
+
+test "a ruling is never changed or removed" {
+  expect is_allowed("head", state => set_answer(edit state, 0, ruled([], [3, 4]), "r"))
+  expect not is_allowed("head", state => state.scripts.remove(("e", "r")))
+  for edited in [ruled([], [4]), ruled([], [4, 3]), Answer.unmarked] {
+    expect not is_allowed("head", state => set_answer(edit state, 0, edited, "r"))
+  }
 }
 
 test "a script fits its exam's paper" {

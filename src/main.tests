@@ -23,6 +23,7 @@ fn set_up_marker(name: Str) -> Customer {
   exam = set_exam(head, center.physics.replace(`["1","2","3"]`, either_or))
   hand_in(head, exam, "K-102", ["6", "6"])
   hand_in(head, exam, "K-103", [])
+  expect center.rule_on(head, exam, "K-102", "2", "6").status() == 204
   expect marker.delete("/claims/{claim_on(marker, exam, "1").text_at("id")}").status() == 204
   expect claim_on(marker, exam, "1").status() == 200
 

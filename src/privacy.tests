@@ -1,7 +1,7 @@
 // What a marker can and can't learn, from the whole server's replies.
 import server/scenarios { Reply, TestClient, anonymous }
 import server/two_worlds
-import ./center { claim_on, give, hand_in, hire, quiz, set_exam, signed_in, with_server }
+import ./center { claim_on, give, hand_in, hire, quiz, rule_on, set_exam, signed_in, with_server }
 import ./marks { Marks, half_mark }
 
 with scenarios
@@ -63,7 +63,11 @@ test "two first marks that are both in doubt, or both out of it, look the same t
 
     if is_in_doubt { work_on(bela, exam) }
     expect claim_on(bela, exam, "1").status() == 204
-    for outsider in [bela, anonymous()] { _ = outsider.delete("{exam}/scripts/K-101") }
+    for outsider in [bela, anonymous()] {
+      _ = outsider.delete("{exam}/scripts/K-101")
+      _ = rule_on(outsider, exam, "K-101", "1", "2")
+    }
+
     expect head.post("{exam}/finalize", "").status() == 204
   })
 }
@@ -104,6 +108,32 @@ test "a second marker can't tell what the first mark was" {
       () => give(asha, held, "6.5"),
     )
     expect claim_on(bela, exam, "1").status() == 200
+    for outsider in [bela, anonymous()] { _ = rule_on(outsider, exam, "K-101", "1", "6") }
+  })
+}
+
+// Either ruling leaves the student's other answer in doubt.
+test "a marker can't tell what a ruling was, or why it was given" {
+  set_time_limit(5m)
+  two_worlds.run(with_server, worlds => {
+    head = signed_in("head")
+    (exam, asha, bela) = (set_exam(head), hire(head, "asha"), hire(head, "bela"))
+    hand_in(head, exam, "K-101", ["F = ma", "V = IR"])
+    expect give(asha, claim_on(asha, exam, "1"), "6").status() == 204
+    held = claim_on(bela, exam, "2")
+    _ = worlds.secretly_either(
+      owner: head,
+      outsiders: [asha, bela, anonymous()],
+      () => rule_on(head, exam, "K-101", "2", "4.5", "the scan is torn"),
+      () => rule_on(head, exam, "K-101", "2", "8", "it's in Hindi"),
+    )
+
+    expect give(bela, held, "5").status() == 404
+    work_on(bela, exam)
+    for outsider in [asha, bela, anonymous()] {
+      _ = outsider.delete("{exam}/scripts/K-101")
+      _ = rule_on(outsider, exam, "K-101", "2", "8")
+    }
   })
 }
 

@@ -37,6 +37,18 @@ test "a marker finds the newest exam and reads its paper" {
   })
 }
 
+test "a marker's paper has no classes, and the head teacher's does" {
+  with_server(() => {
+    head = signed_in("head")
+    exam = set_exam(head, center.quiz(6))
+    shared = `{"title":"Quiz","questions":[{"label":"1","out_of":10.00}],`
+      + `"rule":{"best":1,"questions":["1"],"groups":[]}`
+    expect head.get(exam).body
+      == shared + `,"classes":[{"name":"Steady","from":0.00},{"name":"Fast","from":6.00}]}`
+    expect hire(head, "asha").get(exam).body == shared + "}"
+  })
+}
+
 test "an exam is finalized only when every student is settled, and then nothing changes" {
   with_server(() => {
     head = signed_in("head")

@@ -137,6 +137,28 @@ test "a marker can't tell what a ruling was, or why it was given" {
   })
 }
 
+test "no route tells a marker what the classes are, or where they start" {
+  set_time_limit(5m)
+  two_worlds.run(with_server, worlds => {
+    head = signed_in("head")
+    asha = hire(head, "asha")
+    created = worlds.secretly_either(
+      owner: head,
+      outsiders: [asha, anonymous()],
+      () => head.post("/exams", quiz(6)),
+      () => head.post("/exams", quiz(8).replace(`"Fast",`, `"Middle","from":3},{"name":"Top",`)),
+    )
+
+    exam = "/exams/{created.text_at("id")}"
+    hand_in(head, exam, "K-101", ["F = ma"])
+    work_on(asha, exam)
+    for outsider in [asha, anonymous()] {
+      _ = outsider.delete("{exam}/scripts/K-101")
+      _ = rule_on(outsider, exam, "K-101", "1", "2")
+    }
+  })
+}
+
 test "a marker can't tell whose answer they hold" {
   set_time_limit(5m)
   two_worlds.run(with_server, worlds => {

@@ -9,7 +9,7 @@ None.
    Once it's final, it never changes.
 3. A second marker never sees the first mark, and is never the first marker. No reply to them depends
    on it, except in which answer they're handed, if any, and in when the exam becomes final.
-4. A marker never learns whose answer they're marking.
+4. A marker never learns whose answer they're marking, and isn't shown the classes.
 5. A second marking is only handed out if it could change a student's class.
 6. No two markers hold the same answer, and a mark or a ruling that was accepted is never lost or
    changed.

@@ -45,7 +45,7 @@ call $head $exam/markers      # Bela's harshness is 15.0, and Asha's is -15.0
 |-|-|-|
 | Anyone | `POST /login` | Takes `name` and `password`, and gives a bearer `token` |
 | Signed in | `POST /logout`, `PUT /password` | The second takes `old_password` and `new_password` |
-| | `GET /exams`, `GET /exams/:exam` | Lists exams, newest first, and shows a paper |
+| | `GET /exams`, `GET /exams/:exam` | Lists exams, newest first, and shows a paper. A marker's has no `classes` |
 | Marker | `POST /exams/:exam/questions/:label/claims` | Gives an answer to mark, or 204 if there's none now |
 | | `GET /claims/current` | Shows the answer that they hold |
 | | `POST /claims/:id/mark`, `DELETE /claims/:id` | Gives it a `mark`, or hands it back to the end of the queue |

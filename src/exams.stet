@@ -3,8 +3,8 @@ import json { Json }
 import server/http { Created, Reply, Request, Response, SignedIn, Staff }
 import server/verbs { Verbs }
 import ./paging { PageWanted }
-import ./paper { PaperForm }
-import ./state { database, Exam }
+import ./paper { PaperForm, Question, RuleForm }
+import ./state { database, Exam, head_role }
 
 pub fn add_routes(edit router: http.Router<Text>) {
   router.write("POST /exams", create)
@@ -40,9 +40,25 @@ fn list(_: SignedIn<Text>, request: Request, wanted: PageWanted) -> Exams {
   })
 }
 
-fn show(_: SignedIn<Text>, request: Request, exam: Str) -> Response {
+// This has no classes, since their boundaries would help a marker guess a first mark.
+data MarkersPaper is Json { title: Text, questions: List<Question>, rule: RuleForm? }
+
+fn show(caller: SignedIn<Text>, request: Request, exam: Str) -> Response {
   form = database.read(request, state => state.exam(exam).paper.to_form())
-  body = json.encode_deep(form) catch _ { panic("a paper's rule is at most 6 deep") }
+  body = {
+    if caller.role >= head_role {
+      json.encode_deep(form)
+    } else {
+      json.encode_deep(MarkersPaper {
+        title: form.title,
+        questions: form.questions,
+        rule: form.rule,
+      })
+    }
+  } catch _ {
+    panic("a paper's rule is at most 6 deep")
+  }
+
   http.json(200, body)
 }
 

@@ -68,6 +68,23 @@ test "an exam is finalized only when every student is settled, and then nothing 
   })
 }
 
+test "an exam with no scripts isn't finalized, and can still be given one" {
+  with_server(() => {
+    head = signed_in("head")
+    exam = set_exam(head)
+    hand_in(head, set_exam(head), "K-101", [])
+    refusal = head.post("{exam}/finalize", "")
+    expect refusal.status() == 409 and refusal.contains(`"no_scripts"`)
+
+    hand_in(head, exam, "K-101", [])
+    expect head.delete("{exam}/scripts/K-101").status() == 204
+    expect head.post("{exam}/finalize", "").body == refusal.body
+
+    hand_in(head, exam, "K-101", [])
+    expect head.post("{exam}/finalize", "").status() == 204
+  })
+}
+
 test "an exam isn't finalized while the last student of many awaits a second marking" {
   set_time_limit(120s)
   with_server(() => {

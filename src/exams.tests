@@ -154,6 +154,22 @@ test "if a late script races with finalizing, only one of them is saved" {
   })
 }
 
+test "if withdrawing the only script races with finalizing, only one of them is saved" {
+  with_server(() => {
+    head = signed_in("head")
+    exam = set_exam(head)
+    hand_in(head, exam, "K-101", [])
+    statuses = simulate(
+      only: [],
+      () => tasks.all(
+        () => head.post("{exam}/finalize", "").status(),
+        () => head.delete("{exam}/scripts/K-101").status(),
+      ),
+    )
+    expect statuses == (204, 409) or statuses == (409, 204)
+  })
+}
+
 // All that the head teacher is told about an exam that has a student called "close".
 fn reports_on(head: TestClient, exam: Str) -> List<Text> {
   ["placements", "progress", "markers", "scripts/close"].map(

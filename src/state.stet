@@ -263,6 +263,14 @@ pub State is saved_state.Stored {
       tx.keeps_rule("an answer's text comes and goes only with its script", texts_follow_scripts)
     proved require kept_texts_follow_scripts
 
+    final_has_scripts = exams.all_changes(before.exams, (exam, _, now) => {
+      now?.is_final != true or scripts.count_under(exam) > 0
+    })
+
+    kept_final_has_scripts =
+      tx.keeps_rule("an exam with no scripts isn't finalized", final_has_scripts)
+    proved require kept_final_has_scripts
+
     final_is_fixed = exams.all_old_rows(before.exams, exam => not exam.is_final)
       and scripts.all_changes(
         before.scripts,

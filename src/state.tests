@@ -156,6 +156,11 @@ test "finalizing doesn't drop the markers' own margins" {
   }))
 }
 
+test "an exam with no scripts isn't finalized" {
+  closed = Exam { ..exam_of_three(is_final: true), is_final_by_own_margins: true }
+  expect not is_allowed("head", state => state.exams.insert("new", closed))
+}
+
 // As it was saved before markers had margins of their own. Two markers agreed on 19 answers, and a
 // third gave 5.5 to 100 more.
 fn add_old_exam(edit state: State, id: Str, is_final: Bool) {

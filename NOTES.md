@@ -31,7 +31,8 @@ None.
 - An answer outside the best combination isn't in the total, but it's marked again if it could
   displace one that is, and so change the class.
 - A student who is settled today may not be tomorrow, since ranges move as more disagreement is seen.
-  So finalizing takes the whole exam. It can't be undone, even if scripts are still to come.
+  So finalizing takes the whole exam. It can't be undone, even if scripts are still to come, and
+  doing it again changes nothing.
 - An exam that was finalized before markers had their own margins keeps the ranges that it had then.
 - A total exactly on a boundary joins the higher class. The lowest class starts from 0, and classes
   have no limit on seats.

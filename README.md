@@ -57,7 +57,7 @@ call $head $exam/markers      # Bela's harshness is 15.0, and Asha's is -15.0
 | | `GET /exams/:exam/progress` | Shows each question's margin, and how many answers await a mark |
 | | `GET /exams/:exam/placements` | Lists each student's status, class, total and range |
 | | `GET /exams/:exam/markers` | Lists the markers, harshest first, each with their own `margins` |
-| | `POST /exams/:exam/finalize` | Makes the placements final, or gives 409 if anyone isn't settled |
+| | `POST /exams/:exam/finalize` | Makes the placements final, or gives 409 if anyone isn't settled or there are no scripts |
 
 Exams and placements come in pages: pass `limit` (up to 1,000), and the last reply's `next` as
 `from`. To retry a write safely, send an `Idempotency-Key` header. A claim needs none.

@@ -143,6 +143,7 @@ test "if a late script races with finalizing, only one of them is saved" {
   with_server(() => {
     head = signed_in("head")
     exam = set_exam(head)
+    hand_in(head, exam, "K-100", [])
     statuses = simulate(
       only: [],
       () => tasks.all(
@@ -205,6 +206,7 @@ test "withdrawing a script and finalizing leave other exams alone" {
     head = signed_in("head")
     (earlier, exam, later) = (set_exam(head), set_exam(head), set_exam(head))
     for sat in [earlier, exam, later] { hand_in(head, sat, "K-101", [sat]) }
+    hand_in(head, exam, "K-102", [])
     holders = [(hire(head, "asha"), earlier), (hire(head, "bela"), later)]
     for (marker, other) in holders { expect claim_on(marker, other, "1").status() == 200 }
 

@@ -33,14 +33,20 @@ pub fn State.check_all_settled(self, exam: Str) -> AllSettled {
   AllSettled { exam, revision: @revision_of(exam) }
 }
 
+// Does nothing if the exam is already final.
 pub fn State.finalize(edit self, settled: AllSettled) {
   exam = settled.exam
+  sat = @exam(exam)
+  if sat.is_final { return }
+  if @scripts.count_under(exam) == 0 {
+    fail error.conflict("this exam has no scripts", code: "no_scripts")
+  }
+
   if @revision_of(exam) != settled.revision {
     fail error.conflict("a mark or a script has just arrived, so try again", code: "unsettled")
   }
 
-  sat = @exam(exam)
-  @exams.put(exam, Exam { ..sat, is_final: true, is_final_by_own_margins: sat.uses_own_margins() })
+  @exams.put(exam, Exam { ..sat, is_final: true, is_final_by_own_margins: true })
 
   // A marker may still hold a second marking that has turned out not to be needed.
   _ = @claims.remove_range_by(it => it.answer, :under(exam))

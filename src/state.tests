@@ -210,6 +210,7 @@ test "an exam that was final before markers had their own margins keeps its rang
 test "an exam can't be finalized if a script was edited after its students were checked" {
   var before = State {}
   before.exams.insert("e", exam_of_three(is_final: false))
+  before.scripts.insert(("e", "r"), Script { answers: [:blank, :blank, :blank], draw: 0 })
   settled = before.check_all_settled("e")
 
   var after = copy before

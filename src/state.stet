@@ -216,11 +216,8 @@ pub State is saved_state.Stored {
     proved require kept_held_by_marker
 
     marks_stay = scripts.all_changes(before.scripts, (key, was, now) => match (was, now) {
-      (some(old_script), some(script)) => if is_head {
-        is_only_ruled_on(old_script, script)
-      } else {
-        is_marked_by_holder(before, tx, key, old_script, script)
-      }
+      (some(old_script), some(script)) => is_marked_by_holder(before, tx, key, old_script, script)
+        or (is_head and is_only_ruled_on(old_script, script))
       (some(script), none) | (none, some(script)) => not script.has_marks()
       (none, none) => true
     })

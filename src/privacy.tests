@@ -44,6 +44,15 @@ fn work_on(marker: TestClient, exam: Str) {
   expect give(marker, held, "2").status() == 204
 }
 
+// two_worlds can't find arguments for these routes by itself.
+fn try_head_teachers_writes(outsiders: [TestClient], exam: Str) {
+  for outsider in outsiders {
+    _ = outsider.delete("{exam}/scripts/K-101")
+    _ = rule_on(outsider, exam, "K-101", "1", "2")
+    _ = outsider.post("{exam}/finalize", "")
+  }
+}
+
 // These are the ends of the two spans above. The mark that Bela gives equals one first mark, and is
 // far from the other.
 test "two first marks that are both in doubt, or both out of it, look the same to a marker" {
@@ -63,11 +72,7 @@ test "two first marks that are both in doubt, or both out of it, look the same t
 
     if is_in_doubt { work_on(bela, exam) }
     expect claim_on(bela, exam, "1").status() == 204
-    for outsider in [bela, anonymous()] {
-      _ = outsider.delete("{exam}/scripts/K-101")
-      _ = rule_on(outsider, exam, "K-101", "1", "2")
-    }
-
+    try_head_teachers_writes([bela, anonymous()], exam)
     expect head.post("{exam}/finalize", "").status() == 204
   })
 }
@@ -108,7 +113,7 @@ test "a second marker can't tell what the first mark was" {
       () => give(asha, held, "6.5"),
     )
     expect claim_on(bela, exam, "1").status() == 200
-    for outsider in [bela, anonymous()] { _ = rule_on(outsider, exam, "K-101", "1", "6") }
+    try_head_teachers_writes([bela, anonymous()], exam)
   })
 }
 
@@ -130,10 +135,7 @@ test "a marker can't tell what a ruling was, or why it was given" {
 
     expect give(bela, held, "5").status() == 404
     work_on(bela, exam)
-    for outsider in [asha, bela, anonymous()] {
-      _ = outsider.delete("{exam}/scripts/K-101")
-      _ = rule_on(outsider, exam, "K-101", "2", "8")
-    }
+    try_head_teachers_writes([asha, bela, anonymous()], exam)
   })
 }
 
@@ -152,10 +154,7 @@ test "no route tells a marker what the classes are, or where they start" {
     exam = "/exams/{created.text_at("id")}"
     hand_in(head, exam, "K-101", ["F = ma"])
     work_on(asha, exam)
-    for outsider in [asha, anonymous()] {
-      _ = outsider.delete("{exam}/scripts/K-101")
-      _ = rule_on(outsider, exam, "K-101", "1", "2")
-    }
+    try_head_teachers_writes([asha, anonymous()], exam)
   })
 }
 
@@ -171,6 +170,7 @@ test "a marker can't tell whose answer they hold" {
       () => head.post("{exam}/scripts", center.script_of("K-202", ["F = ma"])),
     )
     expect claim_on(asha, exam, "1").status() == 200
+    try_head_teachers_writes([asha, anonymous()], exam)
   })
 }
 

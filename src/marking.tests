@@ -286,3 +286,23 @@ test "when two markers ask at once for an answer that was handed back, only one 
     expect statuses.sorted() == [200, 204]
   })
 }
+
+test "handing back one answer and withdrawing a script leave other claims and turns alone" {
+  with_server(() => {
+    head = signed_in("head")
+    (exam, asha, bela) =
+      (set_exam(head, center.best_of_two(2)), hire(head, "asha"), hire(head, "bela"))
+    hand_in(head, exam, "K-1", ["by K-1", "by K-1"])
+    held = claim_on(asha, exam, "2")
+    expect hand_back(bela, claim_on(bela, exam, "1")).status() == 204
+    for n in 2..=21 { hand_in(head, exam, "K-{n}", ["by K-{n}", "by K-{n}"]) }
+    expect head.delete("{exam}/scripts/K-2").status() == 204
+    expect give(asha, held, "7").status() == 204
+
+    for turn in 0..20 {
+      next = claim_on(bela, exam, "1")
+      expect (next.text_at("answer") == "by K-1") == (turn == 19)
+      expect give(bela, next, "7").status() == 204
+    }
+  })
+}

@@ -68,6 +68,7 @@ fn dismiss_marker(head: Staff<Text>, request: Request, id: Str) -> Response {
   database.write(request, head, (state, tx) => {
     _ = error.found(marker_of(error.found(tx.members.get(id))))
     members.disable(edit tx, id, members.as_staff(head), database)
+    if tx.members.get(id)?.disabled != true { panic("a dismissed marker's account is disabled") }
     state.claims.remove(id)
     http.empty(204)
   })

@@ -49,7 +49,7 @@ pub fn State.finalize(edit self, settled: AllSettled) {
   @exams.put(exam, Exam { ..sat, is_final: true, is_final_by_own_margins: true })
 
   // A marker may still hold a second marking that has turned out not to be needed.
-  _ = @claims.remove_range_by(it => it.answer, :under(exam))
+  for marker in @claims.all_by(it => it.answer).under(exam).keys() { @claims.remove(marker) }
 }
 
 fn State.revision_of(self, exam: Str) -> Int { @revisions.get(exam) else 0 }

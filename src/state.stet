@@ -194,7 +194,7 @@ pub State is saved_state.Stored {
 
   fn rules(before: State, after: State, edit tx: Tx) {
     // A new table won't compile until it's listed here.
-    State { exams, scripts, claims, texts, handed_back: _, revisions: _ } = after
+    State { exams, scripts, claims, texts, handed_back, revisions: _ } = after
 
     is_head = tx.role >= head_role
     set_by_head = exams.all_changes(before.exams, (_, _, _) => is_head)
@@ -214,6 +214,25 @@ pub State is saved_state.Stored {
     kept_held_by_marker =
       tx.keeps_rule("only a marker claims an answer, and only for themselves", held_by_marker)
     proved require kept_held_by_marker
+
+    claims_last = claims.all_changes(before.claims, (marker, was, now) => {
+      held = was else return true
+      (now?.id == held.id and now?.answer() == held.answer())
+        or may_end(before, after, tx, marker, held)
+    })
+
+    kept_claims_last =
+      tx.keeps_rule("a marker keeps their answer until their claim has cause to end", claims_last)
+    proved require kept_claims_last
+
+    turns_stay = handed_back.all_changes(before.handed_back, (key, _, turn) => match turn {
+      some(_) => before.claim_of(tx.user_id, tx.now)?.answer() == key
+      none => has_moved_on(before, after, key)
+    })
+
+    kept_turns_stay =
+      tx.keeps_rule("only its holder sends an answer to the back, and it stays there", turns_stay)
+    proved require kept_turns_stay
 
     marks_stay = scripts.all_changes(before.scripts, (key, was, now) => match (was, now) {
       (some(old_script), some(script)) => is_marked_by_holder(before, tx, key, old_script, script)
@@ -276,6 +295,23 @@ pub State is saved_state.Stored {
     kept_final_is_fixed = tx.keeps_rule("nothing changes in an exam that's final", final_is_fixed)
     proved require kept_final_is_fixed
   }
+}
+
+// Whether the marker's time has run out, they've handed the answer back or been dismissed, it has
+// moved on, or its exam is final.
+fn may_end(before: State, after: State, tx: Tx, marker: Str, held: Claim) -> Bool {
+  tx.now >= held.until
+    or (marker == tx.user_id and after.handed_back.has(held.answer()))
+    or tx.members.get(marker)?.disabled == true
+    or has_moved_on(before, after, held.answer())
+    or after.exams.get(held.exam)?.is_final == true
+}
+
+// Whether the answer has been withdrawn, or has changed, which takes a mark or a ruling.
+fn has_moved_on(before: State, after: State, key: AnswerKey) -> Bool {
+  (exam, student, question) = key
+  now = after.scripts.get((exam, student)) else return true
+  before.scripts.get((exam, student))?.answers.get(question) != now.answers.get(question)
 }
 
 // Whether the only change to a script's answers is the caller's mark on the one that they held.

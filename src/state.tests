@@ -37,7 +37,8 @@ fn set_answer(edit state: State, question: Size, take new: Answer, student: Str 
 }
 
 // Whether the rules let `user` make this edit. It starts from script "s", in which Asha has marked
-// the first answer and holds the second, and script "r", whose one answer has been ruled on.
+// the first answer and holds the second, and whose third was handed back. The one answer of script
+// "r" has been ruled on.
 fn is_allowed(user: Str, make_edit: fn(edit State), now: Moment = start) -> Bool {
   var before = State {}
   before.exams.insert("e", exam_of_three(is_final: false))
@@ -47,6 +48,7 @@ fn is_allowed(user: Str, make_edit: fn(edit State), now: Moment = start) -> Bool
   before.scripts.insert(("e", "r"), Script { answers: [ruled([], [3]), :blank, :blank], draw: 0 })
   before.texts.insert(("e", "s", 0), "F = ma")
   before.claims.insert("asha", claim_for(1))
+  before.handed_back.insert(("e", "s", 2), "turn")
 
   var after = copy before
   var tx = saved_state.fake_tx(user, now, if user == "head" { head_role } else { 0 })
@@ -67,6 +69,44 @@ test "only a marker claims an answer, and only for themselves" {
   expect is_allowed("bela", state => state.claims.insert("bela", claim_for(2)))
   expect not is_allowed("asha", state => state.claims.insert("bela", claim_for(2)))
   expect not is_allowed("head", state => state.claims.insert("head", claim_for(2)))
+}
+
+// Whether `user` may end Asha's claim along with this edit.
+fn may_end_claim(user: Str, make_edit: fn(edit State), now: Moment = start) -> Bool {
+  is_allowed(user, state => {
+    make_edit(edit state)
+    state.claims.remove("asha")
+  }, now)
+}
+
+test "a claim doesn't end without cause" {
+  user = each("asha", "bela", "head")
+  expect not may_end_claim(user, _ => {}, start + 29m)
+  expect may_end_claim(user, _ => {}, start + 30m)
+  expect not is_allowed(user, state => state.claims.put("asha", claim_for(2)))
+}
+
+test "a claim ends for what happens to its own answer, and not to another" {
+  expect may_end_claim("asha", state => set_answer(edit state, 1, marked_by("asha")))
+  expect may_end_claim("asha", state => state.handed_back.put(("e", "s", 1), "turn"))
+  expect may_end_claim("head", state => set_answer(edit state, 1, ruled([], [5])))
+  expect not may_end_claim("head", state => set_answer(edit state, 2, ruled([], [5])))
+}
+
+test "only its holder sends an answer to the back, and it stays until it's marked or ruled on" {
+  user = each("asha", "bela", "head")
+  key: AnswerKey = ("e", "s", 2)
+  expect is_allowed(user, state => state.handed_back.put(("e", "s", 1), "turn")) == (user == "asha")
+  expect not is_allowed(user, state => state.handed_back.put(key, "earlier turn"))
+  expect not is_allowed(user, state => state.handed_back.remove(key))
+  for question in [1, 2] {
+    is_cleared = is_allowed("head", state => {
+      set_answer(edit state, question, ruled([], [5]))
+      state.handed_back.remove(key)
+    })
+
+    expect is_cleared == (question == 2)
+  }
 }
 
 test "a mark is added only by the answer's holder, in their own name and in time" {

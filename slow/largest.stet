@@ -76,6 +76,12 @@ fn main() {
     _ = driver.mark_round(rivals, crowded, 10, judge)
   })
 
+  timed("a ruling on every script", () => {
+    _ = tasks.map_index(students, 32, student => {
+      driver.rule_on(head, crowded, student, student % questions, 10, "a".repeat(500))
+    })
+  })
+
   // Fewer students can reach this boundary, so this exam is marked to the end.
   exam = mark_once(head, markers, 225)
   timed("second marking", () => {

@@ -1,10 +1,11 @@
 // The largest script through the built server: 50 answers of 20,000 bytes, every one of which has
-// to be escaped in JSON.
+// to be escaped in JSON. Each is then ruled on twice, with the longest reason.
 import exec
 import json { Json }
-import ./support/driver { insist }
+import ./support/driver { Marks, insist }
 
-data Answer { text: Text }
+data Ruling { mark: Marks, reason: Text }
+data Answer { text: Text, rulings: List<Ruling> = [] }
 data Script is Json { answers: List<Answer> }
 
 fn main() {
@@ -21,5 +22,22 @@ fn main() {
     driver.claim_answer(driver.hire(head, "asha"), exam, 49)?.answer == longest,
     "a marker gets a whole answer",
   )
+
+  rulings: List<Ruling> = [
+    Ruling { mark: 0, reason: longest[..500] },
+    Ruling { mark: 200, reason: longest[..500] },
+  ]
+  for at in 0..50 {
+    for ruling in rulings {
+      driver.rule_on(head, exam, 1, at, ruling.mark, ruling.reason)
+    }
+  }
+
+  ruled = head.get_json<Script>("/exams/{exam}/scripts/1")
+  insist(
+    ruled.answers == List.filled(50, Answer { text: longest, rulings }),
+    "the rulings read back",
+  )
+  driver.finalize(head, exam)
   insist(exec.stop(server, :term, 10s) is :exited(0), "the server stops cleanly")
 }

@@ -116,6 +116,13 @@ pub fn mark_round(
   counts.sum()
 }
 
+data Ruling is Json { question: Text, mark: Marks, reason: Text }
+
+pub fn rule_on(head: web.Client, exam: Str, student: Int, question: Int, mark: Marks, reason: Str) {
+  body = json.encode(Ruling { question: "{question}", mark, reason })
+  _ = head.post("/exams/{exam}/scripts/{student}/rulings", :json(body))
+}
+
 pub fn finalize(head: web.Client, exam: Str) { _ = head.post("/exams/{exam}/finalize", :empty) }
 
 pub fn insist(holds: Bool, what: Str) {

@@ -171,6 +171,12 @@ pub fn State.open_exam(self, id: Str) -> Exam {
   exam
 }
 
+// This doesn't copy the rest of the script, since the rules call it for every mark.
+fn State.answer_at(self, key: AnswerKey) -> Answer? {
+  (exam, student, question) = key
+  try @scripts.read((exam, student), script => script.answers.get(question))
+}
+
 pub fn State.text_of(self, key: AnswerKey) -> Text {
   @texts.get(key) else panic("an answer that isn't blank has its text")
 }
@@ -309,9 +315,8 @@ fn may_end(before: State, after: State, tx: Tx, marker: Str, held: Claim) -> Boo
 
 // Whether the answer has been withdrawn, or has changed, which takes a mark or a ruling.
 fn has_moved_on(before: State, after: State, key: AnswerKey) -> Bool {
-  (exam, student, question) = key
-  now = after.scripts.get((exam, student)) else return true
-  before.scripts.get((exam, student))?.answers.get(question) != now.answers.get(question)
+  now = after.answer_at(key)
+  now is none or now != before.answer_at(key)
 }
 
 // Whether the only change to a script's answers is the caller's mark on the one that they held.

@@ -30,9 +30,9 @@ None.
   answer is marked twice only to gather data.
 - An answer outside the best combination isn't in the total, but it's marked again if it could
   displace one that is, and so change the class.
-- A student who is settled today may not be tomorrow, since ranges move as more disagreement is seen.
-  So finalizing takes the whole exam. It can't be undone, even if scripts are still to come, and
-  doing it again changes nothing.
+- A student who is settled today may not be tomorrow, since ranges move as more disagreement is
+  seen. So finalizing takes the whole exam. It can't be undone, even if scripts are still to come,
+  and doing it again changes nothing.
 - An exam that was finalized before markers had their own margins keeps the ranges that it had then.
 - A total exactly on a boundary joins the higher class. The lowest class starts from 0, and classes
   have no limit on seats.
@@ -41,6 +41,8 @@ None.
 - A missing or blank answer scores 0 and is never marked. Answers beyond what the rule counts are
   all marked once, since any of them could be among the best.
 - A paper can't be edited. A script can be withdrawn until it has a mark or a ruling.
+- A ruling on a question that the paper doesn't have gets 400. An answer with two marks still counts
+  as marked twice in the progress report once it's ruled on.
 - A marker holds one answer at a time, for 30 minutes. Claiming the same question again returns that
   answer and restarts the time. A late mark is refused with 404.
 - On each question, first markings come before second ones, and in a random order of that question's
@@ -52,8 +54,9 @@ None.
 - A marker may hand back any number of answers, and the head teacher isn't told.
 - A second marking that was already claimed is accepted even if it's no longer needed, unless the
   answer has been ruled on or the exam finalized.
-- The head teacher sees every mark, and so can't mark. An exam therefore needs two markers. The head
-  teacher does create the markers' accounts, and is trusted not to use one, or to give one person two.
+- The head teacher sees every mark, and so can't mark. An exam therefore needs two markers, or a
+  ruling wherever a second marking is awaited. The head teacher does create the markers' accounts,
+  and is trusted not to use one, or to give one person two.
 - There's no password reset. A marker who loses theirs needs a new account, which could be handed
   their own first markings. A new HEAD_NAME adds a head teacher, and the old one can't be removed.
 - Any marker may mark any question. A dismissed marker's marks still count.

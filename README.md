@@ -3,7 +3,7 @@
 An HTTP service for marking written exams. Markers claim anonymous answers to one question at a
 time. The service totals each student under the paper's choice rule, puts a range around the total,
 and orders second markings only where they could change the student's class. The head teacher gets
-the placements, and each marker's tendency toward harshness.
+the placements and each marker's tendency toward harshness, and can mend a mark by ruling on it.
 
 ## Running it
 
@@ -86,11 +86,11 @@ at its highest.
 A margin only measures disagreement. Markers who share a mistake seem to agree, so their margins
 narrow and the mistake stands.
 
-**Second markings.** A student's status is `first_marking` until every answer has a mark or a ruling,
-and then `second_marking` while their range crosses a boundary. Just enough of their answers are
-queued to settle them if the second markers agree, and students nearest a boundary go first. They're
-then `settled`, and `final` once the head teacher finalizes the exam. Each mark can change what's
-needed, so a question that has run dry may have more work later.
+**Second markings.** A student's status is `first_marking` until every answer has a mark or a
+ruling, and then `second_marking` while their range crosses a boundary. Just enough of their answers
+are queued to settle them if the second markers agree, and students nearest a boundary go first.
+They're then `settled`, and `final` once the head teacher finalizes the exam. Each mark can change
+what's needed, so a question that has run dry may have more work later.
 
 **Rulings.** The head teacher can rule on any answer that a student attempted, until the exam is
 final. Its latest ruling is then its score, with no range, whether it had no mark, one or two. It
@@ -103,33 +103,41 @@ many answers it rests on.
 
 ## What a marker can learn
 
-A marker is never sent a mark, a roll number or another marker's name. A second marking looks just
-like a first, and no refusal says anything of the marks. The marks reach a marker in three ways:
+A marker is never sent a mark, a ruling, a class, a roll number or another marker's name. A second
+marking looks just like a first, and no refusal says anything of the marks. Marks and rulings reach
+a marker in three ways:
 
 - **Whether they're handed an answer.** A second marking is only handed out if its student is in
   doubt. On one question out of 10 with a boundary at 6, while the margin is still 10, a claim gets
   200 if the first mark was 2 or more, and 204 if it was less.
 - **The order of the answers.** Each second marking is for the nearest to a boundary of those that
-  the marker could be given, apart from any that were handed back.
-- **When the exam is finalized,** which shows that every student is settled, and ends their claim.
+  the marker could be given, apart from any that were handed back. That's so on every question, so
+  the same students tend to come up in the same order, which can link one student's answers.
+- **When their claim is ended.** Finalizing does that, and shows that every student is settled. So
+  does a ruling on their answer, though it looks the same as a withdrawal.
 
-So a marker who can guess that they're second may narrow the first mark down. On a short paper that
-can leave one value: with that boundary at 10, only a first mark of 10 is handed out. How long a
-reply takes may also show that it's a second marking, and nothing checks that.
+So a marker who can guess that they're second, and has learned the boundaries some other way, may
+narrow the first mark down. On a short paper that can leave one value: with that boundary at 10,
+only a first mark of 10 is handed out. How long a reply takes may also show that it's a second
+marking, and nothing checks that. A marker may also skip freely, by handing answers back, and so can
+leaf through a question for one that they recognize.
 
 ## What's checked
 
 ### Proved
 Totals and placements:
 - A placement's total is the best that the choice rule makes of the script's stored marks, and its
-  class is the one whose boundaries hold it.
+  class is the one whose boundaries hold it. An answer's latest ruling is its score, with no range.
 - No exam is set with a rule that could count an answer twice.
 - Its range runs from exactly the lowest to exactly the highest total that second marks could lead
-  to, if each were within its own question's margin and worth.
+  to, if each were within its own answer's margin and its question's worth.
 - A student is shown as settled or final exactly when all of those totals are in one class, and so
   never while their range crosses a boundary.
-- A margin is the 19-in-20 gap of a tally that counts only that exam's marks on that question. With
-  fewer than 19 pairs in the tally, it's what that question is worth.
+- A margin is the 19-in-20 gap of a tally that counts only that exam's marks on that question, and
+  no ruling. A marker's own counts only the pairs in which they gave a mark. With fewer than 19
+  pairs in the tally, it's what that question is worth.
+- An answer with one mark has the larger of its question's margin and its marker's own. In an exam
+  that was finalized before there were own margins, it has its question's.
 - The check before finalizing passes exactly when every student of the exam is settled.
 
 Marking:
@@ -140,37 +148,51 @@ Marking:
 - They're shown that answer's text, and its own question's label and worth.
 - A mark for a claim that they hold, in an open exam, is taken exactly when it's within the question's
   worth, and is saved as given. The script's distance to a boundary is then that of its best total.
-- Claiming, showing, marking and releasing give the same replies and refusals whatever marks are
-  stored. The only exception is whether a claim finds an answer, and which text it gets.
-- The routes for scripts and reports admit only staff, which here is the head teacher.
+- A ruling is taken exactly when its exam is open, the student attempted the question and it's
+  within the question's worth. It's saved as given, nobody then holds the answer, and it's never
+  handed out.
+- Claiming, showing, marking and releasing give the same replies and refusals whatever marks and
+  rulings are stored. The only exception is whether a claim finds an answer, and which text it gets.
+- The routes for scripts, rulings and reports admit only staff, which here is the head teacher.
 
 For every route, and checked again at every write:
-- Only the head teacher sets exams and enters scripts, and only a marker claims an answer.
-- Only an answer's holder adds a mark, in their own name. No mark is changed or removed, and nobody
-  gives an answer both of its marks.
-- A script has an answer for each question, and no mark is above its question's worth.
-- A paper or a student's text is never edited, and no script or mark in a final exam changes.
+- Only the head teacher sets exams, enters scripts and adds rulings, and only a marker claims an
+  answer.
+- Only an answer's holder adds a mark, in their own name. No mark or ruling is changed or removed,
+  and nobody gives an answer both of its marks.
+- A claim is only removed or replaced if its holder marks the answer or hands it back, their time
+  has run out, they're dismissed, or the answer is withdrawn, ruled on or finalized. That a
+  dismissal has disabled the account is checked on every call.
+- Only its holder sends an answer to the back, and it keeps its turn there until it's marked, ruled
+  on, withdrawn or handed back again.
+- A script has an answer for each question, and no mark or ruling is above its question's worth.
+- A paper or a student's text is never edited, and no script, mark or ruling in a final exam
+  changes.
+- An exam with no scripts isn't finalized, and finalizing doesn't change which margins an exam uses.
 
 These proofs take the store's word for its tables and indexes, and say nothing of a request that
 panics. Apart from the last group, each is about a function that a handler calls, and not about the
 handler. The store also checks at every write that an answer has at most one holder.
 
 ### Only tested
-- That handlers pass the right exam, script and caller to the proved functions, and send what those
-  return. src/model.tests marks two exams side by side, and compares the placements, margins, queue
-  and harshness with a plain model.
+- That handlers pass the right exam, script, margins and caller to the proved functions, and send
+  what those return. src/model.tests marks and rules on two exams side by side, and compares the
+  placements, margins, queue and harshness with a plain model.
+- That a marker who is always out by the same amount misplaces nobody, if they're checked by one
+  who isn't.
 - Reading a paper's rule, that a sound paper is accepted, and which answers are shown as counted.
 - That the tally leaves out no pair of marks, and so that other exams can't move one that's final.
 - That the queue hands out everything that's ordered, with first markings first, then the
   nearest to a boundary, and last those that were handed back.
-- That a mark which arrives between the check and the finalizing stops it.
+- That a mark or a ruling which arrives between the check and the finalizing stops it.
 - That the order of answers doesn't depend on who wrote them, that each question draws its own, and
-  that no other route tells a marker about a mark or a student. src/privacy.tests tries every first
-  mark in the two examples above, and compares every route's replies for a few pairs of marks and of
-  students.
+  that no other route tells a marker about a mark, a ruling, a class or a student. src/privacy.tests
+  tries every first mark in the two examples above, and compares every route's replies for a few
+  pairs of each.
 - That a marker who has logged out or been dismissed is refused on every route that needs a login.
-- That an answer isn't taken from its holder before their time runs out.
-- Harshness, markers who act at the same time, and that accepted marks survive a crash.
+- That a claim lasts half an hour, and that an exam which an earlier build finalized keeps its
+  ranges.
+- Harshness, markers who act at the same time, and that accepted marks and rulings survive a crash.
 
 A margin is a forecast, so a second mark can fall outside it. In test/exam.stet, 2,000 simulated
 students sit a best-four-of-six paper. About a quarter of the answers are marked twice, and marking

@@ -113,8 +113,8 @@ a marker in three ways:
 - **The order of the answers.** Each second marking is for the nearest to a boundary of those that
   the marker could be given, apart from any that were handed back. That's so on every question, so
   the same students tend to come up in the same order, which can link one student's answers.
-- **When their claim is ended.** Finalizing does that, and shows that every student is settled. So
-  does a ruling on their answer, though it looks the same as a withdrawal.
+- **When their claim is ended.** Finalizing does that, and shows that every student is settled. A
+  ruling on their answer also ends it, and looks the same as a withdrawal.
 
 So a marker who can guess that they're second, and has learned the boundaries some other way, may
 narrow the first mark down. On a short paper that can leave one value: with that boundary at 10,

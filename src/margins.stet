@@ -58,12 +58,6 @@ pub spec fn is_sure(state: State, exam: Str, answers: [Answer]) -> Bool {
 pub proof fn sure_by(state: State, exam: Str, answers: [Answer], one: Yardstick) {
   require is_yardstick(state, exam, answers, one)
   claim is_sure(state, exam, answers) == one.has_sure_class(answers)
-
-  prove every other: Yardstick {
-    if is_yardstick(state, exam, answers, other) { identical(other, one) }
-  } by {
-    prove other.margins == one.margins
-  }
 }
 
 // Fails with 404 if there's no such exam.

@@ -22,6 +22,10 @@ None.
 11. A marker keeps their answer until they mark it or hand it back, their time runs out, they're
     dismissed, or it's withdrawn, ruled on or finalized.
 12. An answer that was handed back stays at the back, whatever happens to other scripts.
+13. Given the same marks and rulings, my placement depends only on the adjustments in force, and not
+    on when they were made or what came before them. Nobody sees one half applied, even after a crash.
+14. No adjustment changes a recorded mark, another exam or a final placement, or ends a claim.
+15. Only the head teacher adjusts, and no marker is shown an adjustment.
 
 ## Other rules that a user would notice
 - Marks are whole or half, and a question is worth up to 200. Averages and totals aren't rounded.
@@ -60,8 +64,12 @@ None.
 - There's no password reset. A marker who loses theirs needs a new account, which could be handed
   their own first markings. A new HEAD_NAME adds a head teacher, and the old one can't be removed.
 - Any marker may mark any question. A dismissed marker's marks still count.
-- Marks aren't adjusted for harshness. Harshness is relative, so someone who was mostly paired with a
-  lenient marker looks harsher than they are.
+- Harshness is relative, so someone who was mostly paired with a lenient marker looks harsher than
+  they are.
+- An adjustment that repeats the one in force, or lifts one that was never made, is still listed.
+  The head teacher's own id isn't a marker's, so adjusting it gets 404.
+- A pair is left out of a shortfall if either marker gave 0, but not if a mark was only adjusted
+  to 0. The pair of an answer that has been ruled on is adjusted, and counts, like any other.
 - A roll number or a question's label is 1 to 64 letters, digits, hyphens or underscores, and case
   matters.
 - An exam has up to 20,000 scripts, 50 questions and 100 classes, and an answer up to 20,000 bytes.

@@ -97,6 +97,18 @@ pub fn rule_on(
   head.post("{exam}/scripts/{student}/rulings", body)
 }
 
+pub fn adjust_by(
+  head: TestClient,
+  exam: Str,
+  marker: Str,
+  label: Str,
+  by: Str,
+  reason: Str = "checked",
+) -> Reply {
+  target = "\"marker\":\"{marker}\",\"question\":\"{label}\""
+  head.post("{exam}/adjustments", "\{{target},\"by\":{by},\"reason\":{json.quote(reason)}}")
+}
+
 // Marks every answer to a question that the marker can get, and returns how many there were. Each
 // answer's text is the mark that it deserves, and the marker gives `bias` more.
 pub fn mark_all(marker: TestClient, exam: Str, label: Str, bias: Marks = 0) -> Int {

@@ -11,6 +11,7 @@ import server/members
 import server/saved_state
 import server/saved_state_disk
 import ./accounts
+import ./adjusting
 import ./exams
 import ./marking
 import ./reports
@@ -22,6 +23,7 @@ fn add_routes(edit router: http.Router<Text>) {
   exams.add_routes(edit router)
   scripts.add_routes(edit router)
   marking.add_routes(edit router)
+  adjusting.add_routes(edit router)
   reports.add_routes(edit router)
   router.health("/healthz", () => true)
 }

@@ -5,6 +5,7 @@ import error
 import random
 import server/saved_state { Tx }
 import server/store
+import ./adjustment { Adjustment, InForce }
 import ./answer { Answer }
 import ./margins { Margins, is_sure, sure_by }
 import ./marks { Marks, half_mark }
@@ -150,6 +151,12 @@ pub type State {
   // What the students wrote is most of the data, and is only read when it's marked.
   pub texts: store.Table<AnswerKey, Text, store.OnDisk> = store.Table(),
 
+  // Every adjustment that was made, by its exam and how many that exam had before it.
+  pub adjustments: store.Table<(Text, Int), Adjustment> = store.Table(),
+
+  // What each exam's adjustments come to. An exam that never had one has no row.
+  pub in_force: store.Table<Text, Frozen<InForce>> = store.Table(),
+
   // How many changes have edited each exam's scripts.
   revisions: store.Table<Text, Int> = store.Table(),
 }
@@ -169,6 +176,10 @@ pub fn State.open_exam(self, id: Str) -> Exam {
   }
 
   exam
+}
+
+pub fn State.in_force_for(self, exam: Str) -> Frozen<InForce> {
+  @in_force.get(exam) else Frozen.of(InForce {})
 }
 
 // This doesn't copy the rest of the script, since the rules call it for every mark.
@@ -200,7 +211,8 @@ pub State is saved_state.Stored {
 
   fn rules(before: State, after: State, edit tx: Tx) {
     // A new table won't compile until it's listed here.
-    State { exams, scripts, claims, texts, handed_back, revisions: _ } = after
+    State { exams, scripts, claims, texts, handed_back, adjustments, in_force, revisions: _ } =
+      after
 
     is_head = tx.role >= head_role
     set_by_head = exams.all_changes(before.exams, (_, _, _) => is_head)
@@ -263,6 +275,31 @@ pub State is saved_state.Stored {
       marks_fit,
     )
     proved require kept_marks_fit
+
+    adjusted_by_head = adjustments.all_changes(
+      before.adjustments,
+      ((exam, _), was, _) => is_head and was is none and exams.get(exam)?.is_final == false,
+    )
+      and in_force.all_changes(
+        before.in_force,
+        (exam, _, _) => is_head and exams.get(exam)?.is_final == false,
+      )
+    kept_adjusted_by_head = tx.keeps_rule(
+      "only the head teacher adjusts, in an open exam, and no adjustment is edited",
+      adjusted_by_head,
+    )
+    proved require kept_adjusted_by_head
+
+    latest_in_force = adjustments.all_changes(before.adjustments, ((exam, _), _, _) => {
+      puts_one_in_force(before, after, exam)
+    })
+      and in_force.all_changes(
+        before.in_force,
+        (exam, _, _) => puts_one_in_force(before, after, exam),
+      )
+    kept_latest_in_force =
+      tx.keeps_rule("an adjustment comes into force just when it's listed", latest_in_force)
+    proved require kept_latest_in_force
 
     paper_is_fixed =
       exams.all_changes(before.exams, (_, was, now) => was is none or was?.paper == now?.paper)
@@ -328,6 +365,12 @@ fn is_marked_by_holder(before: State, tx: Tx, key: ScriptKey, was: Script, now: 
   var expected = copy was.answers
   expected[held.question] = expected[held.question].with_marking(added) else return false
   added.marker == tx.user_id and now.answers == expected
+}
+
+// Whether the change lists the exam's next adjustment, and that's all that it puts in force.
+fn puts_one_in_force(before: State, after: State, exam: Str) -> Bool {
+  made = after.adjustments.get((exam, before.adjustments.count_under(exam))) else return false
+  after.in_force_for(exam).value == before.in_force_for(exam).with_latest(made)
 }
 
 // Whether each of a script's answers is as it was, or has just one more ruling.

@@ -38,7 +38,7 @@ fn set_answer(edit state: State, question: Size, take new: Answer, student: Str 
 
 // Whether the rules let `user` make this edit. It starts from script "s", in which Asha has marked
 // the first answer and holds the second, and whose third was handed back. The one answer of script
-// "r" has been ruled on.
+// "r" has been ruled on, and Chen has been adjusted.
 fn is_allowed(user: Str, make_edit: fn(edit State), now: Moment = start) -> Bool {
   var before = State {}
   before.exams.insert("e", exam_of_three(is_final: false))
@@ -49,6 +49,9 @@ fn is_allowed(user: Str, make_edit: fn(edit State), now: Moment = start) -> Bool
   before.texts.insert(("e", "s", 0), "F = ma")
   before.claims.insert("asha", claim_for(1))
   before.handed_back.insert(("e", "s", 2), "turn")
+  earlier = Adjustment { marker: "chen", question: 0, by: 1, reason: "harsh" }
+  before.adjustments.insert(("e", 0), earlier)
+  put_in_force(edit before, "e", earlier)
 
   var after = copy before
   var tx = saved_state.fake_tx(user, now, if user == "head" { head_role } else { 0 })
@@ -149,6 +152,39 @@ test "a ruling is never changed or removed" {
   for edited in [ruled([], [4]), ruled([], [4, 3]), Answer.unmarked] {
     expect not is_allowed("head", state => set_answer(edit state, 0, edited, "r"))
   }
+}
+
+const raise = Adjustment { marker: "asha", question: 0, by: 2, reason: "harsh" }
+
+fn put_in_force(edit state: State, exam: Str, made: Adjustment) {
+  state.in_force.put(exam, Frozen.of(state.in_force_for(exam).with_latest(made)))
+}
+
+fn adjust(edit state: State, exam: Str) {
+  state.adjustments.insert((exam, state.adjustments.count_under(exam)), raise)
+  put_in_force(edit state, exam, raise)
+}
+
+test "only the head teacher adjusts, in an open exam, and it ends no claim" {
+  expect is_allowed("head", state => adjust(edit state, "e"))
+  expect not is_allowed("asha", state => adjust(edit state, "e"))
+  expect not is_allowed("head", state => adjust(edit state, "closed"))
+  expect not may_end_claim("head", state => adjust(edit state, "e"))
+}
+
+test "an adjustment is listed and put in force together, and is never edited" {
+  expect not is_allowed("head", state => put_in_force(edit state, "e", raise))
+  expect not is_allowed("head", state => state.adjustments.insert(("e", 1), raise))
+  expect not is_allowed("head", state => state.in_force.remove("e"))
+  expect not is_allowed("head", state => {
+    adjust(edit state, "e")
+    put_in_force(edit state, "e", Adjustment { ..raise, marker: "bela" })
+  })
+
+  expect not is_allowed("head", state => {
+    adjust(edit state, "e")
+    state.adjustments.put(("e", 0), raise)
+  })
 }
 
 test "a script fits its exam's paper" {

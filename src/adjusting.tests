@@ -1,11 +1,19 @@
+import tasks
 import server/scenarios { TestClient, anonymous, kill, start }
-import ./center { adjust_by, hand_in, hire, id_of, quiz, set_exam, signed_in, with_server }
+import ./center {
+  adjust_by, best_of_two, claim_on, enter_and_mark, give, hand_in, hire, id_of, mark_all,
+  placement_of, quiz, rule_on, set_exam, signed_in, with_server,
+}
 
 with scenarios
 
 fn restart() {
   kill()
   start([])
+}
+
+fn correct(head: TestClient, exam: Str, name: Str, by: Str, label: Str = "1") {
+  expect adjust_by(head, exam, id_of(head, name), label, by).status() == 204
 }
 
 // The `by` of each adjustment on a page of the list.
@@ -71,5 +79,107 @@ test "an exam's adjustments are listed oldest first, in pages, each within its o
     expect listed(head, exam, "?from={first.text_at("next")}")
       == List.filled_by(21, n => "{20 - n}.00")
     expect listed(head, other) == ["5.00"]
+  })
+}
+
+// Each mark on a student's first answer, as it was given and as it's adjusted.
+fn marks_of(head: TestClient, exam: Str, student: Str) -> List<Text> {
+  script = head.get("{exam}/scripts/{student}")
+  var found = List<Text>()
+  for at in 0..script.int_at("answers.0.marks.size") {
+    given = "answers.0.marks.{at}"
+    found.push("{script.json_at("{given}.mark")} as {script.json_at("{given}.adjusted")}")
+  }
+
+  found
+}
+
+test "an adjustment moves a total, replaces the one before, and leaves marks and harshness alone" {
+  with_server(() => {
+    head = signed_in("head")
+    (exam, asha) = (set_exam(head, quiz(6)), hire(head, "asha"))
+    enter_and_mark(head, exam, "K-1", hire(head, "chand"), "4")
+    expect give(asha, claim_on(asha, exam, "1"), "7").status() == 204
+    expect placement_of(head, exam, "K-1") == "settled Steady 5.50 in 5.50..5.50"
+
+    correct(head, exam, "chand", "2")
+    expect placement_of(head, exam, "K-1") == "settled Fast 6.50 in 6.50..6.50"
+    expect marks_of(head, exam, "K-1") == ["4.00 as 6.00", "7.00 as 7.00"]
+    report = head.get("{exam}/markers")
+    expect report.text_at("markers.0.name") == "chand"
+    expect report.json_at("markers.0.harshness") == "30.0"
+
+    correct(head, exam, "chand", "0.5")
+    expect placement_of(head, exam, "K-1") == "settled Steady 5.75 in 5.75..5.75"
+    correct(head, exam, "chand", "0")
+    for _ in 0..2 {
+      expect placement_of(head, exam, "K-1") == "settled Steady 5.50 in 5.50..5.50"
+      expect listed(head, exam) == ["2.00", "0.50", "0.00"]
+      restart()
+    }
+  })
+}
+
+test "an adjustment covers later marks, keeps them on the scale, and spares 0s, rulings and other exams" {
+  with_server(() => {
+    head = signed_in("head")
+    (exam, other, chand) = (set_exam(head, quiz(6)), set_exam(head, quiz(6)), hire(head, "chand"))
+    correct(head, exam, "chand", "2")
+    for (student, mark) in [("X", "9"), ("Y", "0"), ("Z", "0.5")] {
+      enter_and_mark(head, exam, student, chand, mark)
+    }
+
+    expect ["X", "Y", "Z"].map(it => placement_of(head, exam, it)) == [
+      "second_marking Fast 10.00 in 5.00..10.00",
+      "settled Steady 0.00 in 0.00..5.00",
+      "second_marking Steady 2.50 in 1.25..6.25",
+    ]
+
+    correct(head, exam, "chand", "-1")
+    expect ["X", "Y", "Z"].map(it => placement_of(head, exam, it)) == [
+      "second_marking Fast 8.00 in 4.00..9.00",
+      "settled Steady 0.00 in 0.00..5.00",
+      "settled Steady 0.00 in 0.00..5.00",
+    ]
+
+    expect rule_on(head, exam, "Z", "1", "3").status() == 204
+    expect placement_of(head, exam, "Z") == "settled Steady 3.00 in 3.00..3.00"
+    expect marks_of(head, exam, "Z") == ["0.50 as 0.00"]
+    enter_and_mark(head, other, "X", chand, "9")
+    expect placement_of(head, other, "X") == "second_marking Fast 9.00 in 4.50..9.50"
+  })
+}
+
+test "an adjustment is for one question, and can change which answer counts" {
+  with_server(() => {
+    head = signed_in("head")
+    exam = set_exam(head, best_of_two(1))
+    hand_in(head, exam, "K-1", ["5", "4"])
+    expect mark_all(hire(head, "asha"), exam, "1") == 1
+    expect mark_all(hire(head, "chand"), exam, "2") == 1
+    correct(head, exam, "chand", "3", "1")
+    expect placement_of(head, exam, "K-1") == "second_marking Steady 5.00 in 2.50..7.50"
+
+    correct(head, exam, "chand", "1.5", "2")
+    expect placement_of(head, exam, "K-1") == "second_marking Steady 5.50 in 2.75..7.75"
+    script = head.get("{exam}/scripts/K-1")
+    expect [0, 1].map(at => script.json_at("answers.{at}.is_counted")) == ["false", "true"]
+  })
+}
+
+test "if an adjustment that unsettles a student races with finalizing, only one of them is saved" {
+  with_server(() => {
+    head = signed_in("head")
+    exam = set_exam(head, quiz(6))
+    enter_and_mark(head, exam, "K-1", hire(head, "chand"), "1")
+    chand = id_of(head, "chand")
+    statuses = simulate(
+      only: [],
+      () => tasks.all(
+        () => head.post("{exam}/finalize", "").status(),
+        () => adjust_by(head, exam, chand, "1", "4").status(),
+      ),
+    )
+    expect statuses == (204, 409) or statuses == (409, 204)
   })
 }

@@ -1,7 +1,7 @@
 // Making an exam's placements final.
 //
 // Checking every student of a large exam takes longer than a change may. So that's done in a read,
-// and the change only has to see that no script has been edited since.
+// and the change only has to see that no script has been edited, and no marker adjusted, since.
 part of state
 
 // Only this module can make one, and an exam can't be finalized without it.
@@ -43,7 +43,10 @@ pub fn State.finalize(edit self, settled: AllSettled) {
   }
 
   if @revision_of(exam) != settled.revision {
-    fail error.conflict("a mark or a script has just arrived, so try again", code: "unsettled")
+    fail error.conflict(
+      "a mark, a script or an adjustment has just arrived, so try again",
+      code: "unsettled",
+    )
   }
 
   @exams.put(exam, Exam { ..sat, is_final: true, is_final_by_own_margins: true })
@@ -58,6 +61,11 @@ fn State.revision_of(self, exam: Str) -> Int { @revisions.get(exam) else 0 }
 fn State.count_revisions(edit self, before: State) {
   var edited = Set<Text>()
   _ = @scripts.all_changes(before.scripts, ((exam, _), _, _) => {
+    edited.add(exam)
+    true
+  })
+
+  _ = @in_force.all_changes(before.in_force, (exam, _, _) => {
     edited.add(exam)
     true
   })

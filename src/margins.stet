@@ -1,4 +1,5 @@
 // The margins that an exam's marks give each question, each marker and each answer.
+import ./adjustment { InForce }
 import ./answer { Answer }
 import ./disagreement
 import ./marks { Mark }
@@ -12,6 +13,7 @@ pub type Margins {
   pub readonly state: read State,
   pub readonly exam: Str,
   pub readonly paper: Frozen<Paper>,
+  pub readonly in_force: Frozen<InForce>,
   pub readonly of_questions: List<Mark>,
   uses_own: Bool,
   own: List<Map<Text, Mark>>,  // for each question, by marker
@@ -19,6 +21,7 @@ pub type Margins {
   claim @state.exams.row(@exam) is some(sat)
     and identical(@paper.value, sat.paper)
     and @uses_own == sat.uses_own_margins()
+  claim identical(@in_force.value, @state.in_force_for(@exam).value)
   claim @of_questions.size == @paper.questions.size and every at in 0..@of_questions.size {
     @of_questions[at] == margin_from(@state, @exam, at, none, @paper.questions[at].out_of)
   }
@@ -28,11 +31,12 @@ pub type Margins {
     }
   }
 
-// Whether this is what the script is to be measured by: its exam's paper, and for each answer with
-// one mark, the larger of its question's margin and its marker's own.
+// Whether this is what the script is to be measured by: its exam's paper and adjustments, and for
+// each answer with one mark, the larger of its question's margin and its marker's own.
 pub spec fn is_yardstick(state: State, exam: Str, answers: [Answer], yardstick: Yardstick) -> Bool {
   sat = state.exams.row(exam) else return false
   identical(yardstick.paper.value, sat.paper)
+    and identical(yardstick.in_force.value, state.in_force_for(exam).value)
     and yardstick.margins.size == sat.paper.questions.size
     and every at in 0..yardstick.margins.size {
       out_of = sat.paper.questions[at].out_of
@@ -71,6 +75,7 @@ pub fn Margins.new(state: State, exam: Str) -> Margins {
     state,
     exam,
     paper: Frozen.of(sat.paper),
+    in_force: state.in_force_for(exam),
     of_questions: List.filled_by(questions.size, at => {
       margin_from(state, exam, at, none, questions[at].out_of)
     }),
@@ -100,7 +105,7 @@ pub fn Margins.yardstick(edit self, answers: [Answer]) -> Yardstick {
     }
   }
 
-  Yardstick { paper: @paper, margins }
+  Yardstick { paper: @paper, in_force: @in_force, margins }
 }
 
 // The question's margin, or with a marker their own.

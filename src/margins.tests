@@ -1,37 +1,12 @@
 import random
-import server/scenarios { TestClient }
+import server/scenarios
 import ./center {
-  claim_on, give, hand_in, hire, mark_all, placement_of, quiz, set_exam, signed_in, with_server,
+  agree_on, claim_on, enter_and_mark, give, hand_in, hire, mark_all, own_margins, placement_of,
+  question_margin, quiz, set_exam, signed_in, with_server,
 }
 import ./marks { half_mark }
 
 with scenarios
-
-// Enters this many answers that are worth 7, and has both markers give them that.
-fn agree_on(head: TestClient, exam: Str, count: Int, one: TestClient, other: TestClient) {
-  entered = head.get("{exam}/progress").int_at("students")
-  for n in entered..entered + count { hand_in(head, exam, "K-{n}", ["7"]) }
-  expect mark_all(one, exam, "1") == count and mark_all(other, exam, "1") == count
-}
-
-fn enter_and_mark(head: TestClient, exam: Str, student: Str, marker: TestClient, mark: Str) {
-  hand_in(head, exam, student, ["by {student}"])
-  held = claim_on(marker, exam, "1")
-  expect held.text_at("answer") == "by {student}" and give(marker, held, mark).status() == 204
-}
-
-fn question_margin(head: TestClient, exam: Str) -> Text {
-  head.get("{exam}/progress").json_at("questions.0.margin")
-}
-
-fn own_margins(head: TestClient, exam: Str, name: Str) -> Text {
-  report = head.get("{exam}/markers")
-  for at in 0..report.int_at("markers.size") {
-    if report.text_at("markers.{at}.name") == name { return report.json_at("markers.{at}.margins") }
-  }
-
-  panic("that marker has given a mark")
-}
 
 test "a mark from a marker whom nobody has checked is checked, however well others agree" {
   with_server(() => {

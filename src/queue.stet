@@ -1,6 +1,7 @@
 // Which answer a marker gets next, and what happens when it's marked or ruled on.
 import error
 import server/saved_state { Tx }
+import ./adjustment { InForce }
 import ./answer { Answer, Marking, Ruling }
 import ./classes
 import ./margins { Margins, is_yardstick }
@@ -187,7 +188,7 @@ pub fn record_mark(edit state: State, tx: Tx, id: Str, mark: Mark) {
       and state.exams.row(held.exam) is some(sat)
       and state.scripts.row((held.exam, held.student)) is some(script)
       and script.answers[held.question].markings().last() == Marking { marker: tx.user_id, mark }
-      and is_distance_of(sat.paper, script.answers, script.distance)
+      and is_distance_of(sat.paper, state.in_force_for(held.exam), script.answers, script.distance)
   }
 
   Claim { exam, student, question, .. } = end_claim(edit state, tx, id)
@@ -201,7 +202,7 @@ pub fn record_mark(edit state: State, tx: Tx, id: Str, mark: Mark) {
     mark,
   }) else panic("a claimed answer can take its holder's mark")
 
-  script.distance = distance_of(paper, script.answers)
+  script.distance = distance_of(paper, state.in_force_for(exam), script.answers)
   state.scripts.put((exam, student), script)
   state.handed_back.remove((exam, student, question))
 }
@@ -228,7 +229,7 @@ pub fn record_ruling(edit state: State, exam: Str, student: Str, label: Str, rul
       and every marker: Text {
         state.claims.row(marker)?.answer() != (exam, student, question)
       }
-      and is_distance_of(sat.paper, script.answers, script.distance)
+      and is_distance_of(sat.paper, state.in_force_for(exam), script.answers, script.distance)
   }
 
   paper = state.open_exam(exam).paper
@@ -242,32 +243,40 @@ pub fn record_ruling(edit state: State, exam: Str, student: Str, label: Str, rul
   script.answers[question] = script.answers[question].with_ruling(ruling)
     else fail error.bad_request("the student didn't attempt that question")
 
-  script.distance = distance_of(paper, script.answers)
+  script.distance = distance_of(paper, state.in_force_for(exam), script.answers)
   state.scripts.put((exam, student), script)
   state.handed_back.remove((exam, student, question))
   state.drop_claim_on((exam, student, question))
 }
 
 // Whether this is how far the student's best total is from the nearest boundary.
-spec fn is_distance_of(paper: Paper, answers: [Answer], distance: Marks?) -> Bool {
+spec fn is_distance_of(
+  paper: Paper,
+  in_force: InForce,
+  answers: [Answer],
+  distance: Marks?,
+) -> Bool {
   if awaits_first_mark(answers) { return distance is none }
   any total: Marks {
-    is_total(paper, answers, total) and classes.is_distance(paper.classes, total, distance)
+    is_total(paper, in_force, answers, total)
+      and classes.is_distance(paper.classes, total, distance)
   }
 }
 
-fn distance_of(paper: Paper, answers: [Answer]) -> Marks? {
-  claim is_distance_of(paper, answers, result)
+fn distance_of(paper: Paper, in_force: InForce, answers: [Answer]) -> Marks? {
+  claim is_distance_of(paper, in_force, answers, result)
 
   var scores = List<Marks>()
   for at, answer in answers {
-    invariant scores.size == at and every i in 0..at { answers[i].has_score(scores[i]) }
+    invariant scores.size == at and every i in 0..at {
+      in_force.answer(answers[i], i, paper.questions[i].out_of).has_score(scores[i])
+    }
 
-    scores.push(try answer.score())
+    scores.push(try in_force.answer(answer, at, paper.questions[at].out_of).score())
   }
 
   total = paper.rule.total(scores)
   spec now = Outcome { scores, total }
-  prove is_total(paper, answers, now.total)
+  prove is_total(paper, in_force, answers, now.total)
   classes.distance_to_boundary(paper.classes, total)
 }

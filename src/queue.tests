@@ -16,7 +16,7 @@ fn marked_once(given: [Mark]) -> State {
   state.exams.insert("e", Exam(paper))
   for mark in given {
     answers: List<Answer> = [:once(Marking { marker: "asha", mark })]
-    script = Script { answers, draw: 0, distance: distance_of(paper, answers) }
+    script = Script { answers, draw: 0, distance: distance_of(paper, InForce {}, answers) }
     state.scripts.insert(("e", "{mark}"), script)
   }
 

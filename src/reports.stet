@@ -35,12 +35,12 @@ data Placement {
 Placement is Json { writes_null = true }
 
 fn placement_of(yardstick: Yardstick, is_final: Bool, student: Str, script: Script) -> Placement {
-  // The numbers and the class are those of this script's stored marks.
+  // The numbers and the class are those of this script's stored marks, as adjusted.
   claim result.student == student
   claim (result.status is :first_marking) == awaits_first_mark(script.answers)
   claim match (result.class, result.total, result.low, result.high) {
     (some(class), some(total), some(low), some(high)) => is_total(
-      yardstick.paper, script.answers, total,
+      yardstick.paper, yardstick.in_force, script.answers, total,
     )
       and yardstick.is_range(script.answers, low, high)
       and class == yardstick.paper.classes[class_of(yardstick.paper.classes, total)].name
@@ -92,7 +92,7 @@ fn list_placements(_: Staff<Text>, request: Request, exam: Str, wanted: PageWant
   })
 }
 
-data GivenMark { marker: Text, mark: Mark }
+data GivenMark { marker: Text, mark: Mark, adjusted: Mark }
 
 data MarkedAnswer {
   question: Text,
@@ -118,10 +118,15 @@ fn show_script(_: Staff<Text>, request: Request, exam: Str, student: Str) -> Mar
     var answers = List<MarkedAnswer>()
     for at, answer in script.answers {
       if answer is :blank { continue }
+      question = yardstick.paper.questions[at]
       answers.push(MarkedAnswer {
-        question: yardstick.paper.questions[at].label,
+        question: question.label,
         text: state.text_of((exam, student, at)),
-        marks: answer.markings().map(it => GivenMark { marker: it.marker, mark: it.mark }),
+        marks: answer.markings().map(it => GivenMark {
+          marker: it.marker,
+          mark: it.mark,
+          adjusted: yardstick.in_force.mark(it, at, question.out_of),
+        }),
         rulings: answer.rulings(),
         is_counted: counted.has(at),
         awaits_second_marking: ordered.has(at),

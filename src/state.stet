@@ -157,7 +157,7 @@ pub type State {
   // What each exam's adjustments come to. An exam that never had one has no row.
   pub in_force: store.Table<Text, Frozen<InForce>> = store.Table(),
 
-  // How many changes have edited each exam's scripts.
+  // How many changes have edited each exam's scripts or adjustments.
   revisions: store.Table<Text, Int> = store.Table(),
 }
 

@@ -299,6 +299,18 @@ test "an exam can't be finalized if a script was edited after its students were 
   expect before.exam("e").is_final
 }
 
+test "an exam can't be finalized if a marker was adjusted after its students were checked" {
+  var before = State {}
+  before.exams.insert("e", exam_of_three(is_final: false))
+  before.scripts.insert(("e", "r"), Script { answers: [:blank, :blank, :blank], draw: 0 })
+  settled = before.check_all_settled("e")
+
+  var after = copy before
+  adjust(edit after, "e")
+  after.count_revisions(before)
+  expect after.finalize(settled) fails error.Error { status: 409, .. }
+}
+
 test "one unsettled student among 20,000 stops an exam from being finalized" {
   var state = State {}
   state.exams.insert("e", exam_of_three(is_final: false))

@@ -2,6 +2,7 @@
 // range or order can be out of date.
 part proofs/yardstick
 
+import ./adjustment { InForce }
 import ./answer { Answer, Estimate }
 import ./choice
 import ./classes { class_of }
@@ -10,20 +11,28 @@ import ./paper { Paper }
 import ./placement { Outcome, Standing }
 
 // `margins` has one for each of the script's answers, from the disagreement that has been seen.
-pub data Yardstick { paper: Frozen<Paper>, margins: List<Mark> }
+// Every method takes the answers as they're stored, and applies the adjustments itself.
+pub data Yardstick { paper: Frozen<Paper>, in_force: Frozen<InForce>, margins: List<Mark> }
 
-// The terms below say what's true of a script from its stored marks alone. They don't use the
-// estimates, so a claim that's put in these terms covers the code that works those out.
+fn Yardstick.adjusted(self, answers: [Answer], at: Size) -> Answer {
+  @in_force.answer(answers[at], at, @paper.questions[at].out_of)
+}
+
+// The terms below say what's true of a script from its stored marks and the adjustments in force.
+// They don't use the estimates, so a claim that's put in these terms covers the code that works
+// those out.
 
 pub spec fn awaits_first_mark(answers: [Answer]) -> Bool { answers.any(it => it is :unmarked) }
 
-// Whether this is the best that the choice rule makes of the marks that have been given.
-pub spec fn is_total(paper: Paper, answers: [Answer], total: Marks) -> Bool {
-  any now: Outcome {
+// Whether this is the best that the choice rule makes of the adjusted marks.
+pub spec fn is_total(paper: Paper, in_force: InForce, answers: [Answer], total: Marks) -> Bool {
+  answers.size <= paper.questions.size and any now: Outcome {
     now.total == total
       and now.scores.size == answers.size
       and paper.rule.is_best_total(now.scores, total)
-      and every at in 0..answers.size { answers[at].has_score(now.scores[at]) }
+      and every at in 0..answers.size {
+        in_force.answer(answers[at], at, paper.questions[at].out_of).has_score(now.scores[at])
+      }
   }
 }
 
@@ -33,7 +42,8 @@ pub spec fn Yardstick.foresees(self, answers: [Answer], outcome: Outcome) -> Boo
     and outcome.scores.size == answers.size
     and @paper.rule.is_best_total(outcome.scores, outcome.total)
     and every at in 0..answers.size {
-      answers[at].could_score(outcome.scores[at], @paper.questions[at].out_of, @margins[at])
+      @adjusted(answers, at)
+        .could_score(outcome.scores[at], @paper.questions[at].out_of, @margins[at])
     }
 }
 
@@ -77,10 +87,10 @@ fn Yardstick.estimates(self, answers: [Answer]) -> List<Estimate>? {
   }
 
   var estimates = List<Estimate>()
-  for at, each_answer in answers {
+  for at in 0..answers.size {
     invariant estimates.size == at and @are_estimates(answers, estimates)
 
-    estimates.push(try each_answer.estimate(@paper.questions[at].out_of, @margins[at]))
+    estimates.push(try @adjusted(answers, at).estimate(@paper.questions[at].out_of, @margins[at]))
   }
 
   estimates
@@ -89,7 +99,7 @@ fn Yardstick.estimates(self, answers: [Answer]) -> List<Estimate>? {
 pub fn Yardstick.standing(self, answers: [Answer]) -> Standing? {
   claim (result is none) == awaits_first_mark(answers)
   claim if result is some(stands) {
-    is_total(@paper, answers, stands.total)
+    is_total(@paper, @in_force, answers, stands.total)
       and @is_range(answers, stands.low, stands.high)
       and stands.class == class_of(@paper.classes, stands.total)
       and stands.is_settled == @is_sure_of(answers, stands.class)

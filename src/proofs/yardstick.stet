@@ -5,8 +5,8 @@ part of yardstick
 spec fn Yardstick.are_estimates(self, answers: [Answer], estimates: [Estimate]) -> Bool {
   estimates.size <= min(answers.size, min(@paper.questions.size, @margins.size))
     and every at in 0..estimates.size {
-      answers[at].has_score(estimates[at].score) and every later: Marks {
-        answers[at].could_score(later, @paper.questions[at].out_of, @margins[at])
+      @adjusted(answers, at).has_score(estimates[at].score) and every later: Marks {
+        @adjusted(answers, at).could_score(later, @paper.questions[at].out_of, @margins[at])
           == (estimates[at].low <= later <= estimates[at].high)
       }
     }
@@ -31,12 +31,12 @@ proof fn stands_on_marks(
   require yardstick.paper.rule.is_best_total(estimates.map(it => it.low), low)
   require yardstick.paper.rule.is_best_total(estimates.map(it => it.score), total)
   require yardstick.paper.rule.is_best_total(estimates.map(it => it.high), high)
-  claim is_total(yardstick.paper, answers, total)
+  claim is_total(yardstick.paper, yardstick.in_force, answers, total)
   claim yardstick.is_range(answers, low, high)
 
   same_outcomes(yardstick, answers, estimates)
   now = Outcome { scores: estimates.map(it => it.score), total }
-  prove every at in 0..answers.size { answers[at].has_score(now.scores[at]) }
+  prove every at in 0..answers.size { yardstick.adjusted(answers, at).has_score(now.scores[at]) }
   prove yardstick.foresees(answers, Outcome { scores: estimates.map(it => it.low), total: low })
   prove yardstick.foresees(answers, Outcome { scores: estimates.map(it => it.high), total: high })
   prove every outcome: Outcome {

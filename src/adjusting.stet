@@ -8,6 +8,7 @@ import ./adjustment { Adjustment, Shift }
 import ./answer { Reason }
 import ./paging { PageWanted }
 import ./state { State, database, head_role }
+import ./tally
 
 pub fn add_routes(edit router: http.Router<Text>) {
   claim before http.Router.adds(_, route, _) { route.entry is :staff }
@@ -59,6 +60,7 @@ fn record_adjustment(edit state: State, exam: Str, form: AdjustmentForm, names_m
   made = Adjustment { marker: form.marker, question, by: form.by, reason: form.reason }
   state.adjustments.insert((exam, state.adjustments.count_under(exam)), made)
   state.in_force.put(exam, Frozen.of(state.in_force_for(exam).with_latest(made)))
+  tally.recount(edit state, exam, question, paper.questions[question].out_of)
 }
 
 data Adjustments is Json { adjustments: List<AdjustmentForm>, next: Text? }

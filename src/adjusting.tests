@@ -2,7 +2,7 @@ import tasks
 import server/scenarios { TestClient, anonymous, kill, start }
 import ./center {
   adjust_by, best_of_two, claim_on, enter_and_mark, give, hand_in, hire, id_of, mark_all,
-  placement_of, quiz, rule_on, set_exam, signed_in, with_server,
+  own_margins, question_margin, placement_of, quiz, rule_on, set_exam, signed_in, with_server,
 }
 
 with scenarios
@@ -181,5 +181,72 @@ test "if an adjustment that unsettles a student races with finalizing, only one 
       ),
     )
     expect statuses == (204, 409) or statuses == (409, 204)
+  })
+}
+
+// Enters this many answers, and has both markers mark them all. The first gives `first`, and the
+// second gives `second`.
+fn mark_twice(
+  head: TestClient,
+  exam: Str,
+  count: Int,
+  first: (TestClient, Str),
+  second: (TestClient, Str),
+) {
+  entered = head.get("{exam}/progress").int_at("students")
+  for n in entered..entered + count { hand_in(head, exam, "K-{n}", ["F = ma"]) }
+  for (marker, mark) in [first, second] {
+    for _ in 0..count {
+      expect give(marker, claim_on(marker, exam, "1"), mark).status() == 204
+    }
+  }
+}
+
+fn expect_margins(head: TestClient, exam: Str, margin: Str) {
+  expect question_margin(head, exam) == margin
+  for name in ["asha", "chand"] { expect own_margins(head, exam, name) == "\{\"1\":{margin}}" }
+}
+
+test "a good adjustment narrows the margins, and a bad one puts a student back in doubt" {
+  with_server(() => {
+    head = signed_in("head")
+    (exam, asha, chand) = (set_exam(head, quiz(6)), hire(head, "asha"), hire(head, "chand"))
+    mark_twice(head, exam, 19, (chand, "5"), (asha, "7"))
+    enter_and_mark(head, exam, "X", chand, "5.5")
+    expect placement_of(head, exam, "X") == "second_marking Steady 5.50 in 4.50..6.50"
+
+    correct(head, exam, "chand", "2")
+    expect_margins(head, exam, "0.00")
+    expect placement_of(head, exam, "X") == "settled Fast 7.50 in 7.50..7.50"
+    expect claim_on(asha, exam, "1").status() == 204
+
+    correct(head, exam, "chand", "-1")
+    for _ in 0..2 {
+      expect_margins(head, exam, "3.00")
+      for n in 0..19 {
+        expect placement_of(head, exam, "K-{n}") == "settled Steady 5.50 in 5.50..5.50"
+      }
+
+      expect placement_of(head, exam, "X") == "second_marking Steady 4.50 in 3.00..6.00"
+      expect head.post("{exam}/finalize", "").status() == 409
+      restart()
+    }
+  })
+}
+
+test "a pair counts toward the margins as adjusted, whether it came before or after, or was ruled on" {
+  with_server(() => {
+    head = signed_in("head")
+    (exam, asha, chand) = (set_exam(head, quiz(6)), hire(head, "asha"), hire(head, "chand"))
+    mark_twice(head, exam, 10, (chand, "5"), (asha, "7"))
+    expect rule_on(head, exam, "K-0", "1", "0").status() == 204
+    correct(head, exam, "chand", "1.5")
+    expect rule_on(head, exam, "K-1", "1", "0").status() == 204
+    mark_twice(head, exam, 8, (asha, "7"), (chand, "5"))
+    expect_margins(head, exam, "10.00")
+
+    // The 19th pair is as far apart as it was given, since a 0 isn't adjusted.
+    mark_twice(head, exam, 1, (asha, "3"), (chand, "0"))
+    expect_margins(head, exam, "3.00")
   })
 }

@@ -5,6 +5,7 @@ import ./disagreement
 import ./marks { Mark }
 import ./paper { Paper }
 import ./state { Script, ScriptKey, State }
+import ./tally { tally_of }
 import ./yardstick { Yardstick }
 
 // One exam's margins at one moment. There can be thousands of markers' own, and most requests need
@@ -155,6 +156,10 @@ fn gap_tally(state: State, exam: Str, question: Size, marker: Str?) -> List<Size
 
 fn count_pairs(state: State, exam: Str, question: Size, marker: Str?, halves: Size) -> Size {
   claim result == min(pairs_apart(state, exam, question, marker, halves).size(), 1 << 50)
+
+  if state.in_force_for(exam).covers(question) {
+    return tally_of(state, exam, question).count(marker, halves)
+  }
 
   match marker {
     none => state.scripts.count_by(it => it.gaps, (exam, question, halves))

@@ -9,6 +9,7 @@ import ./marks { Mark, Marks }
 import ./paper { Paper }
 import ./placement { Outcome }
 import ./state { AnswerKey, Claim, State, head_role }
+import ./tally
 import ./yardstick { Yardstick, awaits_first_mark, is_total }
 
 const claim_lasts = 30m
@@ -202,6 +203,8 @@ pub fn record_mark(edit state: State, tx: Tx, id: Str, mark: Mark) {
     mark,
   }) else panic("a claimed answer can take its holder's mark")
 
+  out_of = paper.questions[question].out_of
+  tally.count_marked(edit state, exam, question, out_of, script.answers[question])
   script.distance = distance_of(paper, state.in_force_for(exam), script.answers)
   state.scripts.put((exam, student), script)
   state.handed_back.remove((exam, student, question))

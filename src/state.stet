@@ -10,6 +10,7 @@ import ./answer { Answer }
 import ./margins { Margins, is_sure, sure_by }
 import ./marks { Marks, half_mark }
 import ./paper { Paper }
+import ./tally { Tally }
 import ./yardstick { Yardstick }
 
 // The head teacher's role. Everyone else who can sign in is a marker.
@@ -157,6 +158,9 @@ pub type State {
   // What each exam's adjustments come to. An exam that never had one has no row.
   pub in_force: store.Table<Text, Frozen<InForce>> = store.Table(),
 
+  // The gaps between adjusted marks, for each exam and question that has had an adjustment.
+  pub tallies: store.Table<(Text, Int), Frozen<Tally>> = store.Table(),
+
   // How many changes have edited each exam's scripts or adjustments.
   revisions: store.Table<Text, Int> = store.Table(),
 }
@@ -211,8 +215,17 @@ pub State is saved_state.Stored {
 
   fn rules(before: State, after: State, edit tx: Tx) {
     // A new table won't compile until it's listed here.
-    State { exams, scripts, claims, texts, handed_back, adjustments, in_force, revisions: _ } =
-      after
+    State {
+      exams,
+      scripts,
+      claims,
+      texts,
+      handed_back,
+      adjustments,
+      in_force,
+      tallies,
+      revisions: _,
+    } = after
 
     is_head = tx.role >= head_role
     set_by_head = exams.all_changes(before.exams, (_, _, _) => is_head)
@@ -333,6 +346,10 @@ pub State is saved_state.Stored {
     final_is_fixed = exams.all_old_rows(before.exams, exam => not exam.is_final)
       and scripts.all_changes(
         before.scripts,
+        ((exam, _), _, _) => exams.get(exam)?.is_final == false,
+      )
+      and tallies.all_changes(
+        before.tallies,
         ((exam, _), _, _) => exams.get(exam)?.is_final == false,
       )
     kept_final_is_fixed = tx.keeps_rule("nothing changes in an exam that's final", final_is_fixed)

@@ -221,6 +221,7 @@ test "nothing changes in an exam that's final" {
   open = exam_of_three(is_final: false)
   expect not is_allowed("head", state => state.scripts.insert(("closed", "t"), script))
   expect not is_allowed("head", state => state.exams.put("closed", open))
+  expect not is_allowed("head", state => state.tallies.put(("closed", 0), Frozen.of(Tally {})))
 }
 
 test "finalizing doesn't drop the markers' own margins" {

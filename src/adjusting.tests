@@ -250,3 +250,20 @@ test "a pair counts toward the margins as adjusted, whether it came before or af
     expect_margins(head, exam, "3.00")
   })
 }
+
+test "an adjustment reorders second markings, and ends no claim" {
+  with_server(() => {
+    head = signed_in("head")
+    exam = set_exam(head, quiz(6))
+    (asha, bela, dev) = (hire(head, "asha"), hire(head, "bela"), hire(head, "dev"))
+    enter_and_mark(head, exam, "P", hire(head, "chand"), "3")
+    enter_and_mark(head, exam, "Q", asha, "5")
+    enter_and_mark(head, exam, "R", asha, "8")
+    held = claim_on(dev, exam, "1")
+    expect held.text_at("answer") == "by Q"
+
+    correct(head, exam, "chand", "2.5")
+    expect claim_on(bela, exam, "1").text_at("answer") == "by P"
+    expect give(dev, held, "5").status() == 204
+  })
+}

@@ -121,24 +121,60 @@ pub data Search { found: Text? = none, tried: Set<Text> = Set() }
 pub fn Search.next(self, state: State, exam: Str, label: Str, marker: Str, now: Moment) -> Search {
   var margins = Margins(state, exam)
   question = error.found(margins.paper.position_of(label))
-  var tried = copy @tried
-  for row in state.scripts.all_by(it => it.marked_once).under((exam, question)) {
-    (_, student) = row.key()
-    key = (exam, student, question)
-    if tried.has(student) or state.handed_back.has(key) { continue }
-    tried.add(student)
-    if may_hand_out(edit margins, key, marker, now) { return Search { found: student, tried } }
+  var search = Search { tried: @tried }
+  if state.in_force.has(exam) {
+    for student in sort_afresh(margins, question) {
+      key = (exam, student, question)
+      if state.handed_back.has(key) { continue }
+      if search.finds(edit margins, key, marker, now) { return search }
+    }
+  } else {
+    for row in state.scripts.all_by(it => it.marked_once).under((exam, question)) {
+      (_, student) = row.key()
+      key = (exam, student, question)
+      if state.handed_back.has(key) { continue }
+      if search.finds(edit margins, key, marker, now) { return search }
+    }
   }
 
   for row in state.handed_back.all_by(it => it.turn).under((exam, question)) {
     (_, student, _) = row.key()
-    key = (exam, student, question)
-    if tried.has(student) { continue }
-    tried.add(student)
-    if may_hand_out(edit margins, key, marker, now) { return Search { found: student, tried } }
+    if search.finds(edit margins, (exam, student, question), marker, now) { return search }
   }
 
-  Search { found: none, tried }
+  search
+}
+
+fn Search.finds(
+  edit self,
+  edit margins: Margins,
+  key: AnswerKey,
+  marker: Str,
+  now: Moment,
+) -> Bool {
+  proved require key.0 == margins.exam
+
+  (_, student, _) = key
+  if @tried.has(student) { return false }
+  @tried.add(student)
+  if not may_hand_out(edit margins, key, marker, now) { return false }
+  @found = student
+  true
+}
+
+// The students in `marked_once`, in the order that it would have if their distances were up to
+// date.
+fn sort_afresh(margins: Margins, question: Size) -> List<Text> {
+  rows = margins.state.scripts.all_by(it => it.marked_once).under((margins.exam, question))
+  places = rows.map(row => {
+    (_, student) = row.key()
+    (_, _, _, place) = row.walk_key()
+    distance = row.read(script => distance_of(margins.paper, margins.in_force, script.answers))
+      else panic("an adjustment leaves a script with a total")
+    (distance.units, place, student)
+  })
+
+  places.sorted().map(((_, _, student)) => copy student)
 }
 
 fn may_hand_out(edit margins: Margins, key: AnswerKey, marker: Str, now: Moment) -> Bool {

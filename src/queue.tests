@@ -1,3 +1,4 @@
+import ./adjustment { Adjustment, Shift }
 import ./classes { Class }
 import ./paper { PaperForm, Question }
 import ./state { Exam, Script, empty_state }
@@ -40,4 +41,27 @@ test "a search still finds an answer that has joined the queue ahead of it" {
   search = Search {}.next(marked_once([8, 9]), "e", "1", "bela", Moment.epoch())
   expect search.found == "8.00"
   expect search.next(marked_once([6, 8, 9]), "e", "1", "bela", Moment.epoch()).found == "6.00"
+}
+
+// Every answer that Bela could be handed, in order.
+fn queue_of(state: State) -> List<Text> {
+  var search = Search {}, found = List<Text>()
+  loop {
+    search = search.next(state, "e", "1", "bela", Moment.epoch())
+    found.push(search.found else return found)
+  }
+}
+
+fn raise_asha(edit state: State, by: Shift) {
+  made = Adjustment { marker: "asha", question: 0, by, reason: "harsh" }
+  state.in_force.put("e", Frozen.of(state.in_force_for("e").with_latest(made)))
+  tally.recount(edit state, "e", 0, 10)
+}
+
+test "a search goes by adjusted totals, and still leaves for last what was handed back" {
+  var state = marked_once([9, 1, 6, 3.5, 4.5, 0])
+  state.handed_back.insert(("e", "4.50", 0), "turn")
+  expect queue_of(state) == ["6.00", "3.50", "9.00", "4.50"]
+  raise_asha(edit state, 2)
+  expect queue_of(state) == ["3.50", "6.00", "1.00", "9.00", "4.50"]
 }

@@ -2,12 +2,14 @@
 import error
 import json { Json }
 import server/http { Request, Response, Staff }
+import server/jobs
 import server/saved_state { Tx }
 import server/verbs { Verbs }
 import ./adjustment { Adjustment, Shift }
 import ./answer { Reason }
 import ./paging { PageWanted }
-import ./state { State, database, head_role }
+import ./queue
+import ./state { Stale, State, database, head_role }
 import ./tally
 
 pub fn add_routes(edit router: http.Router<Text>) {
@@ -15,14 +17,19 @@ pub fn add_routes(edit router: http.Router<Text>) {
 
   router.write("POST /exams/:exam/adjustments", adjust)
   router.read("GET /exams/:exam/adjustments", list)
+  router.background(
+    () => jobs.when_due(database, state => state.stale.times(it => it.due), refresh)
+  )
 }
+
+fn refresh(edit state: State, edit _tx: Tx, exam: Str) { queue.refresh_distances(edit state, exam) }
 
 // An adjustment as the head teacher writes it, with its question's label.
 data AdjustmentForm is Json { marker: Text, question: Text, by: Shift, reason: Reason }
 
 fn adjust(head: Staff<Text>, request: Request, exam: Str, form: AdjustmentForm) -> Response {
   database.write(request, head, (state, tx) => {
-    record_adjustment(edit state, exam, form, is_marker(tx, form.marker))
+    record_adjustment(edit state, exam, form, is_marker(tx, form.marker), tx.now)
     http.empty(204)
   })
 }
@@ -32,7 +39,13 @@ fn is_marker(tx: Tx, id: Str) -> Bool {
   tx.members.get(id) is some(member) and member.role < head_role
 }
 
-fn record_adjustment(edit state: State, exam: Str, form: AdjustmentForm, names_marker: Bool) {
+fn record_adjustment(
+  edit state: State,
+  exam: Str,
+  form: AdjustmentForm,
+  names_marker: Bool,
+  now: Moment,
+) {
   // It's taken just when the exam is open, it names a marker, and it's within its question's worth.
   claim succeeds
     == (state.exams.row(exam) is some(sat)
@@ -61,6 +74,7 @@ fn record_adjustment(edit state: State, exam: Str, form: AdjustmentForm, names_m
   state.adjustments.insert((exam, state.adjustments.count_under(exam)), made)
   state.in_force.put(exam, Frozen.of(state.in_force_for(exam).with_latest(made)))
   tally.recount(edit state, exam, question, paper.questions[question].out_of)
+  state.stale.put(exam, Stale { due: now })
 }
 
 data Adjustments is Json { adjustments: List<AdjustmentForm>, next: Text? }

@@ -60,8 +60,11 @@ fn State.revision_of(self, exam: Str) -> Int { @revisions.get(exam) else 0 }
 // The store calls this in every change, so that no route can forget to.
 fn State.count_revisions(edit self, before: State) {
   var edited = Set<Text>()
-  _ = @scripts.all_changes(before.scripts, ((exam, _), _, _) => {
-    edited.add(exam)
+  _ = @scripts.all_changes(before.scripts, ((exam, _), was, now) => {
+    // A distance that's brought up to date unsettles nobody.
+    is_same =
+      was is some(old_script) and now is some(script) and old_script.answers == script.answers
+    if not is_same { edited.add(exam) }
     true
   })
 

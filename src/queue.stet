@@ -8,11 +8,12 @@ import ./margins { Margins, is_yardstick }
 import ./marks { Mark, Marks }
 import ./paper { Paper }
 import ./placement { Outcome }
-import ./state { AnswerKey, Claim, State, head_role }
+import ./state { AnswerKey, Claim, Script, Stale, State, head_role }
 import ./tally
 import ./yardstick { Yardstick, awaits_first_mark, is_total }
 
 const claim_lasts = 30m
+const scripts_per_step = 50  // Other writers wait for a step of `refresh_distances`.
 
 // Whether the answer has no mark, or has one from someone else and a second could decide the class.
 spec fn needs_mark(state: State, key: AnswerKey, marker: Str) -> Bool {
@@ -122,7 +123,7 @@ pub fn Search.next(self, state: State, exam: Str, label: Str, marker: Str, now: 
   var margins = Margins(state, exam)
   question = error.found(margins.paper.position_of(label))
   var search = Search { tried: @tried }
-  if state.in_force.has(exam) {
+  if state.stale.has(exam) {
     for student in sort_afresh(margins, question) {
       key = (exam, student, question)
       if state.handed_back.has(key) { continue }
@@ -286,6 +287,26 @@ pub fn record_ruling(edit state: State, exam: Str, student: Str, label: Str, rul
   state.scripts.put((exam, student), script)
   state.handed_back.remove((exam, student, question))
   state.drop_claim_on((exam, student, question))
+}
+
+// Brings the next few of a stale exam's distances up to date. Rewriting them all takes too long for
+// the adjustment's own change. This only makes searches quick again, and changes nothing they find.
+pub fn refresh_distances(edit state: State, exam: Str) {
+  stale = state.stale.get(exam) else panic("an exam that's due is stale")
+  sat = state.exams.get(exam) else panic("an exam is never removed")
+  keys = state.scripts.all().under(exam).after((exam, stale.after)).limit(scripts_per_step).keys()
+  if sat.is_final or keys.is_empty() { return state.stale.remove(exam) }
+
+  in_force = state.in_force_for(exam)
+  for key in keys {
+    script = state.scripts.get(key) else panic("a key that was just listed has its script")
+    if not script.fits(sat.paper) { panic("a stored script fits its paper") }
+    distance = distance_of(sat.paper, in_force, script.answers)
+    if distance != script.distance { state.scripts.put(key, Script { ..script, distance }) }
+  }
+
+  (_, last) = keys[keys.size - 1]
+  state.stale.put(exam, Stale { after: last, due: stale.due + 1ms })
 }
 
 // Whether this is how far the student's best total is from the nearest boundary.

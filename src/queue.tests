@@ -1,10 +1,11 @@
+import random
 import ./adjustment { Adjustment, Shift }
 import ./classes { Class }
 import ./paper { PaperForm, Question }
-import ./state { Exam, Script, empty_state }
+import ./state { Exam, empty_state }
 
-// One question, with a boundary at 6. Asha has given each student the mark that they're named for.
-fn marked_once(given: [Mark]) -> State {
+// One question, with a boundary at 6.
+fn with_quiz() -> State {
   form = PaperForm {
     title: "Quiz",
     questions: [Question { label: "1", out_of: 10 }],
@@ -12,13 +13,22 @@ fn marked_once(given: [Mark]) -> State {
     classes: [Class { name: "Steady", from: 0 }, Class { name: "Fast", from: 6 }],
   }
 
-  paper = form.to_paper()
   var state = empty_state()
-  state.exams.insert("e", Exam(paper))
+  state.exams.insert("e", Exam(form.to_paper()))
+  state
+}
+
+fn add_script(edit state: State, student: Str, first: Marking, draw: Int = 0) {
+  answers: List<Answer> = [:once(first)]
+  distance = distance_of(state.exam("e").paper, state.in_force_for("e"), answers)
+  state.scripts.insert(("e", student), Script { answers, draw, distance })
+}
+
+// Asha has given each student the mark that they're named for.
+fn marked_once(given: [Mark]) -> State {
+  var state = with_quiz()
   for mark in given {
-    answers: List<Answer> = [:once(Marking { marker: "asha", mark })]
-    script = Script { answers, draw: 0, distance: distance_of(paper, InForce {}, answers) }
-    state.scripts.insert(("e", "{mark}"), script)
+    add_script(edit state, "{mark}", Marking { marker: "asha", mark })
   }
 
   state
@@ -56,6 +66,7 @@ fn raise_asha(edit state: State, by: Shift) {
   made = Adjustment { marker: "asha", question: 0, by, reason: "harsh" }
   state.in_force.put("e", Frozen.of(state.in_force_for("e").with_latest(made)))
   tally.recount(edit state, "e", 0, 10)
+  state.stale.put("e", Stale { due: Moment.epoch() })
 }
 
 test "a search goes by adjusted totals, and still leaves for last what was handed back" {
@@ -64,4 +75,48 @@ test "a search goes by adjusted totals, and still leaves for last what was hande
   expect queue_of(state) == ["6.00", "3.50", "9.00", "4.50"]
   raise_asha(edit state, 2)
   expect queue_of(state) == ["3.50", "6.00", "1.00", "9.00", "4.50"]
+}
+
+fn add_class(edit state: State) {
+  var rng = random.new(1)
+  for n in 0..2 * scripts_per_step + 7 {
+    first = Marking {
+      marker: ["asha", "chen"][rng.below(2)],
+      mark: Marks.units(50 * rng.below(21)),
+    }
+
+    add_script(edit state, "K-{n}", first, draw: rng.below(1 << 62))
+  }
+}
+
+test "the order is the same at every step of a refresh as if the adjustment had come first" {
+  set_time_limit(120s)
+  var early = with_quiz(), late = with_quiz()
+  raise_asha(edit early, 2)
+  refresh_distances(edit early, "e")
+  expect not early.stale.has("e")
+  add_class(edit early)
+  expected = queue_of(early)
+
+  // A second adjustment arrives while the first is being worked through.
+  add_class(edit late)
+  raise_asha(edit late, -3)
+  refresh_distances(edit late, "e")
+  raise_asha(edit late, 2)
+  for _ in 0..4 {
+    expect queue_of(late) == expected
+    refresh_distances(edit late, "e")
+  }
+
+  expect not late.stale.has("e") and queue_of(late) == expected
+  expect late.scripts.all().values() == early.scripts.all().values()
+}
+
+test "a refresh leaves an exam alone once it's final" {
+  var state = marked_once([0.5, 1])
+  raise_asha(edit state, 0.5)
+  state.finalize(state.check_all_settled("e"))
+  published = state.scripts.all().values()
+  refresh_distances(edit state, "e")
+  expect not state.stale.has("e") and state.scripts.all().values() == published
 }

@@ -35,7 +35,8 @@ pub fn Exam.uses_own_margins(self) -> Bool { not @is_final or @is_final_by_own_m
 
 // What one student handed in, with an answer for each of the paper's questions, in its order.
 // `draw` is random, and seeds its places in the queue. Second markings go by `distance` first,
-// which is from the total to the nearest boundary, and is none until there's a total.
+// which is from the total to the nearest boundary, and is none until there's a total. After an
+// adjustment it's out of date for as long as `State.stale` says.
 pub data Script { answers: List<Answer>, draw: Int, distance: Marks? = none }
 
 // Each question has a random order of its own, so that a marker can't work out the student from the
@@ -138,6 +139,15 @@ pub HandedBackIndexes is store.Indexes<AnswerKey, Text> {
   }
 }
 
+// The scripts that come `after` this student may have their distance from before an adjustment.
+pub data Stale { after: Text = "", due: Moment }
+
+pub data StaleIndexes { due: store.Due }
+
+pub StaleIndexes is store.Indexes<Text, Stale> {
+  fn add_keys(edit self, _exam: Text, stale: Stale) { @due.add(stale.due) }
+}
+
 pub type State {
   pub exams: store.Table<Text, Exam> = store.Table(),
   pub scripts: store.Table<ScriptKey, Script, store.InMemory, ScriptIndexes> = store.Table(),
@@ -161,7 +171,10 @@ pub type State {
   // The gaps between adjusted marks, for each exam and question that has had an adjustment.
   pub tallies: store.Table<(Text, Int), Frozen<Tally>> = store.Table(),
 
-  // How many changes have edited each exam's scripts or adjustments.
+  // The exams whose scripts' distances are still being brought up to date.
+  pub stale: store.Table<Text, Stale, store.InMemory, StaleIndexes> = store.Table(),
+
+  // How many changes have edited each exam's answers or adjustments.
   revisions: store.Table<Text, Int> = store.Table(),
 }
 
@@ -224,6 +237,7 @@ pub State is saved_state.Stored {
       adjustments,
       in_force,
       tallies,
+      stale: _,
       revisions: _,
     } = after
 
@@ -268,6 +282,7 @@ pub State is saved_state.Stored {
     marks_stay = scripts.all_changes(before.scripts, (key, was, now) => match (was, now) {
       (some(old_script), some(script)) => is_marked_by_holder(before, tx, key, old_script, script)
         or (is_head and is_only_ruled_on(old_script, script))
+        or script == Script { ..old_script, distance: script.distance }
       (some(script), none) | (none, some(script)) => not script.has_marks()
       (none, none) => true
     })

@@ -312,6 +312,28 @@ test "an exam can't be finalized if a marker was adjusted after its students wer
   expect after.finalize(settled) fails error.Error { status: 409, .. }
 }
 
+fn set_distance(edit state: State) {
+  expect state.scripts.update(("e", "r"), script => { script.distance = 1 })
+}
+
+test "bringing a distance up to date needs no caller, and doesn't stop finalizing" {
+  expect is_allowed("", state => set_distance(edit state))
+  expect not is_allowed("", state => {
+    set_distance(edit state)
+    set_answer(edit state, 0, ruled([], [3, 4]), "r")
+  })
+
+  var before = State {}
+  before.exams.insert("e", exam_of_three(is_final: false))
+  before.scripts.insert(("e", "r"), Script { answers: [:blank, :blank, :blank], draw: 0 })
+  settled = before.check_all_settled("e")
+
+  var after = copy before
+  set_distance(edit after)
+  after.count_revisions(before)
+  expect after.finalize(settled) succeeds
+}
+
 test "one unsettled student among 20,000 stops an exam from being finalized" {
   var state = State {}
   state.exams.insert("e", exam_of_three(is_final: false))

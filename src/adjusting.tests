@@ -1,8 +1,9 @@
 import tasks
 import server/scenarios { TestClient, anonymous, kill, start }
 import ./center {
-  adjust_by, best_of_two, claim_on, enter_and_mark, give, hand_in, hire, id_of, mark_all,
-  own_margins, question_margin, placement_of, quiz, rule_on, set_exam, signed_in, with_server,
+  adjust_by, best_of_two, claim_on, correct, enter_and_mark, give, hand_in, hire, id_of, mark_all,
+  mark_twice, own_margins, question_margin, placement_of, quiz, rule_on, set_exam, signed_in,
+  with_server,
 }
 
 with scenarios
@@ -10,10 +11,6 @@ with scenarios
 fn restart() {
   kill()
   start([])
-}
-
-fn correct(head: TestClient, exam: Str, name: Str, by: Str, label: Str = "1") {
-  expect adjust_by(head, exam, id_of(head, name), label, by).status() == 204
 }
 
 // The `by` of each adjustment on a page of the list.
@@ -182,24 +179,6 @@ test "if an adjustment that unsettles a student races with finalizing, only one 
     )
     expect statuses == (204, 409) or statuses == (409, 204)
   })
-}
-
-// Enters this many answers, and has both markers mark them all. The first gives `first`, and the
-// second gives `second`.
-fn mark_twice(
-  head: TestClient,
-  exam: Str,
-  count: Int,
-  first: (TestClient, Str),
-  second: (TestClient, Str),
-) {
-  entered = head.get("{exam}/progress").int_at("students")
-  for n in entered..entered + count { hand_in(head, exam, "K-{n}", ["F = ma"]) }
-  for (marker, mark) in [first, second] {
-    for _ in 0..count {
-      expect give(marker, claim_on(marker, exam, "1"), mark).status() == 204
-    }
-  }
 }
 
 fn expect_margins(head: TestClient, exam: Str, margin: Str) {

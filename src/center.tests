@@ -157,9 +157,36 @@ pub fn question_margin(head: TestClient, exam: Str) -> Text {
 
 pub fn own_margins(head: TestClient, exam: Str, name: Str) -> Text {
   report = head.get("{exam}/markers")
+  report.json_at("{row_of(report, name)}.margins")
+}
+
+// The path of a marker's row in the markers report.
+pub fn row_of(report: Reply, name: Str) -> Text {
   for at in 0..report.int_at("markers.size") {
-    if report.text_at("markers.{at}.name") == name { return report.json_at("markers.{at}.margins") }
+    if report.text_at("markers.{at}.name") == name { return "markers.{at}" }
   }
 
   panic("that marker has given a mark")
+}
+
+pub fn correct(head: TestClient, exam: Str, name: Str, by: Str, label: Str = "1") {
+  expect adjust_by(head, exam, id_of(head, name), label, by).status() == 204
+}
+
+// Enters this many answers, and has both markers mark them all. The first gives `first`, and the
+// second gives `second`.
+pub fn mark_twice(
+  head: TestClient,
+  exam: Str,
+  count: Int,
+  first: (TestClient, Str),
+  second: (TestClient, Str),
+) {
+  entered = head.get("{exam}/progress").int_at("students")
+  for n in entered..entered + count { hand_in(head, exam, "K-{n}", ["F = ma"]) }
+  for (marker, mark) in [first, second] {
+    for _ in 0..count {
+      expect give(marker, claim_on(marker, exam, "1"), mark).status() == 204
+    }
+  }
 }

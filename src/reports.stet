@@ -9,7 +9,9 @@ import ./harshness { Percent, Record }
 import ./margins { Margins }
 import ./marks { Mark, Marks }
 import ./paging { PageWanted }
+import ./paper { Paper }
 import ./placement { Status }
+import ./shortfall { Shortfalls }
 import ./state { Script, database }
 import ./yardstick { Yardstick, awaits_first_mark, is_total }
 
@@ -137,7 +139,10 @@ fn show_script(_: Staff<Text>, request: Request, exam: Str, student: Str) -> Mar
   })
 }
 
-// `margins` has their own margin on each question that they've marked, by its label.
+data ShownShortfall { pairs: Size, shortfall: Marks }
+
+// `margins` has their own margin on each question that they've marked, by its label, and
+// `shortfalls` goes by label too.
 data Tendency {
   marker: Text,
   name: Text,
@@ -145,6 +150,7 @@ data Tendency {
   compared: Int,
   harshness: Percent?,
   margins: Map<Text, Mark>,
+  shortfalls: Map<Text, ShownShortfall>,
 }
 
 Tendency is Json { writes_null = true }
@@ -155,23 +161,34 @@ data Tendencies is Json { markers: List<Tendency> }
 fn list_tendencies(_: Staff<Text>, request: Request, exam: Str) -> Tendencies {
   records = database.read(request, state => {
     var margins = Margins(state, exam), found = Map<Text, Record>()
+    var shortfalls = List.filled(margins.paper.questions.size, Shortfalls {})
     for row in state.scripts.all().under(exam) {
       for at, answer in row.value().answers {
-        harshness.add_answer(edit found, answer, at, margins.paper.questions[at].out_of)
+        out_of = margins.paper.questions[at].out_of
+        harshness.add_answer(edit found, answer, at, out_of)
+        shortfalls[at].add(answer, margins.in_force, at, out_of)
       }
     }
 
-    found.map((marker, record) => (copy marker, record, own_margins(edit margins, marker, record)))
+    found.map(
+      (marker, record) => (
+        copy marker,
+        record,
+        own_margins(edit margins, marker, record),
+        own_shortfalls(margins.paper, shortfalls, marker),
+      )
+    )
   })
 
   accounts = database.members()
-  var markers = records.map(((marker, record, margins)) => Tendency {
+  var markers = records.map(((marker, record, margins, shortfalls)) => Tendency {
     marker,
     name: accounts.get(marker)?.name else panic("a marker's account is never removed"),
     marked: record.marked,
     compared: record.compared,
     harshness: record.harshness(),
     margins,
+    shortfalls,
   })
 
   markers.sort_by(it => (it.harshness is none, -(it.harshness?.units else 0), it.name[..]))
@@ -183,6 +200,20 @@ fn own_margins(edit margins: Margins, marker: Str, record: Record) -> Map<Text, 
   for at in record.questions.keys().sorted() {
     margin = margins.of_marker(at, marker)
     by_label[margins.paper.questions[at].label] = margin
+  }
+
+  by_label
+}
+
+fn own_shortfalls(
+  paper: Paper,
+  shortfalls: [Shortfalls],
+  marker: Str,
+) -> Map<Text, ShownShortfall> {
+  var by_label = Map<Text, ShownShortfall>()
+  for at, question in paper.questions {
+    own = shortfalls[at].by_marker.get(marker) else continue
+    by_label[question.label] = ShownShortfall { pairs: own.pairs, shortfall: own.average() }
   }
 
   by_label

@@ -155,11 +155,12 @@ data Tendency {
 
 Tendency is Json { writes_null = true }
 
-data Tendencies is Json { markers: List<Tendency> }
+data Suggestion { marker: Text, question: Text, by: Marks }
+data Tendencies is Json { markers: List<Tendency>, suggestions: List<Suggestion> }
 
 // The harshest come first, and those who can't be compared yet come last.
 fn list_tendencies(_: Staff<Text>, request: Request, exam: Str) -> Tendencies {
-  records = database.read(request, state => {
+  (records, suggestions) = database.read(request, state => {
     var margins = Margins(state, exam), found = Map<Text, Record>()
     var shortfalls = List.filled(margins.paper.questions.size, Shortfalls {})
     for row in state.scripts.all().under(exam) {
@@ -170,7 +171,7 @@ fn list_tendencies(_: Staff<Text>, request: Request, exam: Str) -> Tendencies {
       }
     }
 
-    found.map(
+    rows = found.map(
       (marker, record) => (
         copy marker,
         record,
@@ -178,6 +179,7 @@ fn list_tendencies(_: Staff<Text>, request: Request, exam: Str) -> Tendencies {
         own_shortfalls(margins.paper, shortfalls, marker),
       )
     )
+    (rows, if state.exam(exam).is_final { [] } else { suggestions_from(margins, shortfalls) })
   })
 
   accounts = database.members()
@@ -192,7 +194,7 @@ fn list_tendencies(_: Staff<Text>, request: Request, exam: Str) -> Tendencies {
   })
 
   markers.sort_by(it => (it.harshness is none, -(it.harshness?.units else 0), it.name[..]))
-  Tendencies { markers }
+  Tendencies { markers, suggestions }
 }
 
 fn own_margins(edit margins: Margins, marker: Str, record: Record) -> Map<Text, Mark> {
@@ -217,6 +219,17 @@ fn own_shortfalls(
   }
 
   by_label
+}
+
+fn suggestions_from(margins: Margins, shortfalls: [Shortfalls]) -> List<Suggestion> {
+  var suggestions = List<Suggestion>()
+  for at, question in margins.paper.questions {
+    (marker, further) = shortfalls[at].suggestion() else continue
+    by = margins.in_force.by(at, marker) + further
+    suggestions.push(Suggestion { marker, question: question.label, by })
+  }
+
+  suggestions
 }
 
 data QuestionProgress {

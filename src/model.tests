@@ -3,7 +3,9 @@
 // the order of the queue. The model shares no code with the server.
 import random
 import server/scenarios { Reply, TestClient }
-import ./center { claim_on, give, hand_in, hire, rule_on, set_exam, signed_in, with_server }
+import ./center {
+  adjust_by, claim_on, give, hand_in, hire, id_of, rule_on, set_exam, signed_in, with_server,
+}
 
 with scenarios
 
@@ -16,12 +18,14 @@ data Written { given: List<Given> = [], rulings: List<Int> = [] }
 type Sheet = List<Written?>
 
 // `combinations` lists each set of questions that may count, and `starts` is the classes' totals.
+// `adjustments` has the question, the marker and the amount of each, oldest first.
 data Model {
   path: Text,
   worths: List<Int>,
   combinations: List<List<Int>>,
   starts: List<Int>,
   sheets: List<Sheet> = [],
+  adjustments: List<(Int, Int, Int)> = [],
 }
 
 const names = ["asha", "bela", "chen"]
@@ -50,13 +54,21 @@ fn set_exams(head: TestClient) -> List<Model> {
   ]
 }
 
+fn Model.by(self, at: Int, marker: Int) -> Int {
+  @adjustments.last_where(it => it.0 == at and it.1 == marker)?.2 else 0
+}
+
+fn Model.adjusted(self, at: Int, given: Given) -> Int {
+  if given.mark == 0 { 0 } else { (given.mark + @by(at, given.marker)).clamp(0, @worths[at]) }
+}
+
 // The question's margin, or a marker's own.
 fn Model.margin(self, at: Int, marker: Int? = none) -> Int {
   var gaps = List<Int>()
   for sheet in @sheets {
     some(Written { given: [a, b], .. }) = sheet[at] else continue
     if marker is none or marker == a.marker or marker == b.marker {
-      gaps.push((a.mark - b.mark).abs())
+      gaps.push((@adjusted(at, a) - @adjusted(at, b)).abs())
     }
   }
 
@@ -72,9 +84,10 @@ fn Model.total(self, sheet: Sheet, lean: Int) -> Int? {
     scores.push(written.rulings.last() else match written.given {
       [a] => {
         margin = max(@margin(at), @margin(at, a.marker))
-        (a.mark + (a.mark + lean * margin).clamp(0, @worths[at])) / 2
+        mark = @adjusted(at, a)
+        (mark + (mark + lean * margin).clamp(0, @worths[at])) / 2
       }
-      [a, b] => (a.mark + b.mark) / 2
+      [a, b] => (@adjusted(at, a) + @adjusted(at, b)) / 2
       else => return none
     })
   }
@@ -178,6 +191,22 @@ fn Model.rule_on_one(edit self, head: TestClient, is_final: Bool, edit rng: rand
   rulings = written.rulings.map(it => "\{\"mark\":{shown(it)},\"reason\":\"for {it}\"}")
   expect script.json_at("answers.{row}.rulings") == "[{rulings.join(",")}]"
   expect script.int_at("answers.{row}.marks.size") == written.given.size
+  for n, given in written.given {
+    expect script.json_at("answers.{row}.marks.{n}.mark") == shown(given.mark)
+    expect script.json_at("answers.{row}.marks.{n}.adjusted") == shown(@adjusted(at, given))
+  }
+}
+
+// Has the head teacher adjust a marker, mostly by a little, and sometimes by all that's allowed or
+// more.
+fn Model.adjust_one(edit self, head: TestClient, is_final: Bool, edit rng: random.Rng) {
+  (at, marker) = (rng.below(3), rng.below(3))
+  reach = if rng.below(5) == 0 { @worths[at] / 50 + 1 } else { 3 }
+  by = 50 * (rng.below(2 * reach + 1) - reach)
+  status = adjust_by(head, @path, id_of(head, names[marker]), "{at + 1}", shown(by)).status()
+  expect status == if is_final { 409 } else if by.abs() > @worths[at] { 400 } else { 204 }
+  if status == 204 { @adjustments.push((at, marker, by)) }
+  expect head.get("{@path}/adjustments").int_at("adjustments.size") == @adjustments.size
 }
 
 fn Model.check_placements(self, placements: Reply, is_final: Bool) {
@@ -204,6 +233,49 @@ fn Model.check_progress(self, progress: Reply) {
   }
 }
 
+// The other's adjusted mark less this marker's, in each of their pairs that has no 0.
+fn Model.differences(self, at: Int, marker: Int) -> List<Int> {
+  var found = List<Int>()
+  for sheet in @sheets {
+    some(Written { given: [a, b], .. }) = sheet[at] else continue
+    if a.mark == 0 or b.mark == 0 { continue }
+    if a.marker == marker { found.push(@adjusted(at, b) - @adjusted(at, a)) }
+    if b.marker == marker { found.push(@adjusted(at, a) - @adjusted(at, b)) }
+  }
+
+  found
+}
+
+fn Model.shortfalls(self, marker: Int) -> Text {
+  var members = List<Text>()
+  for at in 0..3 {
+    found = @differences(at, marker)
+    average = Hundredths.from_ratio(found.sum(), 100 * found.size, :half_even) else continue
+    members.push("\"{at + 1}\":\{\"pairs\":{found.size},\"shortfall\":{average}}")
+  }
+
+  "\{{members.join(",")}}"
+}
+
+fn Model.suggestion(self, head: TestClient, at: Int) -> Text? {
+  found = [0, 1, 2].map(marker => @differences(at, marker))
+  out = [0, 1, 2].filter(it => found[it].size > 0 and found[it].sum().abs() >= 50 * found[it].size)
+
+  // Each is pairs times the shortfall squared, over a common denominator.
+  var common = 1
+  for marker in out { common *= found[marker].size }
+  weights = out.map(it => found[it].sum().pow(2) * (common / found[it].size))
+  heaviest = try weights.max()
+  marker = out[try weights.find(heaviest)]
+  (pairs, sum) = (found[marker].size, found[marker].sum())
+  if weights.count(it => it == heaviest) > 1 or pairs < 19 { return none }
+
+  steps = List.filled_by(81, n => 50 * (n - 40))
+  nearest = try steps.min_by(step => ((step * pairs - sum).abs(), step.abs()))
+  by = shown(@by(at, marker) + nearest)
+  "\{\"marker\":\"{id_of(head, names[marker])}\",\"question\":\"{at + 1}\",\"by\":{by}}"
+}
+
 fn Model.check_markers(self, report: Reply) {
   var withheld = [0; 3], available = [0; 3]
   for sheet in @sheets {
@@ -228,6 +300,7 @@ fn Model.check_markers(self, report: Reply) {
     )
     margins = marked.map(at => "\"{at + 1}\":{shown(@margin(at, marker))}").join(",")
     expect report.json_at("markers.{row}.margins") == "\{{margins}}"
+    expect report.json_at("markers.{row}.shortfalls") == @shortfalls(marker)
   }
 }
 
@@ -236,7 +309,10 @@ fn Model.check_markers(self, report: Reply) {
 fn Model.check_and_finalize(self, head: TestClient, was_final: Bool) -> Bool {
   @check_placements(head.get("{@path}/placements"), was_final)
   @check_progress(head.get("{@path}/progress"))
-  @check_markers(head.get("{@path}/markers"))
+  report = head.get("{@path}/markers")
+  @check_markers(report)
+  suggestions = [0, 1, 2].filter_map(at => if was_final { none } else { @suggestion(head, at) })
+  expect report.json_at("suggestions") == "[{suggestions.join(",")}]"
 
   is_ready = @sheets.all(sheet => @status(sheet) == "settled")
   expect head.post("{@path}/finalize", "").status() == if is_ready { 204 } else { 409 }
@@ -273,6 +349,7 @@ test "two exams that are marked side by side agree with a plain model" (seed: Se
       expect has_marked
 
       for n, edit exam in exams {
+        exam.adjust_one(head, are_final[n], edit rng)
         exam.rule_on_one(head, are_final[n], edit rng)
         are_final[n] = exam.check_and_finalize(head, are_final[n])
       }

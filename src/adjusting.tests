@@ -5,6 +5,8 @@ import ./center {
   mark_twice, own_margins, question_margin, placement_of, quiz, rule_on, set_exam, signed_in,
   with_server,
 }
+import ./placement { Standing }
+import ./state { add_old_exam, count_standing, empty_state }
 
 with scenarios
 
@@ -244,5 +246,64 @@ test "an adjustment reorders second markings, and ends no claim" {
     correct(head, exam, "chand", "2.5")
     expect claim_on(bela, exam, "1").text_at("answer") == "by P"
     expect give(dev, held, "5").status() == 204
+  })
+}
+
+test "an exam from before there were adjustments can be adjusted, unless it's final" {
+  var state = empty_state()
+  add_old_exam(edit state, "final", is_final: true)
+  add_old_exam(edit state, "open", is_final: false)
+  form = AdjustmentForm { marker: "chand", question: "1", by: 1.5, reason: "harsh" }
+  record_adjustment(edit state, "open", form, true, Moment.epoch())
+  expect record_adjustment(edit state, "final", form, true, Moment.epoch()) fails error.Error {
+    status: 409,
+    ..,
+  }
+
+  as_published = Standing { low: 5.5, total: 5.5, high: 5.5, class: 0, is_settled: true }
+  raised = Standing { low: 3.5, total: 7, high: 8.5, class: 1, is_settled: false }
+  expect count_standing(state, "final", as_published) == 100
+  expect count_standing(state, "open", raised) == 100
+}
+
+test "if two adjustments race with a second mark, the one that's listed last covers that mark" {
+  set_time_limit(120s)
+  with_server(() => {
+    head = signed_in("head")
+    (exam, asha, chand) = (set_exam(head, quiz(6)), hire(head, "asha"), hire(head, "chand"))
+    mark_twice(head, exam, 18, (asha, "7"), (chand, "5"))
+    enter_and_mark(head, exam, "X", asha, "7")
+    (held, id) = (claim_on(chand, exam, "1"), id_of(head, "chand"))
+    statuses = simulate(only: [], () => tasks.map_index(3, n => {
+      reply = if n == 0 { give(chand, held, "4") } else { adjust_by(head, exam, id, "1", "{n}") }
+      reply.status()
+    }))
+
+    expect statuses == [204, 204, 204] and listed(head, exam).sorted() == ["1.00", "2.00"]
+    outcome = (listed(head, exam)[1], question_margin(head, exam), marks_of(head, exam, "X")[1])
+    expect outcome == ("1.00", "2.00", "4.00 as 5.00")
+      or outcome == ("2.00", "1.00", "4.00 as 6.00")
+  })
+}
+
+test "whatever fails, an adjustment is applied whole or not at all, and a retry doesn't list it twice" {
+  set_time_limit(5m)
+  with_server(() => {
+    head = signed_in("head")
+    (exam, asha, chand) = (set_exam(head, quiz(6)), hire(head, "asha"), hire(head, "chand"))
+    enter_and_mark(head, exam, "P", chand, "3")
+    enter_and_mark(head, exam, "Q", asha, "5")
+    (bela, id) = (hire(head, "bela"), id_of(head, "chand"))
+    retrying = head.with_header("idempotency-key", "k")
+    reply = simulate(() => adjust_by(retrying, exam, id, "1", "2.5"))
+
+    is_made = listed(head, exam) == ["2.50"]
+    expect is_made or reply.end is not :status(204)
+    expect marks_of(head, exam, "P") == [if is_made { "3.00 as 5.50" } else { "3.00 as 3.00" }]
+    expect question_margin(head, exam) == "10.00"
+    expect claim_on(bela, exam, "1").text_at("answer") == if is_made { "by P" } else { "by Q" }
+
+    expect adjust_by(retrying, exam, id, "1", "2.5").status() == 204
+    expect listed(head, exam) == ["2.50"]
   })
 }

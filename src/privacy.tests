@@ -1,7 +1,9 @@
 // What a marker can and can't learn, from the whole server's replies.
 import server/scenarios { Reply, TestClient, anonymous }
 import server/two_worlds
-import ./center { claim_on, give, hand_in, hire, quiz, rule_on, set_exam, signed_in, with_server }
+import ./center {
+  adjust_by, claim_on, give, hand_in, hire, id_of, quiz, rule_on, set_exam, signed_in, with_server,
+}
 import ./marks { Marks, half_mark }
 
 with scenarios
@@ -46,9 +48,11 @@ fn work_on(marker: TestClient, exam: Str) {
 
 // two_worlds can't find arguments for these routes by itself.
 fn try_head_teachers_writes(outsiders: [TestClient], exam: Str) {
+  marker = id_of(signed_in("head"), "asha")
   for outsider in outsiders {
     _ = outsider.delete("{exam}/scripts/K-101")
     _ = rule_on(outsider, exam, "K-101", "1", "2")
+    _ = adjust_by(outsider, exam, marker, "1", "2")
     _ = outsider.post("{exam}/finalize", "")
   }
 }
@@ -134,6 +138,27 @@ test "a marker can't tell what a ruling was, or why it was given" {
     )
 
     expect give(bela, held, "5").status() == 404
+    work_on(bela, exam)
+    try_head_teachers_writes([asha, bela, anonymous()], exam)
+  })
+}
+
+// Either adjustment leaves the student in doubt.
+test "a marker can't tell who was adjusted, by how much, or why" {
+  set_time_limit(5m)
+  two_worlds.run(with_server, worlds => {
+    head = signed_in("head")
+    (exam, asha, bela) = (set_exam(head, quiz(6)), hire(head, "asha"), hire(head, "bela"))
+    hand_in(head, exam, "K-101", ["F = ma"])
+    expect give(asha, claim_on(asha, exam, "1"), "5").status() == 204
+    (one, other) = (id_of(head, "asha"), id_of(head, "bela"))
+    _ = worlds.secretly_either(
+      owner: head,
+      outsiders: [asha, bela, anonymous()],
+      () => adjust_by(head, exam, one, "1", "2.5", "too harsh"),
+      () => adjust_by(head, exam, other, "1", "-1", "too kind"),
+    )
+
     work_on(bela, exam)
     try_head_teachers_writes([asha, bela, anonymous()], exam)
   })

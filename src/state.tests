@@ -240,7 +240,7 @@ test "an exam with no scripts isn't finalized" {
 
 // As it was saved before markers had margins of their own. Two markers agreed on 19 answers, and a
 // third gave 5.5 to 100 more.
-fn add_old_exam(edit state: State, id: Str, is_final: Bool) {
+pub fn add_old_exam(edit state: State, id: Str, is_final: Bool) {
   form = PaperForm {
     title: "Quiz",
     questions: [Question { label: "1", out_of: 10 }],
@@ -260,7 +260,7 @@ fn add_old_exam(edit state: State, id: Str, is_final: Bool) {
   }
 }
 
-fn count_standing(state: State, exam: Str, expected: Standing) -> Int {
+pub fn count_standing(state: State, exam: Str, expected: Standing) -> Int {
   var margins = Margins(state, exam), count = 0
   for script in state.scripts.all().under(exam).values() {
     if margins.yardstick(script.answers).standing(script.answers) == expected { count += 1 }

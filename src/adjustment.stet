@@ -59,6 +59,16 @@ pub fn InForce.mark(self, given: Marking, question: Size, out_of: Mark) -> Mark 
 // The answer as it's scored, with adjusted marks in place of those that were given. A ruling is
 // the score as it stands.
 pub fn InForce.answer(self, given: Answer, question: Size, out_of: Mark) -> Answer {
+  claim if given is :once(_) | :twice(_, _) {
+    result.rulings().is_empty()
+      and result.markings() == given.markings().map(it => Marking {
+        marker: it.marker,
+        mark: adjusted_mark(it.mark, @by(question, it.marker), out_of),
+      })
+  } else {
+    result == given
+  }
+
   match given {
     :blank | :unmarked | :ruled(_) => given
     :once(first) => :once(Marking { ..first, mark: @mark(first, question, out_of) })

@@ -1,12 +1,10 @@
-// Proves that stored marks and rulings reach a marker only through which answer they're handed, if
-// any. Nothing calls this code.
+// Proves that stored marks, rulings and adjustments reach a marker only through which answer
+// they're handed, if any. Nothing calls this code.
 //
-// Each function answers one request twice: on the stored data, and with any other scripts in place
-// of the stored ones. Rulings, marks and who gave them are kept nowhere else. `fails nothing` makes
-// sure that refusals are caught and compared too.
+// Each function answers one request twice: on the stored data, and with any other scripts and
+// adjustments in place of the stored ones. Rulings, marks and who gave them are kept nowhere else.
+// `fails nothing` makes sure that refusals are caught and compared too.
 part of marking
-
-pub type Scripts = store.Table<ScriptKey, Script, store.InMemory, ScriptIndexes>
 
 type Outcome<T> = replied(T) | refused(error.Error)
 
@@ -14,21 +12,25 @@ fn outcome<T>(request: fn() -> T fails error.Error) -> Outcome<T> {
   :replied(request() catch refusal { return :refused(refusal) })
 }
 
-fn with_scripts(state: State, scripts: Scripts) -> State {
+fn with_secrets(state: State, secrets: State) -> State {
   var other = copy state
-  other.scripts = copy scripts
+  other.scripts = copy secrets.scripts
+  other.adjustments = copy secrets.adjustments
+  other.in_force = copy secrets.in_force
+  other.tallies = copy secrets.tallies
+  other.stale = copy secrets.stale
   other
 }
 
 pub fn showing_a_claim_is_blind(
   state: State,
-  scripts: Scripts,
+  secrets: State,
   marker: Str,
   now: Moment,
 ) -> ProofOnly<Bool> fails nothing {
   claim result
 
-  other = with_scripts(state, scripts)
+  other = with_secrets(state, secrets)
   a = outcome(() => current_view(state, marker, now))
   b = outcome(() => current_view(other, marker, now))
   proof_only(identical(a, b))
@@ -36,14 +38,14 @@ pub fn showing_a_claim_is_blind(
 
 pub fn marking_is_blind(
   edit state: State,
-  scripts: Scripts,
+  secrets: State,
   tx: Tx,
   id: Str,
   mark: Mark,
 ) -> ProofOnly<Bool> fails nothing {
   claim result
 
-  var other = with_scripts(state, scripts)
+  var other = with_secrets(state, secrets)
   a = outcome(() => queue.record_mark(edit state, tx, id, mark))
 
   // allow(lost-edit): only the reply matters
@@ -53,14 +55,14 @@ pub fn marking_is_blind(
 
 pub fn releasing_is_blind(
   edit state: State,
-  scripts: Scripts,
+  secrets: State,
   tx: Tx,
   id: Str,
   turn: Str,
 ) -> ProofOnly<Bool> fails nothing {
   claim result
 
-  var other = with_scripts(state, scripts)
+  var other = with_secrets(state, secrets)
   a = outcome(() => queue.release(edit state, tx, id, turn))
 
   // allow(lost-edit): only the reply matters
@@ -71,7 +73,7 @@ pub fn releasing_is_blind(
 // The search's answer isn't sent, but its refusal is.
 pub fn searching_is_blind(
   state: State,
-  scripts: Scripts,
+  secrets: State,
   search: queue.Search,
   other_search: queue.Search,
   exam: Str,
@@ -81,7 +83,7 @@ pub fn searching_is_blind(
 ) -> ProofOnly<Bool> fails nothing {
   claim result
 
-  other = with_scripts(state, scripts)
+  other = with_secrets(state, secrets)
   a = outcome(() => { _ = search.next(state, exam, label, marker, now) })
 
   b = outcome(() => { _ = other_search.next(other, exam, label, marker, now) })
@@ -93,7 +95,7 @@ pub fn searching_is_blind(
 // nothing tells a second marking from a first, or one student from another.
 pub fn claiming_is_blind(
   edit state: State,
-  scripts: Scripts,
+  secrets: State,
   tx: Tx,
   exam: Str,
   label: Str,
@@ -103,7 +105,7 @@ pub fn claiming_is_blind(
 ) -> ProofOnly<Bool> fails nothing {
   claim result
 
-  var other = with_scripts(state, scripts)
+  var other = with_secrets(state, secrets)
   a = outcome(() => claim_and_view(edit state, tx, exam, label, suggested, new_id))
 
   // allow(lost-edit): only the reply matters

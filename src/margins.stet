@@ -4,8 +4,8 @@ import ./answer { Answer }
 import ./disagreement
 import ./marks { Mark }
 import ./paper { Paper }
-import ./state { Script, ScriptKey, State }
-import ./tally { tally_of }
+import ./state { State }
+import ./tally { as_given, can_count, given_apart, pairs_apart, tally_of }
 import ./yardstick { Yardstick }
 
 // One exam's margins at one moment. There can be thousands of markers' own, and most requests need
@@ -116,23 +116,13 @@ fn margin_from(state: State, exam: Str, question: Size, marker: Str?, out_of: Ma
   disagreement.margin(gap_tally(state, exam, question, marker), out_of)
 }
 
-// This exam's scripts that have two marks on this question that are so far apart. With a marker,
-// one of the two has to be theirs.
-spec fn pairs_apart(
-  state: State,
-  exam: Str,
-  question: Int,
-  marker: Str?,
-  halves: Int,
-) -> SpecMap<ScriptKey, Script> {
-  state.scripts.contents()
-    .filter((key, script) => { key.0 == exam and script.has_gap(question, marker, halves) })
-}
-
-// How many of those pairs are 0, 1, 2 and more half marks apart.
+// How many of the question's pairs are 0, 1, 2 and more half marks apart, once they're adjusted.
 fn gap_tally(state: State, exam: Str, question: Size, marker: Str?) -> List<Size> {
-  claim every halves in 0..result.size {
-    result[halves] == min(pairs_apart(state, exam, question, marker, halves).size(), 1 << 50)
+  claim if can_count(state, exam, question) {
+    every halves in 0..result.size {
+      min(result[halves], 1 << 50)
+        == min(pairs_apart(state, exam, question, marker, halves).size(), 1 << 50)
+    }
   }
 
   var tally = List<Size>()
@@ -142,8 +132,11 @@ fn gap_tally(state: State, exam: Str, question: Size, marker: Str?) -> List<Size
   }
 
   while left > 0 {
-    invariant every halves in 0..tally.size {
-      tally[halves] == min(pairs_apart(state, exam, question, marker, halves).size(), 1 << 50)
+    invariant if can_count(state, exam, question) {
+      every halves in 0..tally.size {
+        min(tally[halves], 1 << 50)
+          == min(pairs_apart(state, exam, question, marker, halves).size(), 1 << 50)
+      }
     }
 
     count = count_pairs(state, exam, question, marker, tally.size)
@@ -155,11 +148,20 @@ fn gap_tally(state: State, exam: Str, question: Size, marker: Str?) -> List<Size
 }
 
 fn count_pairs(state: State, exam: Str, question: Size, marker: Str?, halves: Size) -> Size {
-  claim result == min(pairs_apart(state, exam, question, marker, halves).size(), 1 << 50)
+  claim if can_count(state, exam, question) {
+    min(result, 1 << 50) == min(pairs_apart(state, exam, question, marker, halves).size(), 1 << 50)
+  }
 
   if state.in_force_for(exam).covers(question) {
     return tally_of(state, exam, question).count(marker, halves)
   }
+
+  proof as_given(state, exam, question, marker, halves)
+  count_as_given(state, exam, question, marker, halves)
+}
+
+fn count_as_given(state: State, exam: Str, question: Size, marker: Str?, halves: Size) -> Size {
+  claim result == min(given_apart(state, exam, question, marker, halves).size(), 1 << 50)
 
   match marker {
     none => state.scripts.count_by(it => it.gaps, (exam, question, halves))

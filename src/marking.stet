@@ -7,11 +7,10 @@ import error
 import json { Json }
 import server/http { Request, Response, SignedIn }
 import server/saved_state { Tx }
-import server/store
 import server/verbs { Verbs }
 import ./marks { Mark }
 import ./queue
-import ./state { Claim, Script, ScriptIndexes, ScriptKey, State, database }
+import ./state { Claim, State, database }
 
 pub fn add_routes(edit router: http.Router<Text>) {
   router.write("POST /exams/:exam/questions/:label/claims", claim_answer)

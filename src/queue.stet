@@ -8,7 +8,7 @@ import ./margins { Margins, is_yardstick }
 import ./marks { Mark, Marks }
 import ./paper { Paper }
 import ./placement { Outcome }
-import ./state { AnswerKey, Claim, Script, Stale, State, head_role }
+import ./state { AnswerKey, Claim, Script, ScriptKey, Stale, State, head_role }
 import ./tally
 import ./yardstick { Yardstick, awaits_first_mark, is_total }
 
@@ -240,10 +240,8 @@ pub fn record_mark(edit state: State, tx: Tx, id: Str, mark: Mark) {
     mark,
   }) else panic("a claimed answer can take its holder's mark")
 
-  out_of = paper.questions[question].out_of
-  tally.count_marked(edit state, exam, question, out_of, script.answers[question])
   script.distance = distance_of(paper, state.in_force_for(exam), script.answers)
-  state.scripts.put((exam, student), script)
+  tally.save_marked(edit state, (exam, student), question, paper.questions[question].out_of, script)
   state.handed_back.remove((exam, student, question))
 }
 
@@ -292,6 +290,10 @@ pub fn record_ruling(edit state: State, exam: Str, student: Str, label: Str, rul
 // Brings the next few of a stale exam's distances up to date. Rewriting them all takes too long for
 // the adjustment's own change. This only makes searches quick again, and changes nothing they find.
 pub fn refresh_distances(edit state: State, exam: Str) {
+  claim every key: ScriptKey {
+    identical(state.scripts.row(key)?.answers, (old state).scripts.row(key)?.answers)
+  }
+
   stale = state.stale.get(exam) else panic("an exam that's due is stale")
   sat = state.exams.get(exam) else panic("an exam is never removed")
   keys = state.scripts.all().under(exam).after((exam, stale.after)).limit(scripts_per_step).keys()
@@ -299,6 +301,10 @@ pub fn refresh_distances(edit state: State, exam: Str) {
 
   in_force = state.in_force_for(exam)
   for key in keys {
+    invariant every other: ScriptKey {
+      identical(state.scripts.row(other)?.answers, (old state).scripts.row(other)?.answers)
+    }
+
     script = state.scripts.get(key) else panic("a key that was just listed has its script")
     if not script.fits(sat.paper) { panic("a stored script fits its paper") }
     distance = distance_of(sat.paper, in_force, script.answers)

@@ -48,8 +48,21 @@ fn Shortfalls.add_pair(edit self, marker: Str, gap: Marks) {
 // One harsh marker makes the others look lenient, so only the one who is furthest out is named.
 // Returns them, and how much further to adjust them.
 pub fn Shortfalls.suggestion(self) -> (Text, Marks)? {
+  // Whoever is named has 19 pairs or more, is out by half a mark or more, and would then be out by
+  // a quarter at most.
+  claim if result is some((marker, further)) {
+    @by_marker.get(marker) is some(own)
+      and own.pairs >= 19
+      and own.total.units.abs() >= 50 * own.pairs
+      and (own.total.units - further.units * own.pairs).abs() <= 25 * own.pairs
+  }
+
   var furthest: (Text, Shortfall)? = none, is_tied = false
   for marker, own in @by_marker {
+    invariant if furthest is some((leader, leading)) {
+      @by_marker.get(leader) == leading and leading.total.units.abs() >= 50 * leading.pairs
+    }
+
     if not own.is_half_or_more() { continue }
     if furthest is some((_, other)) and not own.outweighs(other) {
       is_tied = is_tied or not other.outweighs(own)

@@ -10,7 +10,7 @@ import ./answer { Answer }
 import ./margins { Margins, is_sure, sure_by }
 import ./marks { Marks, half_mark }
 import ./paper { Paper }
-import ./tally { Tally }
+import ./tally { Tally, keeps_tally }
 import ./yardstick { Yardstick }
 
 // The head teacher's role. Everyone else who can sign in is a marker.
@@ -369,6 +369,13 @@ pub State is saved_state.Stored {
       )
     kept_final_is_fixed = tx.keeps_rule("nothing changes in an exam that's final", final_is_fixed)
     proved require kept_final_is_fixed
+
+    // No route can leave a tally out of date. Checking that at every write would mean a recount.
+    if not tx.skips_proof {
+      proved require every exam: Text {
+        every question: Size { keeps_tally(before, after, exam, question) }
+      }
+    }
   }
 }
 

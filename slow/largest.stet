@@ -6,7 +6,7 @@ import json { Json }
 import random
 import tasks
 import web
-import ../test/support/driver { Marks, insist }
+import ../test/support/driver { Marks, Suggestion, insist }
 
 const students = 20_000
 const questions = 50
@@ -25,6 +25,7 @@ fn timed<E>(what: Str, work: fn() fails E) {
 }
 
 data Progress is Json { settled: Int }
+data Placements is Json { placements: json.RawJson }
 
 fn time_reports(head: web.Client, exam: Str) {
   timed("  progress", () => { _ = head.get("/exams/{exam}/progress") })
@@ -59,6 +60,20 @@ fn mark_once(head: web.Client, markers: [web.Client], boundary: Int) -> Text {
   exam
 }
 
+data Marker { id: Text, name: Text }
+data Markers is Json { markers: List<Marker> }
+
+// Adjusts the marker who gave a question all 20,000 of its first marks.
+fn adjust_first_marker(head: web.Client, exam: Str, question: Int, by: Marks) {
+  hired = head.get_json<Markers>("/markers").markers
+  marker = hired.first_where(it => it.name == "marker{question}") else panic("they were hired")
+  driver.adjust(head, exam, Suggestion { marker: marker.id, question: "{question}", by })
+}
+
+fn first_placements(head: web.Client, exam: Str) -> json.RawJson {
+  head.get_json<Placements>("/exams/{exam}/placements?limit=1000").placements
+}
+
 fn main() {
   var server = driver.start()
   head = driver.log_in("head")
@@ -76,6 +91,26 @@ fn main() {
     _ = driver.mark_round(rivals, crowded, 10, judge)
   })
 
+  // The server is killed while it's still bringing the queue up to date.
+  unadjusted = first_placements(head, crowded).text()
+  timed("an adjustment", () => adjust_first_marker(head, crowded, 0, 2.5))
+  adjusted = first_placements(head, crowded).text()
+  _ = exec.stop(server, :kill, 0s)
+  server = driver.start()
+  insist(adjusted != unadjusted, "an adjustment moves the totals")
+  insist(first_placements(head, crowded).text() == adjusted, "an adjustment outlasts a crash")
+  adjust_first_marker(head, crowded, 0, 0)
+  insist(first_placements(head, crowded).text() == unadjusted, "lifting it leaves no trace")
+
+  timed("an adjustment on every question", () => {
+    for at in 0..questions { adjust_first_marker(head, crowded, at, 0.5) }
+  })
+
+  timed("second marking of ten more questions", () => {
+    _ = driver.mark_round(rivals, crowded, 20, judge)
+  })
+
+  time_reports(head, crowded)
   timed("a ruling on every script", () => {
     _ = tasks.map_index(students, 32, student => {
       driver.rule_on(head, crowded, student, student % questions, 10, "a".repeat(500))

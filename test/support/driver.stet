@@ -123,6 +123,20 @@ pub fn rule_on(head: web.Client, exam: Str, student: Int, question: Int, mark: M
   _ = head.post("/exams/{exam}/scripts/{student}/rulings", :json(body))
 }
 
+pub data Suggestion { marker: Text, question: Text, by: Marks }
+data Report is Json { suggestions: List<Suggestion> }
+data Adjustment is Json { marker: Text, question: Text, by: Marks, reason: Text }
+
+pub fn suggestions(head: web.Client, exam: Str) -> List<Suggestion> {
+  head.get_json<Report>("/exams/{exam}/markers").suggestions
+}
+
+pub fn adjust(head: web.Client, exam: Str, made: Suggestion) {
+  Suggestion { marker, question, by } = made
+  body = json.encode(Adjustment { marker, question, by, reason: "a".repeat(500) })
+  _ = head.post("/exams/{exam}/adjustments", :json(body))
+}
+
 pub fn finalize(head: web.Client, exam: Str) { _ = head.post("/exams/{exam}/finalize", :empty) }
 
 pub fn insist(holds: Bool, what: Str) {

@@ -3,7 +3,8 @@
 An HTTP service for marking written exams. Markers claim anonymous answers to one question at a
 time. The service totals each student under the paper's choice rule, puts a range around the total,
 and orders second markings only where they could change the student's class. The head teacher gets
-the placements and each marker's tendency toward harshness, and can mend a mark by ruling on it.
+the placements and each marker's tendency toward harshness. They can mend a mark by ruling on it,
+and correct a harsh or lenient marker by adjusting all of their marks on a question.
 
 ## Running it
 
@@ -39,6 +40,23 @@ call $head $exam/placements   # K-101 is final in Steady, with 5.75
 call $head $exam/markers      # Bela's harshness is 15.0, and Asha's is -15.0
 ```
 
+To correct a marker, do this before finalizing:
+
+1. Read the markers report's `suggestions`. A question has one at most.
+2. Make those that you agree with. Each takes a reason.
+3. Ask again, since correcting one marker changes how the others look.
+4. Let the markers do any second markings that are now needed.
+
+```sh
+call $head $exam/markers | field suggestions   # [{'marker': 'm066…', 'question': '1', 'by': 2.0}]
+call $head $exam/adjustments -d '{"marker": "m066…", "question": "1", "by": 2, "reason": "too harsh"}'
+call $head $exam/markers | field suggestions   # []
+```
+
+When two markers only check each other, the marks can't say which of them is out. Their shortfalls
+are equal and opposite, so nothing is suggested. Have a third marker check them both, or read some of
+their answers and decide yourself.
+
 ## Routes
 
 | Who | Route | What it does |
@@ -52,15 +70,16 @@ call $head $exam/markers      # Bela's harshness is 15.0, and Asha's is -15.0
 | Head teacher | `POST /markers`, `GET /markers`, `DELETE /markers/:id` | Adds, lists and dismisses markers |
 | | `POST /exams` | Sets an exam |
 | | `POST /exams/:exam/scripts` | Enters one student's answers |
-| | `GET`, `DELETE /exams/:exam/scripts/:student` | Shows a script with its marks and rulings, or withdraws it |
+| | `GET`, `DELETE /exams/:exam/scripts/:student` | Shows a script with each `mark`, its `adjusted` mark and any rulings, or withdraws it |
 | | `POST /exams/:exam/scripts/:student/rulings` | Rules on an answer. Takes `question`, `mark` and `reason` |
+| | `POST`, `GET /exams/:exam/adjustments` | Adjusts a marker, or lists all that were made, oldest first. Takes `marker` (an id), `question`, `by` and `reason` |
 | | `GET /exams/:exam/progress` | Shows each question's margin, and how many answers await a mark |
 | | `GET /exams/:exam/placements` | Lists each student's status, class, total and range |
-| | `GET /exams/:exam/markers` | Lists the markers, harshest first, each with their own `margins` |
+| | `GET /exams/:exam/markers` | Lists the markers, harshest first, each with their own `margins` and `shortfalls`, and gives `suggestions` |
 | | `POST /exams/:exam/finalize` | Makes the placements final, or gives 409 if anyone isn't settled or there are no scripts |
 
-Exams and placements come in pages: pass `limit` (up to 1,000), and the last reply's `next` as
-`from`. To retry a write safely, send an `Idempotency-Key` header. A claim needs none.
+Exams, placements and adjustments come in pages: pass `limit` (up to 1,000), and the last reply's
+`next` as `from`. To retry a write safely, send an `Idempotency-Key` header. A claim needs none.
 
 ## How it decides
 
@@ -99,13 +118,28 @@ record, and still count toward margins and harshness. Rulings don't. A reason is
 
 **Harshness** is how much less a marker gave than the other marker of the same answers, as a
 percentage of what those answers were worth. It's negative for a lenient marker. `compared` says how
-many answers it rests on.
+many answers it rests on. It goes by the marks as they were given.
+
+**Adjustments.** Until the exam is final, the head teacher can adjust any marker on any question,
+`by` a whole or half mark that's no larger than the question's worth. That covers their marks there,
+whether given earlier or later. The latest is in force and replaces the one before, so 0 lifts it.
+The *adjusted mark* is the mark plus `by`, held between 0 and the question's worth. A mark of 0 stays
+0, and a ruling is never adjusted. Adjusted marks take the place of marks in scores, totals, margins,
+ranges, second markings and finalizing. So a good adjustment narrows the ranges, and a bad one puts
+students back in doubt. No claim ends, and nothing is adjusted by itself.
+
+**Suggestions.** A marker's `shortfall` on a question is the average of the other marker's adjusted
+mark less their own, over the `pairs` in which neither gave 0. It's shown to two places, with a tie
+going to the even one. Of the markers whose exact shortfall is 0.5 or more from 0, a suggestion
+names the one for whom `pairs` times its square is largest. There's none if that's a tie, if they
+have fewer than 19 pairs, or if the exam is final. Its `by` is the adjustment in force plus their
+shortfall to the nearest half, with a tie going toward 0.
 
 ## What a marker can learn
 
-A marker is never sent a mark, a ruling, a class, a roll number or another marker's name. A second
-marking looks just like a first, and no refusal says anything of the marks. Marks and rulings reach
-a marker in three ways:
+A marker is never sent a mark, a ruling, an adjustment, a class, a roll number or another marker's
+name. A second marking looks just like a first, and no refusal says anything of the marks. Marks,
+rulings and adjustments reach a marker in three ways:
 
 - **Whether they're handed an answer.** A second marking is only handed out if its student is in
   doubt. On one question out of 10 with a boundary at 6, while the margin is still 10, a claim gets
@@ -126,16 +160,19 @@ leaf through a question for one that they recognize.
 
 ### Proved
 Totals and placements:
-- A placement's total is the best that the choice rule makes of the script's stored marks, and its
+- A placement's total is the best that the choice rule makes of the script's adjusted marks, and its
   class is the one whose boundaries hold it. An answer's latest ruling is its score, with no range.
+- An adjusted mark is the stored mark plus what's in force for that exam, question and marker, held
+  between 0 and the question's worth. A 0 or a ruling is never adjusted.
 - No exam is set with a rule that could count an answer twice.
 - Its range runs from exactly the lowest to exactly the highest total that second marks could lead
   to, if each were within its own answer's margin and its question's worth.
 - A student is shown as settled or final exactly when all of those totals are in one class, and so
   never while their range crosses a boundary.
-- A margin is the 19-in-20 gap of a tally that counts only that exam's marks on that question, and
-  no ruling. A marker's own counts only the pairs in which they gave a mark. With fewer than 19
-  pairs in the tally, it's what that question is worth.
+- A margin is the 19-in-20 gap of a tally that counts only that exam's adjusted marks on that
+  question, and no ruling. A marker's own counts only the pairs in which they gave a mark. With fewer
+  than 19 pairs in the tally, it's what that question is worth. An adjusted question's tally is
+  stored, and no route can leave it out of date, or with any trace of an earlier adjustment.
 - An answer with one mark has the larger of its question's margin and its marker's own. In an exam
   that was finalized before there were own margins, it has its question's.
 - The check before finalizing passes exactly when every student of the exam is settled.
@@ -151,13 +188,21 @@ Marking:
 - A ruling is taken exactly when its exam is open, the student attempted the question and it's
   within the question's worth. It's saved as given, nobody then holds the answer, and it's never
   handed out.
-- Claiming, showing, marking and releasing give the same replies and refusals whatever marks and
-  rulings are stored. The only exception is whether a claim finds an answer, and which text it gets.
-- The routes for scripts, rulings and reports admit only staff, which here is the head teacher.
+- An adjustment of a marker is taken exactly when its exam is open and it's within the worth of one
+  of its questions. It's then in force. Telling a marker's id from any other is only tested.
+- A marker who is picked for a suggestion has at least 19 pairs and a shortfall of half a mark or
+  more, and the amount that's added is within a quarter of a mark of that shortfall.
+- Claiming, showing, marking and releasing give the same replies and refusals whatever marks,
+  rulings and adjustments are stored. The only exception is whether a claim finds an answer, and
+  which text it gets.
+- The routes for scripts, rulings, adjustments and reports admit only staff, which here is the head
+  teacher.
 
 For every route, and checked again at every write:
-- Only the head teacher sets exams, enters scripts and adds rulings, and only a marker claims an
-  answer.
+- Only the head teacher sets exams, enters scripts, and adds rulings and adjustments, and only a
+  marker claims an answer.
+- What's in force in an exam changes just when an adjustment is listed for it, and only by that one.
+  None is edited or removed.
 - Only an answer's holder adds a mark, in their own name. No mark or ruling is changed or removed,
   and nobody gives an answer both of its marks.
 - A claim is only removed or replaced if its holder marks the answer or hands it back, their time
@@ -166,8 +211,8 @@ For every route, and checked again at every write:
 - Only its holder sends an answer to the back, and it keeps its turn there until it's marked, ruled
   on, withdrawn or handed back again.
 - A script has an answer for each question, and no mark or ruling is above its question's worth.
-- A paper or a student's text is never edited, and no script, mark or ruling in a final exam
-  changes.
+- A paper or a student's text is never edited, and no script, mark, ruling or adjustment in a final
+  exam changes.
 - An exam with no scripts isn't finalized, and finalizing doesn't change which margins an exam uses.
 
 These proofs take the store's word for its tables and indexes, and say nothing of a request that
@@ -176,23 +221,27 @@ handler. The store also checks at every write that an answer has at most one hol
 
 ### Only tested
 - That handlers pass the right exam, script, margins and caller to the proved functions, and send
-  what those return. src/model.tests marks and rules on two exams side by side, and compares the
-  placements, margins, queue and harshness with a plain model.
+  what those return. src/model.tests marks, rules on and adjusts two exams side by side, and
+  compares the placements, margins, queue, harshness, shortfalls and suggestions with a plain model.
+- Working out shortfalls, and that a suggestion names the marker who is furthest out, whenever there
+  is one.
 - That a marker who is always out by the same amount misplaces nobody, if they're checked by one
   who isn't.
 - Reading a paper's rule, that a sound paper is accepted, and which answers are shown as counted.
 - That the tally leaves out no pair of marks, and so that other exams can't move one that's final.
 - That the queue hands out everything that's ordered, with first markings first, then the
-  nearest to a boundary, and last those that were handed back.
-- That a mark or a ruling which arrives between the check and the finalizing stops it.
+  nearest to a boundary, and last those that were handed back. After an adjustment, that order is
+  the same as if it had come before the marks.
+- That a mark, a ruling or an adjustment which arrives between the check and the finalizing stops it.
 - That the order of answers doesn't depend on who wrote them, that each question draws its own, and
-  that no other route tells a marker about a mark, a ruling, a class or a student. src/privacy.tests
-  tries every first mark in the two examples above, and compares every route's replies for a few
-  pairs of each.
+  that no other route tells a marker about a mark, a ruling, an adjustment, a class or a student.
+  src/privacy.tests tries every first mark in the two examples above, and compares every route's
+  replies for a few pairs of each.
 - That a marker who has logged out or been dismissed is refused on every route that needs a login.
 - That a claim lasts half an hour, and that an exam which an earlier build finalized keeps its
   ranges.
-- Harshness, markers who act at the same time, and that accepted marks and rulings survive a crash.
+- Harshness, markers who act at the same time, that accepted marks, rulings and adjustments survive
+  a crash, and that a crash leaves no adjustment half applied.
 
 A margin is a forecast, so a second mark can fall outside it. In test/exam.stet, 2,000 simulated
 students sit a best-four-of-six paper. About a quarter of the answers are marked twice, and marking
@@ -200,3 +249,9 @@ them all twice would have moved about four students. slow/largest.stet marks the
 eight markers competing for its second markings. While every student is in doubt, its progress report
 takes about three seconds, and a claim may take as long. A rule with hundreds of groups takes about
 four times that.
+
+In test/harsh_marker.stet, one of three markers is 2.5 too harsh. About 300 of 1,000 students join
+the wrong class, and about 50 do once the suggestions are followed. On the largest exam, an adjustment
+takes a few hundredths of a second, and is in force at once. The server then spends several seconds
+putting its stored queue in the new order, and until that's done, finding a second marking takes
+about a fifth of a second longer.

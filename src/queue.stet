@@ -114,7 +114,12 @@ fn next_unmarked(state: State, exam: Str, question: Size, now: Moment) -> Text? 
 
 // How far one claim's search has come. If someone else takes what it `found`, it carries on without
 // looking at any script again, so that a marker can't keep losing to others who search beside them.
-pub data Search { found: Text? = none, tried: Set<Text> = Set() }
+// In a stale exam it also keeps the order that it `sorted` the students into, which is costly.
+pub data Search {
+  found: Text? = none,
+  tried: Set<Text> = Set(),
+  sorted: Frozen<List<Text>> = Frozen.of([]),
+}
 
 // Finds the student who is nearest to a boundary, of those whose answer this marker may mark again.
 // Answers that were handed back come last, and take turns, so that one that nobody can mark holds
@@ -122,12 +127,17 @@ pub data Search { found: Text? = none, tried: Set<Text> = Set() }
 pub fn Search.next(self, state: State, exam: Str, label: Str, marker: Str, now: Moment) -> Search {
   var margins = Margins(state, exam)
   question = error.found(margins.paper.position_of(label))
-  var search = Search { tried: @tried }
+  var search = Search { ..self, found: none }
   if state.stale.has(exam) {
-    for student in sort_afresh(margins, question) {
-      key = (exam, student, question)
-      if state.handed_back.has(key) { continue }
-      if search.finds(edit margins, key, marker, now) { return search }
+    // It sorts again before it gives up, since others may have joined the queue.
+    for sorts_again in [false, true] {
+      if sorts_again { search.sorted = Frozen.of(sort_afresh(margins, question)) }
+      students = search.sorted
+      for student in students.value {
+        key = (exam, student, question)
+        if state.handed_back.has(key) { continue }
+        if search.finds(edit margins, key, marker, now) { return search }
+      }
     }
   } else {
     for row in state.scripts.all_by(it => it.marked_once).under((exam, question)) {

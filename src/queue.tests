@@ -120,3 +120,16 @@ test "a refresh leaves an exam alone once it's final" {
   refresh_distances(edit state, "e")
   expect not state.stale.has("e") and state.scripts.all().values() == published
 }
+
+test "a search of a stale exam doesn't give up while an answer that has joined the queue is waiting" {
+  var state = marked_once([5, 6])
+  raise_asha(edit state, 1)
+  var search = Search {}
+  for expected in ["5.00", "6.00"] {
+    search = search.next(state, "e", "1", "bela", Moment.epoch())
+    expect search.found == expected
+  }
+
+  add_script(edit state, "late", Marking { marker: "asha", mark: 7 })
+  expect search.next(state, "e", "1", "bela", Moment.epoch()).found == "late"
+}

@@ -318,8 +318,8 @@ pub State is saved_state.Stored {
     )
     proved require kept_adjusted_by_head
 
-    latest_in_force = adjustments.all_changes(before.adjustments, ((exam, _), _, _) => {
-      puts_one_in_force(before, after, exam)
+    latest_in_force = adjustments.all_changes(before.adjustments, ((exam, earlier), _, _) => {
+      earlier == before.adjustments.count_under(exam) and puts_one_in_force(before, after, exam)
     })
       and in_force.all_changes(
         before.in_force,

@@ -181,10 +181,12 @@ test "an adjustment is listed and put in force together, and is never edited" {
     put_in_force(edit state, "e", Adjustment { ..raise, marker: "bela" })
   })
 
-  expect not is_allowed("head", state => {
-    adjust(edit state, "e")
-    state.adjustments.put(("e", 0), raise)
-  })
+  for position in [0, 2] {
+    expect not is_allowed("head", state => {
+      adjust(edit state, "e")
+      state.adjustments.put(("e", position), raise)
+    })
+  }
 }
 
 test "a script fits its exam's paper" {

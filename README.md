@@ -254,4 +254,5 @@ In test/harsh_marker.stet, one of three markers is 2.5 too harsh. About 300 of 1
 the wrong class, and about 50 do once the suggestions are followed. On the largest exam, an adjustment
 takes a few hundredths of a second, and is in force at once. The server then spends several seconds
 putting its stored queue in the new order, and until that's done, finding a second marking takes
-about a fifth of a second longer.
+about a fifth of a second longer. With 49 markers claiming one question without a pause, that lasted
+about 20 seconds, and the slowest claim took 7.

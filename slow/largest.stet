@@ -106,8 +106,10 @@ fn main() {
     for at in 0..questions { adjust_first_marker(head, crowded, at, 0.5) }
   })
 
-  timed("second marking of ten more questions", () => {
-    _ = driver.mark_round(rivals, crowded, 20, judge)
+  timed("second marking of another question", () => {
+    _ = tasks.map_index(rivals.size, at => {
+      driver.mark_question(rivals[at], crowded, 10, text => judge(at, text))
+    })
   })
 
   time_reports(head, crowded)

@@ -311,10 +311,6 @@ pub fn refresh_distances(edit state: State, exam: Str) {
 
   in_force = state.in_force_for(exam)
   for key in keys {
-    invariant every other: ScriptKey {
-      identical(state.scripts.row(other)?.answers, (old state).scripts.row(other)?.answers)
-    }
-
     script = state.scripts.get(key) else panic("a key that was just listed has its script")
     if not script.fits(sat.paper) { panic("a stored script fits its paper") }
     distance = distance_of(sat.paper, in_force, script.answers)

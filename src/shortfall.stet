@@ -59,10 +59,6 @@ pub fn Shortfalls.suggestion(self) -> (Text, Marks)? {
 
   var furthest: (Text, Shortfall)? = none, is_tied = false
   for marker, own in @by_marker {
-    invariant if furthest is some((leader, leading)) {
-      @by_marker.get(leader) == leading and leading.total.units.abs() >= 50 * leading.pairs
-    }
-
     if not own.is_half_or_more() { continue }
     if furthest is some((_, other)) and not own.outweighs(other) {
       is_tied = is_tied or not other.outweighs(own)

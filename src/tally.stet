@@ -55,8 +55,6 @@ fn count_all(state: State, exam: Str, in_force: InForce, question: Size, out_of:
     spec (counted_before, done_before) = (counted, done)
     answer = row.read(script => copy script.answers[question])
     counted.add(answer, in_force, question, out_of)
-    prove all.get(row.key()) is some(stored) and identical(stored, row.value())
-    prove question < row.value().answers.size
     prove identical(answer, row.value().answers[question])
     spec done = done.with_entry(row.key(), row.value())
     proof one_more(

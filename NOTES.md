@@ -1,7 +1,10 @@
 # Notes
 
 ## Open questions about the spec
-None.
+- **Should a roll number be correctable once its exam is final?** The ticket says that mistakes come
+  to light late, but doesn't mention final exams. A correction there would take a final placement from
+  one roll number and give it to another, which rule 2 forbids. So it gets 409 `exam_final`, and roll
+  numbers have to be checked before finalizing. Allowing it needs the owner to reword rule 2.
 
 ## Rules that must always hold
 1. My total is the best that the paper's choice rules allow, and no answer counts twice.
@@ -26,6 +29,10 @@ None.
     on when they were made or what came before them. Nobody sees one half applied, even after a crash.
 14. No adjustment changes a recorded mark, another exam or a final placement, or ends a claim.
 15. Only the head teacher adjusts, and no marker is shown an adjustment.
+16. No two scripts of an exam share a roll number, and a correction never loses or doubles one, even
+    after a crash.
+17. My total, range and class go with my script.
+18. Only the head teacher corrects a roll number.
 
 ## Other rules that a user would notice
 - Marks are whole or half, and a question is worth up to 200. Averages and totals aren't rounded.
@@ -70,6 +77,10 @@ None.
   The head teacher's own id isn't a marker's, so adjusting it gets 404.
 - A pair is left out of a shortfall if either marker gave 0, but not if a mark was only adjusted
   to 0. The pair of an answer that has been ruled on is adjusted, and counts, like any other.
+- A correction ends no claim and moves no answer in the queue, so a marker can't tell that it
+  happened. Only a script's first and present numbers are kept, and not those in between.
+- Correcting a script to the number that it has gets 204 even in a final exam, since nothing changes.
+- A script that's corrected while the placements are being paged through may be on two pages or none.
 - A roll number or a question's label is 1 to 64 letters, digits, hyphens or underscores, and case
   matters.
 - An exam has up to 20,000 scripts, 50 questions and 100 classes, and an answer up to 20,000 bytes.

@@ -8,8 +8,8 @@ part of state
 pub type AllSettled { exam: Text, revision: Int }
 
 spec fn State.are_all_sure(self, exam: Str) -> Bool {
-  every student: Text {
-    if @scripts.row((exam, student)) is some(script) { is_sure(self, exam, script.answers) }
+  every script_id: Text {
+    if @scripts.row((exam, script_id)) is some(script) { is_sure(self, exam, script.answers) }
   }
 }
 

@@ -17,8 +17,8 @@ const scripts_per_step = 50  // Other writers wait for a step of `refresh_distan
 
 // Whether the answer has no mark, or has one from someone else and a second could decide the class.
 spec fn needs_mark(state: State, key: AnswerKey, marker: Str) -> Bool {
-  (exam, student, question) = key
-  script = state.scripts.row((exam, student)) else return false
+  (exam, script_id, question) = key
+  script = state.scripts.row((exam, script_id)) else return false
   match script.answers.get(question) {
     some(:unmarked) => true
     some(:once(first)) => first.marker != marker and any yardstick: Yardstick {
@@ -33,7 +33,7 @@ spec fn needs_mark(state: State, key: AnswerKey, marker: Str) -> Bool {
 // already hold one, they get that again with more time, so a retry is safe.
 //
 // First markings come first, unless they've been handed back. Finding any other answer can take too
-// long for a change, so this only considers the student whom a `Search` has `suggested`.
+// long for a change, so this only considers the script that a `Search` has `suggested`.
 pub fn claim_answer(
   edit state: State,
   tx: Tx,
@@ -63,8 +63,8 @@ pub fn claim_answer(
     return renewed
   }
 
-  student = try next_student(state, tx, exam, question, suggested)
-  fresh = Claim { id: new_id, exam, student, question, until }
+  script_id = try next_script(state, tx, exam, question, suggested)
+  fresh = Claim { id: new_id, exam, script_id, question, until }
   state.drop_claim_on(fresh.answer())  // Someone may have let their time run out.
   state.claims.put(tx.user_id, fresh)
   fresh
@@ -88,25 +88,25 @@ fn question_to_claim(state: State, tx: Tx, exam: Str, label: Str) -> Size {
   question
 }
 
-// Returns the student whose answer the caller gets. This is the only part of a claim that reads the
-// scripts.
-fn next_student(state: State, tx: Tx, exam: Str, question: Size, suggested: Text?) -> Text? {
+// Returns the id of the script whose answer the caller gets. This is the only part of a claim that
+// reads the scripts.
+fn next_script(state: State, tx: Tx, exam: Str, question: Size, suggested: Text?) -> Text? {
   claim if state.exams.row(exam) is not none { succeeds }
-  claim if succeeds and result is some(student) {
-    needs_mark(state, (exam, student, question), tx.user_id)
+  claim if succeeds and result is some(script_id) {
+    needs_mark(state, (exam, script_id, question), tx.user_id)
   }
 
-  student = next_unmarked(state, exam, question, tx.now) else try suggested
-  key = (exam, student, question)
+  script_id = next_unmarked(state, exam, question, tx.now) else try suggested
+  key = (exam, script_id, question)
   var margins = Margins(state, exam)
-  if may_hand_out(edit margins, key, tx.user_id, tx.now) { student } else { none }
+  if may_hand_out(edit margins, key, tx.user_id, tx.now) { script_id } else { none }
 }
 
 fn next_unmarked(state: State, exam: Str, question: Size, now: Moment) -> Text? {
   for row in state.scripts.all_by(it => it.unmarked).under((exam, question)) {
-    (_, student) = row.key()
-    key = (exam, student, question)
-    if not state.handed_back.has(key) and not is_held(state, key, now) { return student }
+    (_, script_id) = row.key()
+    key = (exam, script_id, question)
+    if not state.handed_back.has(key) and not is_held(state, key, now) { return script_id }
   }
 
   none
@@ -114,14 +114,14 @@ fn next_unmarked(state: State, exam: Str, question: Size, now: Moment) -> Text? 
 
 // How far one claim's search has come. If someone else takes what it `found`, it carries on without
 // looking at any script again, so that a marker can't keep losing to others who search beside them.
-// In a stale exam it also keeps the order that it `sorted` the students into, which is costly.
+// In a stale exam it also keeps the order that it `sorted` the scripts into, which is costly.
 pub data Search {
   found: Text? = none,
   tried: Set<Text> = Set(),
   sorted: Frozen<List<Text>> = Frozen.of([]),
 }
 
-// Finds the student who is nearest to a boundary, of those whose answer this marker may mark again.
+// Finds the script that's nearest to a boundary, of those whose answer this marker may mark again.
 // Answers that were handed back come last, and take turns, so that one that nobody can mark holds
 // up no other.
 pub fn Search.next(self, state: State, exam: Str, label: Str, marker: Str, now: Moment) -> Search {
@@ -132,25 +132,25 @@ pub fn Search.next(self, state: State, exam: Str, label: Str, marker: Str, now: 
     // It sorts again before it gives up, since others may have joined the queue.
     for sorts_again in [false, true] {
       if sorts_again { search.sorted = Frozen.of(sort_afresh(margins, question)) }
-      students = search.sorted
-      for student in students.value {
-        key = (exam, student, question)
+      script_ids = search.sorted
+      for script_id in script_ids.value {
+        key = (exam, script_id, question)
         if state.handed_back.has(key) { continue }
         if search.finds(edit margins, key, marker, now) { return search }
       }
     }
   } else {
     for row in state.scripts.all_by(it => it.marked_once).under((exam, question)) {
-      (_, student) = row.key()
-      key = (exam, student, question)
+      (_, script_id) = row.key()
+      key = (exam, script_id, question)
       if state.handed_back.has(key) { continue }
       if search.finds(edit margins, key, marker, now) { return search }
     }
   }
 
   for row in state.handed_back.all_by(it => it.turn).under((exam, question)) {
-    (_, student, _) = row.key()
-    if search.finds(edit margins, (exam, student, question), marker, now) { return search }
+    (_, script_id, _) = row.key()
+    if search.finds(edit margins, (exam, script_id, question), marker, now) { return search }
   }
 
   search
@@ -165,35 +165,35 @@ fn Search.finds(
 ) -> Bool {
   proved require key.0 == margins.exam
 
-  (_, student, _) = key
-  if @tried.has(student) { return false }
-  @tried.add(student)
+  (_, script_id, _) = key
+  if @tried.has(script_id) { return false }
+  @tried.add(script_id)
   if not may_hand_out(edit margins, key, marker, now) { return false }
-  @found = student
+  @found = script_id
   true
 }
 
-// The students in `marked_once`, in the order that it would have if their distances were up to
-// date.
+// The ids of the scripts in `marked_once`, in the order that it would have if their distances were
+// up to date.
 fn sort_afresh(margins: Margins, question: Size) -> List<Text> {
   rows = margins.state.scripts.all_by(it => it.marked_once).under((margins.exam, question))
   places = rows.map(row => {
-    (_, student) = row.key()
+    (_, script_id) = row.key()
     (_, _, _, place) = row.walk_key()
     distance = row.read(script => distance_of(margins.paper, margins.in_force, script.answers))
       else panic("an adjustment leaves a script with a total")
-    (distance.units, place, student)
+    (distance.units, place, script_id)
   })
 
-  places.sorted().map(((_, _, student)) => copy student)
+  places.sorted().map(((_, _, script_id)) => copy script_id)
 }
 
 fn may_hand_out(edit margins: Margins, key: AnswerKey, marker: Str, now: Moment) -> Bool {
   proved require key.0 == margins.exam
   claim if result { needs_mark(margins.state, key, marker) }
 
-  (exam, student, question) = key
-  script = margins.state.scripts.get((exam, student)) else return false
+  (exam, script_id, question) = key
+  script = margins.state.scripts.get((exam, script_id)) else return false
   answer = script.answers[question]
   answer.is_open_to(marker)
     and (answer is :unmarked
@@ -234,16 +234,16 @@ pub fn record_mark(edit state: State, tx: Tx, id: Str, mark: Mark) {
   claim if succeeds {
     old state.claim_of(tx.user_id, tx.now) is some(held)
       and state.exams.row(held.exam) is some(sat)
-      and state.scripts.row((held.exam, held.student)) is some(script)
+      and state.scripts.row((held.exam, held.script_id)) is some(script)
       and script.answers[held.question].markings().last() == Marking { marker: tx.user_id, mark }
       and is_distance_of(sat.paper, state.in_force_for(held.exam), script.answers, script.distance)
   }
 
-  Claim { exam, student, question, .. } = end_claim(edit state, tx, id)
+  Claim { exam, script_id, question, .. } = end_claim(edit state, tx, id)
   paper = state.open_exam(exam).paper
   error.check(mark <= paper.questions[question].out_of, "that's more than the question is worth")
 
-  var script = state.scripts.get((exam, student)) else panic("a claimed script is kept")
+  var script = state.scripts.get((exam, script_id)) else panic("a claimed script is kept")
   if not script.fits(paper) { panic("a stored script fits its paper") }
   script.answers[question] = script.answers[question].with_marking(Marking {
     marker: tx.user_id,
@@ -251,18 +251,24 @@ pub fn record_mark(edit state: State, tx: Tx, id: Str, mark: Mark) {
   }) else panic("a claimed answer can take its holder's mark")
 
   script.distance = distance_of(paper, state.in_force_for(exam), script.answers)
-  tally.save_marked(edit state, (exam, student), question, paper.questions[question].out_of, script)
-  state.handed_back.remove((exam, student, question))
+  tally.save_marked(
+    edit state,
+    (exam, script_id),
+    question,
+    paper.questions[question].out_of,
+    script,
+  )
+  state.handed_back.remove((exam, script_id, question))
 }
 
 // Makes the ruling the answer's score, and takes the answer out of the queue for good.
-pub fn record_ruling(edit state: State, exam: Str, student: Str, label: Str, ruling: Ruling) {
+pub fn record_ruling(edit state: State, exam: Str, script_id: Str, label: Str, ruling: Ruling) {
   // It's taken just when the exam is open, the student attempted the question, and it's within that
   // question's worth.
   claim succeeds
     == (state.exams.row(exam) is some(sat)
       and not sat.is_final
-      and (old state).scripts.row((exam, student)) is some(script)
+      and (old state).scripts.row((exam, script_id)) is some(script)
       and sat.paper.position_of(label) is some(question)
       and script.answers[question] is not :blank
       and ruling.mark <= sat.paper.questions[question].out_of)
@@ -271,17 +277,17 @@ pub fn record_ruling(edit state: State, exam: Str, student: Str, label: Str, rul
   // queue.
   claim if succeeds {
     state.exams.row(exam) is some(sat)
-      and state.scripts.row((exam, student)) is some(script)
+      and state.scripts.row((exam, script_id)) is some(script)
       and sat.paper.position_of(label) is some(question)
       and script.answers[question].rulings().last() == ruling
       and every marker: Text {
-        state.claims.row(marker)?.answer() != (exam, student, question)
+        state.claims.row(marker)?.answer() != (exam, script_id, question)
       }
       and is_distance_of(sat.paper, state.in_force_for(exam), script.answers, script.distance)
   }
 
   paper = state.open_exam(exam).paper
-  var script = error.found(state.scripts.get((exam, student)))
+  var script = error.found(state.scripts.get((exam, script_id)))
   if not script.fits(paper) { panic("a stored script fits its paper") }
   question = paper.position_of(label) else fail error.bad_request("the paper has no such question")
   error.check(
@@ -292,9 +298,9 @@ pub fn record_ruling(edit state: State, exam: Str, student: Str, label: Str, rul
     else fail error.bad_request("the student didn't attempt that question")
 
   script.distance = distance_of(paper, state.in_force_for(exam), script.answers)
-  state.scripts.put((exam, student), script)
-  state.handed_back.remove((exam, student, question))
-  state.drop_claim_on((exam, student, question))
+  state.scripts.put((exam, script_id), script)
+  state.handed_back.remove((exam, script_id, question))
+  state.drop_claim_on((exam, script_id, question))
 }
 
 // Brings the next few of a stale exam's distances up to date. Rewriting them all takes too long for

@@ -59,12 +59,13 @@ pub spec fn Script.has_gap(self, question: Int, marker: Str?, halves: Int) -> Bo
 }
 
 // A marker's hold on one answer, which keeps other markers from getting it.
-pub data Claim { id: Text, exam: Text, student: Text, question: Size, until: Moment }
+pub data Claim { id: Text, exam: Text, script_id: Text, question: Size, until: Moment }
+pub Claim is store.Row { script_id as "student" }
 
-pub fn Claim.answer(self) -> AnswerKey { (@exam, @student, @question) }
+pub fn Claim.answer(self) -> AnswerKey { (@exam, @script_id, @question) }
 
-pub type ScriptKey = (Text, Text)       // exam and student
-pub type AnswerKey = (Text, Text, Int)  // exam, student and question
+pub type ScriptKey = (Text, Text)       // exam and script id
+pub type AnswerKey = (Text, Text, Int)  // exam, script id and question
 
 pub data ScriptIndexes {
   unmarked: store.Index<(Text, Int, Int)>,  // exam, question and place
@@ -139,7 +140,7 @@ pub HandedBackIndexes is store.Indexes<AnswerKey, Text> {
   }
 }
 
-// The scripts that come `after` this student may have their distance from before an adjustment.
+// The scripts that come `after` this id may have their distance from before an adjustment.
 pub data Stale { after: Text = "", due: Moment }
 
 pub data StaleIndexes { due: store.Due }
@@ -201,8 +202,8 @@ pub fn State.in_force_for(self, exam: Str) -> Frozen<InForce> {
 
 // This doesn't copy the rest of the script, since the rules call it for every mark.
 fn State.answer_at(self, key: AnswerKey) -> Answer? {
-  (exam, student, question) = key
-  try @scripts.read((exam, student), script => script.answers.get(question))
+  (exam, script_id, question) = key
+  try @scripts.read((exam, script_id), script => script.answers.get(question))
 }
 
 pub fn State.text_of(self, key: AnswerKey) -> Text {
@@ -342,8 +343,8 @@ pub State is saved_state.Stored {
     proved require kept_ranges_stay
 
     // The rules on scripts then cover what the students wrote too.
-    texts_follow_scripts = texts.all_changes(before.texts, ((exam, student, _), _, _) => {
-      scripts.has((exam, student)) != before.scripts.has((exam, student))
+    texts_follow_scripts = texts.all_changes(before.texts, ((exam, script_id, _), _, _) => {
+      scripts.has((exam, script_id)) != before.scripts.has((exam, script_id))
     })
 
     kept_texts_follow_scripts =
@@ -398,7 +399,7 @@ fn has_moved_on(before: State, after: State, key: AnswerKey) -> Bool {
 // Whether the only change to a script's answers is the caller's mark on the one that they held.
 fn is_marked_by_holder(before: State, tx: Tx, key: ScriptKey, was: Script, now: Script) -> Bool {
   held = before.claim_of(tx.user_id, tx.now) else return false
-  if (held.exam, held.student) != key { return false }
+  if (held.exam, held.script_id) != key { return false }
   added = now.answers.get(held.question)?.markings().last() else return false
 
   var expected = copy was.answers

@@ -11,7 +11,7 @@ const start = Moment.epoch()
 pub fn empty_state() -> State { State {} }
 
 fn claim_for(question: Size) -> Claim {
-  Claim { id: "c", exam: "e", student: "s", question, until: start + 30m }
+  Claim { id: "c", exam: "e", script_id: "s", question, until: start + 30m }
 }
 
 fn exam_of_three(is_final: Bool) -> Exam {
@@ -32,8 +32,8 @@ fn exam_of_three(is_final: Bool) -> Exam {
 
 fn marked_by(marker: Str) -> Answer { :once(Marking { marker, mark: 5 }) }
 
-fn set_answer(edit state: State, question: Size, take new: Answer, student: Str = "s") {
-  expect state.scripts.update(("e", student), script => { script.answers[question] = new })
+fn set_answer(edit state: State, question: Size, take new: Answer, script_id: Str = "s") {
+  expect state.scripts.update(("e", script_id), script => { script.answers[question] = new })
 }
 
 // Whether the rules let `user` make this edit. It starts from script "s", in which Asha has marked

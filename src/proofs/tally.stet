@@ -112,9 +112,9 @@ spec fn is_untouched(before: State, after: State, exam: Str, question: Size) -> 
     and before.exams.row(exam) is not none
     and after.exams.row(exam) is not none
     and worth(before, exam, question) == worth(after, exam, question)
-    and every student: Text {
-      pair_at(before.scripts.contents(), (exam, student), question)
-        == pair_at(after.scripts.contents(), (exam, student), question)
+    and every script_id: Text {
+      pair_at(before.scripts.contents(), (exam, script_id), question)
+        == pair_at(after.scripts.contents(), (exam, script_id), question)
     }
 }
 

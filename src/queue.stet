@@ -262,13 +262,13 @@ pub fn record_mark(edit state: State, tx: Tx, id: Str, mark: Mark) {
 }
 
 // Makes the ruling the answer's score, and takes the answer out of the queue for good.
-pub fn record_ruling(edit state: State, exam: Str, script_id: Str, label: Str, ruling: Ruling) {
+pub fn record_ruling(edit state: State, exam: Str, student: Str, label: Str, ruling: Ruling) {
   // It's taken just when the exam is open, the student attempted the question, and it's within that
   // question's worth.
   claim succeeds
     == (state.exams.row(exam) is some(sat)
       and not sat.is_final
-      and (old state).scripts.row((exam, script_id)) is some(script)
+      and (old state).find_script(exam, student) is some((_, script))
       and sat.paper.position_of(label) is some(question)
       and script.answers[question] is not :blank
       and ruling.mark <= sat.paper.questions[question].out_of)
@@ -277,6 +277,7 @@ pub fn record_ruling(edit state: State, exam: Str, script_id: Str, label: Str, r
   // queue.
   claim if succeeds {
     state.exams.row(exam) is some(sat)
+      and (old state).find_script(exam, student) is some((script_id, _))
       and state.scripts.row((exam, script_id)) is some(script)
       and sat.paper.position_of(label) is some(question)
       and script.answers[question].rulings().last() == ruling
@@ -287,7 +288,8 @@ pub fn record_ruling(edit state: State, exam: Str, script_id: Str, label: Str, r
   }
 
   paper = state.open_exam(exam).paper
-  var script = error.found(state.scripts.get((exam, script_id)))
+  (script_id, found) = error.found(state.find_script(exam, student))
+  var script = found
   if not script.fits(paper) { panic("a stored script fits its paper") }
   question = paper.position_of(label) else fail error.bad_request("the paper has no such question")
   error.check(

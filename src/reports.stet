@@ -85,8 +85,9 @@ fn list_placements(_: Staff<Text>, request: Request, exam: Str, wanted: PageWant
   database.read(request, state => {
     var margins = Margins(state, exam)
     is_final = state.exam(exam).is_final
-    rows = state.scripts.all().under(exam)
-    page = rows.page(wanted.from, wanted.limit, ((_, student), script) => {
+    rows = state.scripts.all_by(it => it.number).under(exam)
+    page = rows.page(wanted.from, wanted.limit, ((_, script_id), script) => {
+      student = script.roll_for(script_id).number
       placement_of(margins.yardstick(script.answers), is_final, student, script)
     })
 
@@ -105,14 +106,14 @@ data MarkedAnswer {
   awaits_second_marking: Bool,
 }
 
-data MarkedScript is Json { placement: Placement, answers: List<MarkedAnswer> }
+data MarkedScript is Json { placement: Placement, entered_as: Text, answers: List<MarkedAnswer> }
 
 // Shows how one student's placement came about.
 fn show_script(_: Staff<Text>, request: Request, exam: Str, student: Str) -> MarkedScript {
   database.read(request, state => {
     var margins = Margins(state, exam)
     is_final = state.exam(exam).is_final
-    script = error.found(state.scripts.get((exam, student)))
+    (script_id, script) = error.found(state.find_script(exam, student))
     yardstick = margins.yardstick(script.answers)
     counted = yardstick.counted(script.answers)
     ordered = yardstick.second_markings(script.answers)
@@ -123,7 +124,7 @@ fn show_script(_: Staff<Text>, request: Request, exam: Str, student: Str) -> Mar
       question = yardstick.paper.questions[at]
       answers.push(MarkedAnswer {
         question: question.label,
-        text: state.text_of((exam, student, at)),
+        text: state.text_of((exam, script_id, at)),
         marks: answer.markings().map(it => GivenMark {
           marker: it.marker,
           mark: it.mark,
@@ -135,7 +136,11 @@ fn show_script(_: Staff<Text>, request: Request, exam: Str, student: Str) -> Mar
       })
     }
 
-    MarkedScript { placement: placement_of(yardstick, is_final, student, script), answers }
+    MarkedScript {
+      placement: placement_of(yardstick, is_final, student, script),
+      entered_as: script.roll_for(script_id).entered_as,
+      answers,
+    }
   })
 }
 

@@ -7,7 +7,7 @@ import ./answer { Answer, Reason, Ruling }
 import ./marks { Mark }
 import ./names { Code }
 import ./queue
-import ./state { database, Script }
+import ./state { database, Roll, Script }
 
 const max_scripts = 20_000  // in one exam
 
@@ -30,9 +30,9 @@ data NewScript is Json { student: Code, answers: Map<Text, AnswerText> }
 data Entered is Json { student: Text, answers: Size }
 
 fn enter(head: Staff<Text>, request: Request, exam: Str, new: NewScript) -> Response {
-  database.write(request, head, (state, _) => {
+  database.write(request, head, (state, tx) => {
     paper = state.open_exam(exam).paper
-    if state.scripts.has((exam, new.student)) {
+    if state.find_script(exam, new.student) is not none {
       fail error.conflict("this student already has a script", code: "already_entered")
     }
 
@@ -40,6 +40,8 @@ fn enter(head: Staff<Text>, request: Request, exam: Str, new: NewScript) -> Resp
       fail error.conflict("an exam has at most 20,000 scripts", code: "exam_full")
     }
 
+    // The roll number serves as the id, unless it's still that of a script which was corrected.
+    script_id: Text = if state.scripts.has((exam, new.student)) { tx.new_id() } else { new.student }
     var answers = List.filled(paper.questions.size, Answer.blank)
     for label, text in new.answers {
       invariant answers.size == paper.questions.size and answers.all(it => it is :blank | :unmarked)
@@ -47,11 +49,12 @@ fn enter(head: Staff<Text>, request: Request, exam: Str, new: NewScript) -> Resp
       at = paper.position_of(label) else fail error.bad_request("the paper has no such question")
       if text.is_blank() { continue }
       answers[at] = :unmarked
-      state.texts.insert((exam, new.student, at), text)
+      state.texts.insert((exam, script_id, at), text)
     }
 
     attempted = answers.count(it => it is not :blank)
-    state.scripts.insert((exam, new.student), Script { answers, draw: Random.below(1 << 62) })
+    roll = Roll { number: new.student, entered_as: new.student }
+    state.scripts.insert((exam, script_id), Script { answers, draw: Random.below(1 << 62), roll })
     Created(Entered { student: new.student, answers: attempted }).respond()
   })
 }
@@ -60,15 +63,15 @@ fn enter(head: Staff<Text>, request: Request, exam: Str, new: NewScript) -> Resp
 fn withdraw(head: Staff<Text>, request: Request, exam: Str, student: Str) -> Response {
   database.write(request, head, (state, _) => {
     _ = state.open_exam(exam)
-    script = error.found(state.scripts.get((exam, student)))
+    (script_id, script) = error.found(state.find_script(exam, student))
     if script.has_marks() {
       fail error.conflict("marking has begun", code: "already_marked")
     }
 
-    for question in 0..script.answers.size { state.drop_claim_on((exam, student, question)) }
-    state.scripts.remove((exam, student))
-    _ = state.texts.remove_range(:under((exam, student)))
-    _ = state.handed_back.remove_range(:under((exam, student)))
+    for question in 0..script.answers.size { state.drop_claim_on((exam, script_id, question)) }
+    state.scripts.remove((exam, script_id))
+    _ = state.texts.remove_range(:under((exam, script_id)))
+    _ = state.handed_back.remove_range(:under((exam, script_id)))
     http.empty(204)
   })
 }

@@ -43,3 +43,23 @@ test "a script that was withdrawn can be entered again" {
     hand_in(head, exam, "K-101", ["their own"])
   })
 }
+
+test "a script shows the roll number that it was entered under" {
+  with_server(() => {
+    head = signed_in("head")
+    exam = set_exam(head)
+    hand_in(head, exam, "K-101", ["F = ma"])
+    expect head.get("{exam}/scripts/K-101").text_at("entered_as") == "K-101"
+  })
+}
+
+test "a number that no script could have gets 404, even if it fills the path" {
+  with_server(() => {
+    head = signed_in("head")
+    (exam, student) = (set_exam(head), each("K%20101", "a".repeat(4000)))
+    hand_in(head, exam, "K", ["F = ma"])
+    expect head.get("{exam}/scripts/{student}").status() == 404
+    expect head.delete("{exam}/scripts/{student}").status() == 404
+    expect center.rule_on(head, exam, student, "1", "5").status() == 404
+  })
+}

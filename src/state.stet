@@ -33,11 +33,19 @@ pub fn Exam.new(take paper: Paper) -> Exam {
 // An exam that was finalized before markers had margins of their own keeps the ranges that it had.
 pub fn Exam.uses_own_margins(self) -> Bool { not @is_final or @is_final_by_own_margins }
 
+// The roll number that a script goes by, and the one that it was first entered under.
+pub data Roll { number: Text, entered_as: Text }
+
 // What one student handed in, with an answer for each of the paper's questions, in its order.
 // `draw` is random, and seeds its places in the queue. Second markings go by `distance` first,
 // which is from the total to the nearest boundary, and is none until there's a total. After an
 // adjustment it's out of date for as long as `State.stale` says.
-pub data Script { answers: List<Answer>, draw: Int, distance: Marks? = none }
+pub data Script { answers: List<Answer>, draw: Int, distance: Marks? = none, roll: Roll? = none }
+
+// A script from before there were corrections has no `roll`, and its id is its roll number.
+pub fn Script.roll_for(self, script_id: Str) -> Roll {
+  @roll else Roll { number: script_id, entered_as: script_id }
+}
 
 // Each question has a random order of its own, so that a marker can't work out the student from the
 // roll, or match up one student's answers.
@@ -64,10 +72,13 @@ pub Claim is store.Row { script_id as "student" }
 
 pub fn Claim.answer(self) -> AnswerKey { (@exam, @script_id, @question) }
 
+// A script's id never changes, so a roll number is corrected without moving anything. Look a roll
+// number up with `State.find_script`, and never use one as an id.
 pub type ScriptKey = (Text, Text)       // exam and script id
 pub type AnswerKey = (Text, Text, Int)  // exam, script id and question
 
 pub data ScriptIndexes {
+  number: store.Index<(Text, Text)>,  // exam and roll number
   unmarked: store.Index<(Text, Int, Int)>,  // exam, question and place
   marked_once: store.Index<(Text, Int, Int, Int)>,  // exam, question, distance and place
   gaps: store.Index<(Text, Int, Int)>,  // exam, question, and half marks between its two marks
@@ -88,7 +99,10 @@ pub ScriptIndexes is store.Indexes<ScriptKey, Script> {
           or (sought.0 == key.0 and script.has_gap(sought.1, sought.2, sought.3)))
     }
 
-    (exam, _) = key
+    // The store refuses any change that would give two of an exam's scripts one roll number.
+    (exam, script_id) = key
+    @number.add_unique((exam, script.roll_for(script_id).number))
+
     for question, each_answer in script.answers {
       invariant every sought: (Text, Int, Int) {
         @gaps.has(sought)
@@ -194,6 +208,12 @@ pub fn State.open_exam(self, id: Str) -> Exam {
   }
 
   exam
+}
+
+// Returns the script that goes by this roll number now, after its id.
+pub fn State.find_script(self, exam: Str, student: Str) -> (Text, Script)? {
+  ((_, script_id), script) = try @scripts.find(it => it.number, (exam, student))
+  (script_id, script)
 }
 
 pub fn State.in_force_for(self, exam: Str) -> Frozen<InForce> {

@@ -350,3 +350,15 @@ test "one unsettled student among 20,000 stops an exam from being finalized" {
     state.scripts.put(key, blank)
   }
 }
+
+test "a script is found by its roll number, which for an old one is its id" {
+  var state = State {}
+  add_old_exam(edit state, "e", is_final: false)
+  (script_id, script) = state.find_script("e", "K-1") else panic("it was entered")
+  expect script_id == "K-1" and script.roll_for(script_id).entered_as == "K-1"
+  expect state.find_script("other", "K-1") is none
+
+  clash = Script { ..script, roll: Roll { number: "K-1", entered_as: "K-1" } }
+  expect state.scripts.has_conflict(("e", "new"), clash)
+  expect not state.scripts.has_conflict(("other", "new"), clash)
+}

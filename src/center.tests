@@ -73,6 +73,10 @@ pub fn hand_in(head: TestClient, exam: Str, student: Str, texts: [Str]) {
   expect head.post("{exam}/scripts", script_of(student, texts)).status() == 201
 }
 
+pub fn renumber(head: TestClient, exam: Str, wrong: Str, right: Str) -> Reply {
+  head.post("{exam}/scripts/{wrong}/renumber", json.object().put("student", right).finish())
+}
+
 pub fn claim_on(marker: TestClient, exam: Str, label: Str) -> Reply {
   marker.post("{exam}/questions/{label}/claims", "")
 }

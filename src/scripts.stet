@@ -1,4 +1,5 @@
-// The head teacher's routes for entering what the students wrote, and ruling on it.
+// The head teacher's routes for entering what the students wrote, correcting its roll number, and
+// ruling on it.
 import error
 import json { Json }
 import server/http { Created, Reply, Request, Response, Staff }
@@ -7,7 +8,7 @@ import ./answer { Answer, Reason, Ruling }
 import ./marks { Mark }
 import ./names { Code }
 import ./queue
-import ./state { database, Roll, Script }
+import ./state { database, Roll, Script, State }
 
 const max_scripts = 20_000  // in one exam
 
@@ -20,6 +21,7 @@ pub fn add_routes(edit router: http.Router<Text>) {
   })
 
   router.write("DELETE /exams/:exam/scripts/:student", withdraw)
+  router.write("POST /exams/:exam/scripts/:student/renumber", renumber)
   router.write("POST /exams/:exam/scripts/:student/rulings", give_ruling)
 }
 
@@ -32,10 +34,7 @@ data Entered is Json { student: Text, answers: Size }
 fn enter(head: Staff<Text>, request: Request, exam: Str, new: NewScript) -> Response {
   database.write(request, head, (state, tx) => {
     paper = state.open_exam(exam).paper
-    if state.find_script(exam, new.student) is not none {
-      fail error.conflict("this student already has a script", code: "already_entered")
-    }
-
+    check_is_free(state, exam, new.student)
     if state.scripts.count_under(exam) >= max_scripts {
       fail error.conflict("an exam has at most 20,000 scripts", code: "exam_full")
     }
@@ -59,6 +58,12 @@ fn enter(head: Staff<Text>, request: Request, exam: Str, new: NewScript) -> Resp
   })
 }
 
+fn check_is_free(state: State, exam: Str, student: Str) {
+  if state.find_script(exam, student) is not none {
+    fail error.conflict("this student already has a script", code: "already_entered")
+  }
+}
+
 // Takes back a script that was entered by mistake.
 fn withdraw(head: Staff<Text>, request: Request, exam: Str, student: Str) -> Response {
   database.write(request, head, (state, _) => {
@@ -74,6 +79,32 @@ fn withdraw(head: Staff<Text>, request: Request, exam: Str, student: Str) -> Res
     _ = state.handed_back.remove_range(:under((exam, script_id)))
     http.empty(204)
   })
+}
+
+data NewNumber is Json { student: Code }
+
+fn renumber(
+  head: Staff<Text>,
+  request: Request,
+  exam: Str,
+  student: Str,
+  new: NewNumber,
+) -> Response {
+  database.write(request, head, (state, _) => {
+    correct_number(edit state, exam, student, new.student)
+    http.empty(204)
+  })
+}
+
+fn correct_number(edit state: State, exam: Str, wrong: Str, right: Str) {
+  (script_id, script) = error.found(state.find_script(exam, wrong))
+  if right == wrong { return }
+
+  // A final placement never changes, so it can't pass to another roll number.
+  _ = state.open_exam(exam)
+  check_is_free(state, exam, right)
+  roll = Roll { ..script.roll_for(script_id), number: right }
+  state.scripts.put((exam, script_id), Script { ..script, roll })
 }
 
 data NewRuling is Json { question: Text, mark: Mark, reason: Reason }

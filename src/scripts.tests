@@ -1,5 +1,7 @@
 import server/scenarios
 import ./center { hand_in, hire, script_of, set_exam, signed_in, with_server }
+import ./placement { Standing }
+import ./state { add_old_exam, count_standing, empty_state }
 
 with scenarios
 
@@ -62,4 +64,18 @@ test "a number that no script could have gets 404, even if it fills the path" {
     expect head.delete("{exam}/scripts/{student}").status() == 404
     expect center.rule_on(head, exam, student, "1", "5").status() == 404
   })
+}
+
+test "a script from before there were corrections can be corrected, unless its exam is final" {
+  var state = empty_state()
+  add_old_exam(edit state, "final", is_final: true)
+  add_old_exam(edit state, "open", is_final: false)
+  expect correct_number(edit state, "final", "K-1", "X") fails error.Error { status: 409, .. }
+  correct_number(edit state, "open", "K-1", "X")
+
+  (script_id, script) = state.find_script("open", "X") else panic("it was corrected")
+  expect script.roll_for(script_id) == Roll { number: "X", entered_as: "K-1" }
+  expect state.find_script("open", "K-1") is none and state.find_script("final", "K-1") is not none
+  in_doubt = Standing { low: 2.75, total: 5.5, high: 7.75, class: 0, is_settled: false }
+  expect count_standing(state, "open", in_doubt) == 100
 }

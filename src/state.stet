@@ -303,7 +303,7 @@ pub State is saved_state.Stored {
     marks_stay = scripts.all_changes(before.scripts, (key, was, now) => match (was, now) {
       (some(old_script), some(script)) => is_marked_by_holder(before, tx, key, old_script, script)
         or (is_head and is_only_ruled_on(old_script, script))
-        or script == Script { ..old_script, distance: script.distance }
+        or script == Script { ..old_script, distance: script.distance, roll: script.roll }
       (some(script), none) | (none, some(script)) => not script.has_marks()
       (none, none) => true
     })
@@ -313,6 +313,22 @@ pub State is saved_state.Stored {
       marks_stay,
     )
     proved require kept_marks_stay
+
+    renumbered_by_head = scripts.all_changes(before.scripts, ((_, script_id), was, now) => {
+      script = now else return true
+      roll = script.roll_for(script_id)
+      old_script = was else return roll.entered_as == roll.number
+      old_roll = old_script.roll_for(script_id)
+      roll == old_roll
+        or (is_head
+          and script == Script { ..old_script, roll: Roll { ..old_roll, number: roll.number } })
+    })
+
+    kept_renumbered_by_head = tx.keeps_rule(
+      "only the head teacher corrects a roll number, and that changes nothing else of the script",
+      renumbered_by_head,
+    )
+    proved require kept_renumbered_by_head
 
     marks_fit = scripts.all_changes(before.scripts, ((exam, _), _, now) => {
       script = now else return true

@@ -154,6 +154,31 @@ test "a ruling is never changed or removed" {
   }
 }
 
+fn set_roll(edit state: State, number: Str, entered_as: Str) {
+  expect state.scripts.update(("e", "s"), script => { script.roll = Roll { number, entered_as } })
+}
+
+test "only the head teacher corrects a roll number, and what it was entered as stays" {
+  user = each("head", "asha", "")
+  expect is_allowed(user, state => set_roll(edit state, "t", "s")) == (user == "head")
+  expect not is_allowed(user, state => set_roll(edit state, "t", "t"))
+  expect not is_allowed(user, state => set_roll(edit state, "s", "t"))
+
+  roll = Roll { number: "t", entered_as: "u" }
+  entered = Script { answers: [:blank, :blank, :blank], draw: 0, roll }
+  expect not is_allowed(user, state => state.scripts.insert(("e", "t"), entered))
+}
+
+test "a correction doesn't come with a mark, a ruling or the end of a claim" {
+  expect not may_end_claim("head", state => set_roll(edit state, "t", "s"))
+  for (user, new) in [("asha", marked_by("asha")), ("head", ruled([], [5]))] {
+    expect not is_allowed(user, state => {
+      set_roll(edit state, "t", "s")
+      set_answer(edit state, 1, new)
+    })
+  }
+}
+
 const raise = Adjustment { marker: "asha", question: 0, by: 2, reason: "harsh" }
 
 fn put_in_force(edit state: State, exam: Str, made: Adjustment) {

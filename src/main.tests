@@ -22,7 +22,8 @@ fn set_up_marker(name: Str) -> Customer {
   either_or = `["1"],"groups":[{"best":1,"questions":["2","3"]}]`
   exam = set_exam(head, center.physics.replace(`["1","2","3"]`, either_or))
   hand_in(head, exam, "K-102", ["6", "6"])
-  hand_in(head, exam, "K-103", [])
+  hand_in(head, exam, "K-130", [])
+  expect center.renumber(head, exam, "K-130", "K-103").status() == 204
   expect center.rule_on(head, exam, "K-102", "2", "6").status() == 204
   expect center.adjust_by(head, exam, center.id_of(head, name), "1", "0.5").status() == 204
   expect marker.delete("/claims/{claim_on(marker, exam, "1").text_at("id")}").status() == 204

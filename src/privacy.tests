@@ -2,7 +2,8 @@
 import server/scenarios { Reply, TestClient, anonymous }
 import server/two_worlds
 import ./center {
-  adjust_by, claim_on, give, hand_in, hire, id_of, quiz, rule_on, set_exam, signed_in, with_server,
+  adjust_by, claim_on, give, hand_in, hire, id_of, quiz, renumber, rule_on, set_exam, signed_in,
+  with_server,
 }
 import ./marks { Marks, half_mark }
 
@@ -51,6 +52,7 @@ fn try_head_teachers_writes(outsiders: [TestClient], exam: Str) {
   marker = id_of(signed_in("head"), "asha")
   for outsider in outsiders {
     _ = outsider.delete("{exam}/scripts/K-101")
+    _ = renumber(outsider, exam, "K-101", "K-102")
     _ = rule_on(outsider, exam, "K-101", "1", "2")
     _ = adjust_by(outsider, exam, marker, "1", "2")
     _ = outsider.post("{exam}/finalize", "")
@@ -195,6 +197,25 @@ test "a marker can't tell whose answer they hold" {
       () => head.post("{exam}/scripts", center.script_of("K-202", ["F = ma"])),
     )
     expect claim_on(asha, exam, "1").status() == 200
+    try_head_teachers_writes([asha, anonymous()], exam)
+  })
+}
+
+test "a marker can't tell that the script which they hold was corrected, or to what" {
+  set_time_limit(5m)
+  two_worlds.run(with_server, worlds => {
+    head = signed_in("head")
+    (exam, asha) = (set_exam(head), hire(head, "asha"))
+    hand_in(head, exam, "K-101", ["F = ma"])
+    expect claim_on(asha, exam, "1").status() == 200
+    _ = worlds.secretly_either(
+      owner: head,
+      outsiders: [asha, anonymous()],
+      () => renumber(head, exam, "K-101", "K-101"),
+      () => renumber(head, exam, "K-101", "K-202"),
+    )
+
+    work_on(asha, exam)
     try_head_teachers_writes([asha, anonymous()], exam)
   })
 }

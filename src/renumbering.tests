@@ -1,7 +1,8 @@
+import tasks
 import server/scenarios { TestClient, kill, start }
 import ./center {
-  claim_on, correct, enter_and_mark, give, hand_in, hire, placement_of, quiz, renumber, row_of,
-  rule_on, script_of, set_exam, signed_in, with_server,
+  claim_on, correct, enter_and_mark, give, hand_back, hand_in, hire, placement_of, quiz, renumber,
+  row_of, rule_on, script_of, set_exam, signed_in, with_server,
 }
 
 with scenarios
@@ -178,5 +179,136 @@ test "no final placement passes to another roll number" {
     expect renumber(head, exam, "K-1", "K-4").status() == 404
     expect renumber(head, exam, "K-3", "K-3").status() == 204
     expect head.get("{exam}/placements").body == published
+  })
+}
+
+test "a marker keeps their answer through a correction, whatever then happens to the old number" {
+  with_server(() => {
+    head = signed_in("head")
+    (exam, asha, bela) = (set_exam(head, quiz(6)), hire(head, "asha"), hire(head, "bela"))
+    hand_in(head, exam, "K-110", ["F = ma"])
+    held = claim_on(asha, exam, "1")
+    expect renumber(head, exam, "K-110", "K-101").status() == 204
+    expect claim_on(bela, exam, "1").status() == 204
+
+    hand_in(head, exam, "K-110", ["V = IR"])
+    withdrawn = claim_on(bela, exam, "1")
+    expect withdrawn.text_at("answer") == "V = IR"
+    expect head.delete("{exam}/scripts/K-110").status() == 204
+    expect give(bela, withdrawn, "5").status() == 404
+    hand_in(head, exam, "K-110", ["P = VI"])
+    expect rule_on(head, exam, "K-110", "1", "2").status() == 204
+    restart()
+
+    expect asha.get("/claims/current").body == held.body and give(asha, held, "7").status() == 204
+    expect placement_of(head, exam, "K-101") == "second_marking Fast 7.00 in 3.50..8.50"
+    expect placement_of(head, exam, "K-110") == "settled Steady 2.00 in 2.00..2.00"
+
+    ruled_on = claim_on(bela, exam, "1")
+    expect rule_on(head, exam, "K-101", "1", "8").status() == 204
+    expect give(bela, ruled_on, "5").status() == 404
+  })
+}
+
+test "answers that were handed back keep their turns, and an old number passes none on" {
+  with_server(() => {
+    head = signed_in("head")
+    (exam, asha) = (set_exam(head, quiz(6)), hire(head, "asha"))
+    for student in ["K-1", "K-2"] {
+      hand_in(head, exam, student, ["by {student}"])
+      expect hand_back(asha, claim_on(asha, exam, "1")).status() == 204
+    }
+
+    expect renumber(head, exam, "K-1", "K-3").status() == 204
+    hand_in(head, exam, "K-1", ["withdrawn"])
+    expect head.delete("{exam}/scripts/K-1").status() == 204
+    hand_in(head, exam, "K-1", ["new"])
+    for expected in ["new", "by K-1", "by K-2"] {
+      held = claim_on(asha, exam, "1")
+      expect held.text_at("answer") == expected and give(asha, held, "5").status() == 204
+    }
+  })
+}
+
+test "when two corrections and a new script race for one number, only one gets it" {
+  with_server(() => {
+    head = signed_in("head")
+    exam = set_ruled_exam(head)
+    statuses = simulate(
+      only: [],
+      () => tasks.all(
+        () => renumber(head, exam, "K-1", "X").status(),
+        () => renumber(head, exam, "K-2", "X").status(),
+        () => head.post("{exam}/scripts", script_of("X", ["by X"])).status(),
+      ),
+    )
+
+    outcome = (statuses, listed(head, exam), entered_as(head, exam, "X"))
+    expect outcome == ((204, 409, 409), ["K-2", "X"], "K-1")
+      or outcome == ((409, 204, 409), ["K-1", "X"], "K-2")
+      or outcome == ((409, 409, 201), ["K-1", "K-2", "X"], "X")
+  })
+}
+
+test "when two corrections of one script race with its mark, it isn't doubled and the mark is kept" {
+  with_server(() => {
+    head = signed_in("head")
+    (exam, asha) = (set_exam(head, quiz(6)), hire(head, "asha"))
+    hand_in(head, exam, "K-1", ["F = ma"])
+    held = claim_on(asha, exam, "1")
+    statuses = simulate(
+      only: [],
+      () => tasks.all(
+        () => renumber(head, exam, "K-1", "X").status(),
+        () => renumber(head, exam, "K-1", "Y").status(),
+        () => give(asha, held, "1").status(),
+      ),
+    )
+
+    roll = listed(head, exam)
+    expect (statuses, roll) == ((204, 404, 204), ["X"])
+      or (statuses, roll) == ((404, 204, 204), ["Y"])
+    expect placement_of(head, exam, roll[0]) == "settled Steady 1.00 in 0.50..5.50"
+  })
+}
+
+test "a correction that races with finalizing comes first, or is refused" {
+  with_server(() => {
+    head = signed_in("head")
+    exam = set_ruled_exam(head)
+    (published, status) = simulate(
+      only: [],
+      () => tasks.all(
+        () => {
+          expect head.post("{exam}/finalize", "").status() == 204
+          listed(head, exam)
+        },
+        () => renumber(head, exam, "K-1", "K-3").status(),
+      ),
+    )
+
+    expect (status, published) == (204, ["K-2", "K-3"])
+      or (status, published) == (409, ["K-1", "K-2"])
+    expect listed(head, exam) == published
+  })
+}
+
+test "whatever fails, a script has just one number, and a retry doesn't correct another script" {
+  set_time_limit(5m)
+  with_server(() => {
+    head = signed_in("head")
+    exam = set_ruled_exam(head)
+    retrying = head.with_header("idempotency-key", "k")
+    reply = simulate(() => renumber(retrying, exam, "K-1", "K-3"))
+
+    roll = listed(head, exam)
+    expect roll == ["K-2", "K-3"] or (roll == ["K-1", "K-2"] and reply.end is not :status(204))
+    expect renumber(retrying, exam, "K-1", "K-3").status() == 204
+    hand_in(head, exam, "K-1", ["V = IR"])
+    expect renumber(retrying, exam, "K-1", "K-3").status() == 204
+
+    expect listed(head, exam) == ["K-1", "K-2", "K-3"]
+    expect head.get("{exam}/scripts/K-3").text_at("answers.0.text") == "by K-1"
+    expect placement_of(head, exam, "K-3") == "settled Steady 3.00 in 3.00..3.00"
   })
 }

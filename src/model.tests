@@ -4,7 +4,8 @@
 import random
 import server/scenarios { Reply, TestClient }
 import ./center {
-  adjust_by, claim_on, give, hand_in, hire, id_of, rule_on, set_exam, signed_in, with_server,
+  adjust_by, claim_on, give, hand_in, hire, id_of, renumber, rule_on, set_exam, signed_in,
+  with_server,
 }
 
 with scenarios
@@ -18,13 +19,16 @@ data Written { given: List<Given> = [], rulings: List<Int> = [] }
 type Sheet = List<Written?>
 
 // `combinations` lists each set of questions that may count, and `starts` is the classes' totals.
-// `adjustments` has the question, the marker and the amount of each, oldest first.
+// `adjustments` has the question, the marker and the amount of each, oldest first. `numbers` and
+// `entered_as` have each sheet's roll number, now and at first.
 data Model {
   path: Text,
   worths: List<Int>,
   combinations: List<List<Int>>,
   starts: List<Int>,
   sheets: List<Sheet> = [],
+  numbers: List<Text> = [],
+  entered_as: List<Text> = [],
   adjustments: List<(Int, Int, Int)> = [],
 }
 
@@ -112,11 +116,19 @@ fn Model.distance(self, sheet: Sheet) -> Int {
 
 fn shown(amount: Int?) -> Text { amount.map(it => Hundredths.units(it).text()) else "null" }
 
-// An answer's text is its student's number.
+// There are few of these, so a number is often in use, or has been.
+fn any_number(edit rng: random.Rng) -> Text { "K-{rng.below(60)}" }
+
+// An answer's text is its sheet's position.
 fn Model.enter(edit self, head: TestClient, edit rng: random.Rng) {
   student = @sheets.size.zero_pad(2)
+  var number = any_number(edit rng)
+  while @numbers.has(number) { number = any_number(edit rng) }
+  @numbers.push(number)
+  @entered_as.push(number)
+
   attempts = List.filled_by(3, _ => rng.below(8) > 0)
-  hand_in(head, @path, student, attempts.map<Str>(it => if it { student } else { "" }))
+  hand_in(head, @path, number, attempts.map<Str>(it => if it { student } else { "" }))
   @sheets.push(attempts.map<Written?>(it => if it { some(Written {}) } else { none }))
 }
 
@@ -140,7 +152,7 @@ fn Model.next_up(self, head: TestClient, marker: Int, at: Int) -> List<Int> {
     sheet = @sheets[student]
     if nearest.first() is some(other) and @distance(@sheets[other]) < @distance(sheet) { break }
     row = sheet[..at].count(it => it is not none)
-    script = head.get("{@path}/scripts/{student.zero_pad(2)}")
+    script = head.get("{@path}/scripts/{@numbers[student]}")
     if script.json_at("answers.{row}.awaits_second_marking") == "true" { nearest.push(student) }
   }
 
@@ -180,14 +192,14 @@ fn Model.mark_one(
 fn Model.rule_on_one(edit self, head: TestClient, is_final: Bool, edit rng: random.Rng) {
   (student, at) = (rng.below(if rng.below(2) == 0 { 2 } else { @sheets.size }), rng.below(3))
   mark = 50 * rng.below(@worths[at] / 50 + 2)
-  status = rule_on(head, @path, student.zero_pad(2), "{at + 1}", shown(mark), "for {mark}").status()
+  status = rule_on(head, @path, @numbers[student], "{at + 1}", shown(mark), "for {mark}").status()
   is_bad = mark > @worths[at] or @sheets[student][at] is none
   expect status == if is_final { 409 } else if is_bad { 400 } else { 204 }
 
   row = @sheets[student][..at].count(it => it is not none)
   edit written = @sheets[student][at] else return
   if status == 204 { written.rulings.push(mark) }
-  script = head.get("{@path}/scripts/{student.zero_pad(2)}")
+  script = head.get("{@path}/scripts/{@numbers[student]}")
   rulings = written.rulings.map(it => "\{\"mark\":{shown(it)},\"reason\":\"for {it}\"}")
   expect script.json_at("answers.{row}.rulings") == "[{rulings.join(",")}]"
   expect script.int_at("answers.{row}.marks.size") == written.given.size
@@ -209,15 +221,34 @@ fn Model.adjust_one(edit self, head: TestClient, is_final: Bool, edit rng: rando
   expect head.get("{@path}/adjustments").int_at("adjustments.size") == @adjustments.size
 }
 
+// Has the head teacher correct a roll number, which may be nobody's, to one that may be in use.
+fn Model.renumber_one(edit self, head: TestClient, is_final: Bool, edit rng: random.Rng) {
+  (wrong, right) = (any_number(edit rng), any_number(edit rng))
+  status = renumber(head, @path, wrong, right).status()
+  student = @numbers.find(wrong) else {
+    expect status == 404
+    return
+  }
+
+  expect status == if right != wrong and (is_final or @numbers.has(right)) { 409 } else { 204 }
+  if status == 204 { @numbers[student] = right }
+  script = head.get("{@path}/scripts/{@numbers[student]}")
+  expect script.text_at("entered_as") == @entered_as[student]
+  for row in 0..@sheets[student].count(it => it is not none) {
+    expect script.text_at("answers.{row}.text") == student.zero_pad(2)
+  }
+}
+
 fn Model.check_placements(self, placements: Reply, is_final: Bool) {
   expect placements.int_at("placements.size") == @sheets.size
   for student, sheet in @sheets {
+    number = @numbers[student]
     status = if is_final { "final" } else { @status(sheet) }
     class = @class(sheet, 0).map(it => "\"C{it}\"") else "null"
     (low, total, high) =
       (shown(@total(sheet, -1)), shown(@total(sheet, 0)), shown(@total(sheet, 1)))
-    expect placements.json_at("placements.{student}")
-      == "\{\"student\":\"{student.zero_pad(2)}\",\"status\":\"{status}\",\"class\":{class},"
+    expect placements.json_at("placements.{@numbers.count(it => it < number)}")
+      == "\{\"student\":\"{number}\",\"status\":\"{status}\",\"class\":{class},"
         + "\"total\":{total},\"low\":{low},\"high\":{high}}"
   }
 }
@@ -329,7 +360,10 @@ test "two exams that are marked side by side agree with a plain model" (seed: Se
     markers = names.map(name => hire(head, name))
     var exams = set_exams(head), are_final = [false, false]
     for edit exam in exams {
-      for _ in 0..40 { exam.enter(head, edit rng) }
+      for _ in 0..40 {
+        exam.enter(head, edit rng)
+        exam.renumber_one(head, is_final: false, edit rng)
+      }
     }
 
     while are_final.has(false) {
@@ -350,6 +384,7 @@ test "two exams that are marked side by side agree with a plain model" (seed: Se
 
       for n, edit exam in exams {
         exam.adjust_one(head, are_final[n], edit rng)
+        for _ in 0..3 { exam.renumber_one(head, are_final[n], edit rng) }
         exam.rule_on_one(head, are_final[n], edit rng)
         are_final[n] = exam.check_and_finalize(head, are_final[n])
       }

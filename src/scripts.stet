@@ -8,7 +8,7 @@ import ./answer { Answer, Reason, Ruling }
 import ./marks { Mark }
 import ./names { Code }
 import ./queue
-import ./state { database, Roll, Script, State }
+import ./state { database, Roll, Script, ScriptKey, State }
 
 const max_scripts = 20_000  // in one exam
 
@@ -97,11 +97,40 @@ fn renumber(
 }
 
 fn correct_number(edit state: State, exam: Str, wrong: Str, right: Str) {
+  // It's taken just when a script has the wrong number, and either that's the right one too, or the
+  // exam is open and no script has the right one.
+  claim succeeds
+    == ((old state).has_student(exam, wrong)
+      and (right == wrong
+        or (state.exams.row(exam)?.is_final == false and not (old state).has_student(exam, right))))
+
+  // The script that had the wrong number then has the right one, which no other has.
+  claim if succeeds {
+    every script_id: Text {
+      state.goes_by((exam, script_id), right) == (old state).goes_by((exam, script_id), wrong)
+    }
+  }
+
+  // No script is lost or added, and each keeps its marks and its place in the queue. Only that
+  // one's number changes.
+  claim every key: ScriptKey {
+    match ((old state).scripts.row(key), state.scripts.row(key)) {
+      (some(was), some(now)) => now == Script { ..was, roll: now.roll }
+        and now.roll_for(key.1).entered_as == was.roll_for(key.1).entered_as
+        and (now == was or (key.0 == exam and (old state).goes_by(key, wrong)))
+      (none, none) => true
+      else => false
+    }
+  }
+
+  claim state.differs_only_in_scripts(old state)
+
   (script_id, script) = error.found(state.find_script(exam, wrong))
   if right == wrong { return }
 
   // A final placement never changes, so it can't pass to another roll number.
-  _ = state.open_exam(exam)
+  paper = state.open_exam(exam).paper
+  if not script.fits(paper) { panic("a stored script fits its paper") }
   check_is_free(state, exam, right)
   roll = Roll { ..script.roll_for(script_id), number: right }
   state.scripts.put((exam, script_id), Script { ..script, roll })

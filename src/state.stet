@@ -87,6 +87,11 @@ pub data ScriptIndexes {
 
 pub ScriptIndexes is store.Indexes<ScriptKey, Script> {
   fn add_keys(edit self, key: ScriptKey, script: Script) {
+    claim every sought: (Text, Text) {
+      @number.has(sought)
+        == ((old @number).has(sought) or sought == (key.0, script.roll_for(key.1).number))
+    }
+
     claim every sought: (Text, Int, Int) {
       @gaps.has(sought)
         == ((old @gaps).has(sought)
@@ -210,8 +215,28 @@ pub fn State.open_exam(self, id: Str) -> Exam {
   exam
 }
 
-// Returns the script that goes by this roll number now, after its id.
+pub spec fn State.goes_by(self, key: ScriptKey, student: Str) -> Bool {
+  @scripts.row(key) is some(script) and script.roll_for(key.1).number == student
+}
+
+pub spec fn State.has_student(self, exam: Str, student: Str) -> Bool {
+  any script_id: Text { @goes_by((exam, script_id), student) }
+}
+
+pub spec fn State.differs_only_in_scripts(self, was: State) -> Bool {
+  identical(self, State { ..was, scripts: @scripts })
+}
+
+// Returns the id of the script that goes by this roll number now, and that script.
 pub fn State.find_script(self, exam: Str, student: Str) -> (Text, Script)? {
+  claim every script_id: Text {
+    @goes_by((exam, script_id), student) == (result?.0 == script_id)
+  }
+
+  claim if result is some((script_id, script)) {
+    identical(@scripts.row((exam, script_id)), some(script))
+  }
+
   ((_, script_id), script) = try @scripts.find(it => it.number, (exam, student))
   (script_id, script)
 }

@@ -119,6 +119,19 @@ fn main() {
     })
   })
 
+  // This keeps the students' order.
+  uncorrected = first_placements(head, crowded).text()
+  timed("a correction of every roll number", () => {
+    _ = tasks.map_index(students, 32, student => {
+      driver.renumber(head, crowded, "{student}", "{"a".repeat(59)}{student}")
+    })
+  })
+
+  corrected = first_placements(head, crowded).text()
+  insist(corrected != uncorrected, "the placements have the new numbers")
+  insist(corrected.replace("a".repeat(59), "") == uncorrected, "totals go with their scripts")
+  time_reports(head, crowded)
+
   // Fewer students can reach this boundary, so this exam is marked to the end.
   exam = mark_once(head, markers, 225)
   timed("second marking", () => {

@@ -1,5 +1,6 @@
 // The largest script through the built server: 50 answers of 20,000 bytes, every one of which has
-// to be escaped in JSON. Each is then ruled on twice, with the longest reason.
+// to be escaped in JSON. Each is then ruled on twice, with the longest reason, and the script is
+// corrected to the longest roll number.
 import exec
 import json { Json }
 import ./support/driver { Marks, insist }
@@ -38,6 +39,11 @@ fn main() {
     ruled.answers == List.filled(50, Answer { text: longest, rulings }),
     "the rulings read back",
   )
+
+  right = "a".repeat(64)
+  driver.renumber(head, exam, "1", right)
+  corrected = head.get_json<Script>("/exams/{exam}/scripts/{right}")
+  insist(corrected == ruled, "a corrected script keeps its answers and rulings")
   driver.finalize(head, exam)
   insist(exec.stop(server, :term, 10s) is :exited(0), "the server stops cleanly")
 }

@@ -73,6 +73,13 @@ pub fn hand_in(head: web.Client, exam: Str, student: Int, texts: [Text]) {
   })))
 }
 
+data NewNumber is Json { student: Text }
+
+pub fn renumber(head: web.Client, exam: Str, wrong: Str, right: Str) {
+  body = json.encode(NewNumber { student: right })
+  _ = head.post("/exams/{exam}/scripts/{wrong}/renumber", :json(body))
+}
+
 pub data Claim { id: Text, answer: Text }
 pub Claim is Json
 

@@ -4,7 +4,8 @@ An HTTP service for marking written exams. Markers claim anonymous answers to on
 time. The service totals each student under the paper's choice rule, puts a range around the total,
 and orders second markings only where they could change the student's class. The head teacher gets
 the placements and each marker's tendency toward harshness. They can mend a mark by ruling on it,
-and correct a harsh or lenient marker by adjusting all of their marks on a question.
+correct a harsh or lenient marker by adjusting all of their marks on a question, and correct a roll
+number that was mistyped.
 
 ## Running it
 
@@ -70,7 +71,8 @@ their answers and decide yourself.
 | Head teacher | `POST /markers`, `GET /markers`, `DELETE /markers/:id` | Adds, lists and dismisses markers |
 | | `POST /exams` | Sets an exam |
 | | `POST /exams/:exam/scripts` | Enters one student's answers |
-| | `GET`, `DELETE /exams/:exam/scripts/:student` | Shows a script with each `mark`, its `adjusted` mark and any rulings, or withdraws it |
+| | `GET`, `DELETE /exams/:exam/scripts/:student` | Shows a script with each `mark`, its `adjusted` mark, any rulings and `entered_as`, or withdraws it |
+| | `POST /exams/:exam/scripts/:student/renumber` | Corrects a roll number. Takes the right one as `student` |
 | | `POST /exams/:exam/scripts/:student/rulings` | Rules on an answer. Takes `question`, `mark` and `reason` |
 | | `POST`, `GET /exams/:exam/adjustments` | Adjusts a marker, or lists all that were made, oldest first. Takes `marker` (an id), `question`, `by` and `reason` |
 | | `GET /exams/:exam/progress` | Shows each question's margin, and how many answers await a mark |
@@ -135,6 +137,12 @@ names the one for whom `pairs` times its square is largest. There's none if that
 have fewer than 19 pairs, or if the exam is final. Its `by` is the adjustment in force plus their
 shortfall to the nearest half, with a tie going toward 0.
 
+**Roll numbers.** Until the exam is final, the head teacher can correct a script's roll number,
+whether or not it has marks or rulings. The script then goes by the new number, with all that it had,
+and nothing is marked again. `entered_as` is the number that it was first entered under. The old
+number is free at once, and one that's in use gets 409, so swap two scripts by way of a spare number.
+A final placement never changes, so **have students check their roll numbers before finalizing.**
+
 ## What a marker can learn
 
 A marker is never sent a mark, a ruling, an adjustment, a class, a roll number or another marker's
@@ -177,6 +185,13 @@ Totals and placements:
   that was finalized before there were own margins, it has its question's.
 - The check before finalizing passes exactly when every student of the exam is settled.
 
+Roll numbers:
+- Looking up a roll number finds the script of that exam that goes by it now, if there is one.
+- A correction is taken exactly when a script has the wrong number, and either that's the right one
+  too, or the exam is open and no script has the right one. That script alone then has the right one.
+- A correction loses or adds no script, and changes nothing but that one's number. So its marks,
+  rulings, texts, claims and places in the queue are as they were, and so are other exams.
+
 Marking:
 - A student who has all their first marks has a second marking ordered exactly when they aren't
   settled, and each one that's ordered could change their class.
@@ -201,6 +216,8 @@ Marking:
 For every route, and checked again at every write:
 - Only the head teacher sets exams, enters scripts, and adds rulings and adjustments, and only a
   marker claims an answer.
+- Only the head teacher changes a roll number, in an open exam, and with no other change to that
+  script. A script's `entered_as` is its first number, and never changes.
 - What's in force in an exam changes just when an adjustment is listed for it, and only by that one.
   None is edited or removed.
 - Only an answer's holder adds a mark, in their own name. No mark or ruling is changed or removed,
@@ -217,12 +234,16 @@ For every route, and checked again at every write:
 
 These proofs take the store's word for its tables and indexes, and say nothing of a request that
 panics. Apart from the last group, each is about a function that a handler calls, and not about the
-handler. The store also checks at every write that an answer has at most one holder.
+handler. The store also checks at every write that an answer has at most one holder, and that no two
+scripts of an exam share a roll number.
 
 ### Only tested
 - That handlers pass the right exam, script, margins and caller to the proved functions, and send
-  what those return. src/model.tests marks, rules on and adjusts two exams side by side, and
-  compares the placements, margins, queue, harshness, shortfalls and suggestions with a plain model.
+  what those return. src/model.tests marks, rules on, adjusts and renumbers two exams side by side,
+  and compares the placements, margins, queue, harshness, shortfalls and suggestions with a plain
+  model.
+- That the placements list each script once, under its present number and in that number's place,
+  and that a script which is entered under a freed number gets nothing of the one that had it.
 - Working out shortfalls, and that a suggestion names the marker who is furthest out, whenever there
   is one.
 - That a marker who is always out by the same amount misplaces nobody, if they're checked by one
@@ -238,10 +259,10 @@ handler. The store also checks at every write that an answer has at most one hol
   src/privacy.tests tries every first mark in the two examples above, and compares every route's
   replies for a few pairs of each.
 - That a marker who has logged out or been dismissed is refused on every route that needs a login.
-- That a claim lasts half an hour, and that an exam which an earlier build finalized keeps its
-  ranges.
-- Harshness, markers who act at the same time, that accepted marks, rulings and adjustments survive
-  a crash, and that a crash leaves no adjustment half applied.
+- That a claim lasts half an hour, that an exam which an earlier build finalized keeps its ranges,
+  and that a script which one wrote keeps its roll number.
+- Harshness, markers who act at the same time, that accepted marks, rulings, adjustments and
+  corrections survive a crash, and that a crash leaves no adjustment or correction half applied.
 
 A margin is a forecast, so a second mark can fall outside it. In test/exam.stet, 2,000 simulated
 students sit a best-four-of-six paper. About a quarter of the answers are marked twice, and marking

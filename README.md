@@ -173,22 +173,22 @@ Totals and placements:
 - An adjusted mark is the stored mark plus what's in force for that exam, question and marker, held
   between 0 and the question's worth. A 0 or a ruling is never adjusted.
 - No exam is set with a rule that could count an answer twice.
-- Its range runs from exactly the lowest to exactly the highest total that second marks could lead
+- A range runs from exactly the lowest to exactly the highest total that second marks could lead
   to, if each were within its own answer's margin and its question's worth.
 - A student is shown as settled or final exactly when all of those totals are in one class, and so
   never while their range crosses a boundary.
-- A margin is the 19-in-20 gap of a tally that counts only that exam's adjusted marks on that
-  question, and no ruling. A marker's own counts only the pairs in which they gave a mark. With fewer
-  than 19 pairs in the tally, it's what that question is worth. An adjusted question's tally is
-  stored, and no route can leave it out of date, or with any trace of an earlier adjustment.
+- A margin is worked out from pairs of marks as "Ranges" says, and with fewer than 19 it's the
+  question's worth. Only that exam's pairs on that question count, and for a marker's own margin,
+  only theirs. That no pair is left out is only tested.
+- Margins go by the adjustments in force now, and never by an earlier one or by a ruling.
 - An answer with one mark has the larger of its question's margin and its marker's own. In an exam
   that was finalized before there were own margins, it has its question's.
 - The check before finalizing passes exactly when every student of the exam is settled.
 
 Roll numbers:
 - Looking up a roll number finds the script of that exam that goes by it now, if there is one.
-- A correction is taken exactly when a script has the wrong number, and either that's the right one
-  too, or the exam is open and no script has the right one. That script alone then has the right one.
+- A correction is taken exactly when the script exists, its exam is open and the new number is free.
+  That script alone then has the new number. A correction to its own number is always taken.
 - A correction loses or adds no script, and changes nothing but that one's number. So its marks,
   rulings, texts, claims and places in the queue are as they were, and so are other exams.
 
@@ -199,32 +199,33 @@ Marking:
   change its student's class. They may keep it after that stops being so.
 - They're shown that answer's text, and its own question's label and worth.
 - A mark for a claim that they hold, in an open exam, is taken exactly when it's within the question's
-  worth, and is saved as given. The script's distance to a boundary is then that of its best total.
+  worth, and is saved as given.
+- After a mark or a ruling, the queue knows how far that student's total is from a boundary.
 - A ruling is taken exactly when its exam is open, the student attempted the question and it's
   within the question's worth. It's saved as given, nobody then holds the answer, and it's never
   handed out.
 - An adjustment of a marker is taken exactly when its exam is open and it's within the worth of one
   of its questions. It's then in force. Telling a marker's id from any other is only tested.
-- A marker who is picked for a suggestion has at least 19 pairs and a shortfall of half a mark or
-  more, and the amount that's added is within a quarter of a mark of that shortfall.
-- Claiming, showing, marking and releasing give the same replies and refusals whatever marks,
-  rulings and adjustments are stored. The only exception is whether a claim finds an answer, and
-  which text it gets.
-- The routes for scripts, rulings, adjustments and reports admit only staff, which here is the head
-  teacher.
+- A suggestion only names a marker who has at least 19 pairs and is out by half a mark or more. The
+  change that it picks is within a quarter of a mark of their shortfall.
+- A marker who claims, views, marks or hands back an answer gets the same reply whatever marks,
+  rulings and adjustments are stored, except in which answer they're handed, if any. This is about
+  one request at a time, so they can still see that a ruling or finalizing has ended their claim.
+- The routes for scripts, rulings, adjustments and reports admit only the head teacher.
 
 For every route, and checked again at every write:
 - Only the head teacher sets exams, enters scripts, and adds rulings and adjustments, and only a
   marker claims an answer.
 - Only the head teacher changes a roll number, in an open exam, and with no other change to that
   script. A script's `entered_as` is its first number, and never changes.
-- What's in force in an exam changes just when an adjustment is listed for it, and only by that one.
-  None is edited or removed.
-- Only an answer's holder adds a mark, in their own name. No mark or ruling is changed or removed,
-  and nobody gives an answer both of its marks.
-- A claim is only removed or replaced if its holder marks the answer or hands it back, their time
-  has run out, they're dismissed, or the answer is withdrawn, ruled on or finalized. That a
-  dismissal has disabled the account is checked on every call.
+- An adjustment comes into force exactly when it's added to the exam's list, and nothing on that
+  list is edited or removed.
+- Only an answer's holder adds a mark, in their own name. Nobody gives an answer both of its marks.
+- No mark or ruling is changed or taken off a script. That a script which has one can't be withdrawn
+  is only tested.
+- A marker keeps their answer until they mark it or hand it back, their time runs out, they're
+  dismissed, or it's withdrawn, ruled on or finalized. Each dismissal checks that it has disabled
+  the account.
 - Only its holder sends an answer to the back, and it keeps its turn there until it's marked, ruled
   on, withdrawn or handed back again.
 - A script has an answer for each question, and no mark or ruling is above its question's worth.
@@ -232,10 +233,13 @@ For every route, and checked again at every write:
   exam changes.
 - An exam with no scripts isn't finalized, and finalizing doesn't change which margins an exam uses.
 
-These proofs take the store's word for its tables and indexes, and say nothing of a request that
-panics. Apart from the last group, each is about a function that a handler calls, and not about the
-handler. The store also checks at every write that an answer has at most one holder, and that no two
-scripts of an exam share a roll number.
+The proofs start from the paper and the scripts as they're stored. That those are what the head
+teacher sent is only tested. Apart from the last group, they cover the code that makes each
+decision, and not the code that passes it a request or sends its answer. They trust the store's
+tables and indexes, and say nothing of a request that panics.
+
+The store also checks at every write that an answer has at most one holder, and that no two scripts
+of an exam share a roll number.
 
 ### Only tested
 - That handlers pass the right exam, script, margins and caller to the proved functions, and send
@@ -248,8 +252,12 @@ scripts of an exam share a roll number.
   is one.
 - That a marker who is always out by the same amount misplaces nobody, if they're checked by one
   who isn't.
-- Reading a paper's rule, that a sound paper is accepted, and which answers are shown as counted.
-- That the tally leaves out no pair of marks, and so that other exams can't move one that's final.
+- That a sound paper is accepted, with its rule and classes as written, and which answers are shown
+  as counted.
+- That each of a script's answers is stored under its own question, and that only a missing or blank
+  one is taken as not attempted.
+- That only the head teacher adds, lists and dismisses markers.
+- That a margin leaves out no pair of marks, and so that other exams can't move one that's final.
 - That the queue hands out everything that's ordered, with first markings first, then the
   nearest to a boundary, and last those that were handed back. After an adjustment, that order is
   the same as if it had come before the marks.

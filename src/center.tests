@@ -73,6 +73,11 @@ pub fn hand_in(head: TestClient, exam: Str, student: Str, texts: [Str]) {
   expect head.post("{exam}/scripts", script_of(student, texts)).status() == 201
 }
 
+pub fn add_answer(head: TestClient, exam: Str, student: Str, label: Str, text: Str) -> Reply {
+  body = json.object().put("question", label).put("text", text).finish()
+  head.post("{exam}/scripts/{student}/answers", body)
+}
+
 pub fn renumber(head: TestClient, exam: Str, wrong: Str, right: Str) -> Reply {
   head.post("{exam}/scripts/{wrong}/renumber", json.object().put("student", right).finish())
 }

@@ -4,8 +4,8 @@
 import random
 import server/scenarios { Reply, TestClient }
 import ./center {
-  adjust_by, claim_on, give, hand_in, hire, id_of, renumber, rule_on, set_exam, signed_in,
-  with_server,
+  add_answer, adjust_by, claim_on, give, hand_in, hire, id_of, renumber, rule_on, set_exam,
+  signed_in, with_server,
 }
 
 with scenarios
@@ -130,6 +130,18 @@ fn Model.enter(edit self, head: TestClient, edit rng: random.Rng) {
   attempts = List.filled_by(3, _ => rng.below(8) > 0)
   hand_in(head, @path, number, attempts.map<Str>(it => if it { student } else { "" }))
   @sheets.push(attempts.map<Written?>(it => if it { some(Written {}) } else { none }))
+}
+
+// Has the head teacher add a page, half of the time to a script that lacks one, however far its
+// marking has come. The model keeps no trace of when an answer came.
+fn Model.add_one(edit self, head: TestClient, is_final: Bool, edit rng: random.Rng) {
+  all = List.filled_by(@sheets.size, student => student)
+  lacking = all.filter(student => @sheets[student].has(none))
+  student = rng.choice(if rng.below(2) == 0 { lacking } else { all }) else return
+  at = rng.below(3)
+  status = add_answer(head, @path, @numbers[student], "{at + 1}", student.zero_pad(2)).status()
+  expect status == if is_final or @sheets[student][at] is not none { 409 } else { 204 }
+  if status == 204 { @sheets[student][at] = Written {} }
 }
 
 // The students whose answers the marker may be handed: any with no mark, or else the nearest to a
@@ -384,7 +396,11 @@ test "two exams that are marked side by side agree with a plain model" (seed: Se
 
       for n, edit exam in exams {
         exam.adjust_one(head, are_final[n], edit rng)
-        for _ in 0..3 { exam.renumber_one(head, are_final[n], edit rng) }
+        for _ in 0..3 {
+          exam.renumber_one(head, are_final[n], edit rng)
+          exam.add_one(head, are_final[n], edit rng)
+        }
+
         exam.rule_on_one(head, are_final[n], edit rng)
         are_final[n] = exam.check_and_finalize(head, are_final[n])
       }

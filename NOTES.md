@@ -33,6 +33,8 @@
     after a crash.
 17. My total, range and class go with my script.
 18. Only the head teacher corrects a roll number.
+19. Only the head teacher adds an answer. That never changes another answer's text, marks or rulings,
+    or a final placement, and it ends no claim.
 
 ## Other rules that a user would notice
 - Marks are whole or half, and a question is worth up to 200. Averages and totals aren't rounded.
@@ -49,8 +51,10 @@
   have no limit on seats.
 - An answer is text: a transcript, or a link to a scan. Whoever uploads it has to leave the
   student's name out.
-- A missing or blank answer scores 0 and is never marked. Answers beyond what the rule counts are
-  all marked once, since any of them could be among the best.
+- A missing or blank answer scores 0 and is never marked, unless it's added later. Answers beyond
+  what the rule counts are all marked once, since any of them could be among the best.
+- An answer that was added can't be replaced or taken back, except by withdrawing its script. Until
+  it has a mark or a ruling, none of that student's second markings is handed out.
 - A paper can't be edited. A script can be withdrawn until it has a mark or a ruling.
 - A ruling on a question that the paper doesn't have gets 400. An answer with two marks still counts
   as marked twice in the progress report once it's ruled on.

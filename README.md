@@ -4,8 +4,8 @@ An HTTP service for marking written exams. Markers claim anonymous answers to on
 time. The service totals each student under the paper's choice rule, puts a range around the total,
 and orders second markings only where they could change the student's class. The head teacher gets
 the placements and each marker's tendency toward harshness. They can mend a mark by ruling on it,
-correct a harsh or lenient marker by adjusting all of their marks on a question, and correct a roll
-number that was mistyped.
+correct a harsh or lenient marker by adjusting all of their marks on a question, add a page that was
+left out, and correct a roll number that was mistyped.
 
 ## Running it
 
@@ -72,6 +72,7 @@ their answers and decide yourself.
 | | `POST /exams` | Sets an exam |
 | | `POST /exams/:exam/scripts` | Enters one student's answers |
 | | `GET`, `DELETE /exams/:exam/scripts/:student` | Shows a script with each `mark`, its `adjusted` mark, any rulings and `entered_as`, or withdraws it |
+| | `POST /exams/:exam/scripts/:student/answers` | Adds an answer that was left out. Takes `question` and `text` |
 | | `POST /exams/:exam/scripts/:student/renumber` | Corrects a roll number. Takes the right one as `student` |
 | | `POST /exams/:exam/scripts/:student/rulings` | Rules on an answer. Takes `question`, `mark` and `reason` |
 | | `POST`, `GET /exams/:exam/adjustments` | Adjusts a marker, or lists all that were made, oldest first. Takes `marker` (an id), `question`, `by` and `reason` |
@@ -136,6 +137,10 @@ going to the even one. Of the markers whose exact shortfall is 0.5 or more from 
 names the one for whom `pairs` times its square is largest. There's none if that's a tie, if they
 have fewer than 19 pairs, or if the exam is final. Its `by` is the adjustment in force plus their
 shortfall to the nearest half, with a tie going toward 0.
+
+**Pages that were left out.** Until the exam is final, the head teacher can add an answer to any
+question that a script has none for. All is then as if the script had come with it, so the student
+goes back to `first_marking`. No claim ends. A question that already has an answer gets 409.
 
 **Roll numbers.** Until the exam is final, the head teacher can correct a script's roll number,
 whether or not it has marks or rulings. The script then goes by the new number, with all that it had,

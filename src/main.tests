@@ -24,6 +24,7 @@ fn set_up_marker(name: Str) -> Customer {
   hand_in(head, exam, "K-102", ["6", "6"])
   hand_in(head, exam, "K-130", [])
   expect center.renumber(head, exam, "K-130", "K-103").status() == 204
+  expect center.add_answer(head, exam, "K-103", "3", "6").status() == 204
   expect center.rule_on(head, exam, "K-102", "2", "6").status() == 204
   expect center.adjust_by(head, exam, center.id_of(head, name), "1", "0.5").status() == 204
   expect marker.delete("/claims/{claim_on(marker, exam, "1").text_at("id")}").status() == 204

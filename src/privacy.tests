@@ -52,6 +52,7 @@ fn try_head_teachers_writes(outsiders: [TestClient], exam: Str) {
   marker = id_of(signed_in("head"), "asha")
   for outsider in outsiders {
     _ = outsider.delete("{exam}/scripts/K-101")
+    _ = center.add_answer(outsider, exam, "K-101", "3", "V = IR")
     _ = renumber(outsider, exam, "K-101", "K-102")
     _ = rule_on(outsider, exam, "K-101", "1", "2")
     _ = adjust_by(outsider, exam, marker, "1", "2")
@@ -98,6 +99,7 @@ test "a second marking looks the same as a first" {
     )
 
     work_on(bela, exam)
+    try_head_teachers_writes([bela, anonymous()], exam)
   })
 }
 
@@ -255,6 +257,8 @@ test "who wrote which answer makes no difference to the order of first or second
         expect give(marker, claim_on(marker, exam, "1"), "6").status() == 204
       }
     }
+
+    try_head_teachers_writes([asha, bela], exam)
   })
 }
 

@@ -1,5 +1,5 @@
-// The head teacher's routes for entering what the students wrote, correcting its roll number, and
-// ruling on it.
+// The head teacher's routes for entering what the students wrote, adding what was left out,
+// correcting its roll number, and ruling on it.
 import error
 import json { Json }
 import server/http { Created, Reply, Request, Response, Staff }
@@ -18,6 +18,7 @@ pub fn add_routes(edit router: http.Router<Text>) {
   // This leaves room for the longest script, even if its JSON escapes every character.
   router.with(http.Options { max_body: 8 << 20 }, group => {
     group.write("POST /exams/:exam/scripts", enter)
+    group.write("POST /exams/:exam/scripts/:student/answers", add_answer)
   })
 
   router.write("DELETE /exams/:exam/scripts/:student", withdraw)
@@ -62,6 +63,69 @@ fn check_is_free(state: State, exam: Str, student: Str) {
   if state.find_script(exam, student) is not none {
     fail error.conflict("this student already has a script", code: "already_entered")
   }
+}
+
+type Attempt = AnswerText where not it.is_blank(), "can't be blank"
+
+data NewAnswer is Json { question: Text, text: Attempt }
+
+// Adds a page that was left out of a script.
+fn add_answer(
+  head: Staff<Text>,
+  request: Request,
+  exam: Str,
+  student: Str,
+  new: NewAnswer,
+) -> Response {
+  database.write(request, head, (state, _) => {
+    record_answer(edit state, exam, student, new)
+    http.empty(204)
+  })
+}
+
+fn record_answer(edit state: State, exam: Str, student: Str, new: NewAnswer) {
+  // It's taken just when the exam is open, and the script has no answer to that question.
+  claim succeeds
+    == (state.exams.row(exam) is some(sat)
+      and not sat.is_final
+      and (old state).find_script(exam, student) is some((_, script))
+      and sat.paper.position_of(new.question) is some(question)
+      and script.answers[question] is :blank)
+
+  // It's saved as it was given, and awaits its first mark. No other answer or text changes.
+  claim if succeeds {
+    state.exams.row(exam) is some(sat)
+      and (old state).find_script(exam, student) is some((script_id, was))
+      and sat.paper.position_of(new.question) is some(question)
+      and state.scripts.row((exam, script_id)) is some(now)
+      and now == Script { ..was, answers: now.answers, distance: none }
+      and now.answers.size == was.answers.size
+      and (every at in 0..now.answers.size {
+        now.answers[at] == if at == question { :unmarked } else { was.answers[at] }
+      })
+      and state.texts.row((exam, script_id, question)) == new.text
+      and state.scripts.differs_only_at((old state).scripts, (exam, script_id))
+      and state.texts.differs_only_at((old state).texts, (exam, script_id, question))
+  }
+
+  // No claim ends, and no answer loses its turn.
+  claim identical(state.claims, (old state).claims)
+    and identical(state.handed_back, (old state).handed_back)
+
+  paper = state.open_exam(exam).paper
+  (script_id, found) = error.found(state.find_script(exam, student))
+  var script = found
+  if not script.fits(paper) { panic("a stored script fits its paper") }
+  question =
+    paper.position_of(new.question) else fail error.bad_request("the paper has no such question")
+  if script.answers[question] is not :blank {
+    fail error.conflict("that question already has an answer", code: "already_answered")
+  }
+
+  script.answers[question] = :unmarked
+  script.distance = none  // The student has no total until it's marked.
+  state.scripts.put((exam, script_id), script)
+  state.texts.insert((exam, script_id, question), new.text)
 }
 
 // Takes back a script that was entered by mistake.

@@ -328,6 +328,7 @@ pub State is saved_state.Stored {
     marks_stay = scripts.all_changes(before.scripts, (key, was, now) => match (was, now) {
       (some(old_script), some(script)) => is_marked_by_holder(before, tx, key, old_script, script)
         or (is_head and is_only_ruled_on(old_script, script))
+        or (is_head and is_only_added_to(old_script, script))
         or script == Script { ..old_script, distance: script.distance, roll: script.roll }
       (some(script), none) | (none, some(script)) => not script.has_marks()
       (none, none) => true
@@ -404,12 +405,18 @@ pub State is saved_state.Stored {
     proved require kept_ranges_stay
 
     // The rules on scripts then cover what the students wrote too.
-    texts_follow_scripts = texts.all_changes(before.texts, ((exam, script_id, _), _, _) => {
+    texts_follow_scripts = texts.all_changes(before.texts, (key, was, _) => {
+      (exam, script_id, _) = key
       scripts.has((exam, script_id)) != before.scripts.has((exam, script_id))
+        or (was is none
+          and before.answer_at(key) is some(:blank)
+          and after.answer_at(key) is some(:unmarked))
     })
 
-    kept_texts_follow_scripts =
-      tx.keeps_rule("an answer's text comes and goes only with its script", texts_follow_scripts)
+    kept_texts_follow_scripts = tx.keeps_rule(
+      "a text comes only with its answer, and goes with its script",
+      texts_follow_scripts,
+    )
     proved require kept_texts_follow_scripts
 
     final_has_scripts = exams.all_changes(before.exams, (exam, _, now) => {
@@ -480,5 +487,13 @@ fn is_only_ruled_on(was: Script, now: Script) -> Bool {
     now.answers[at] == was.answers[at]
       or (now.answers[at].rulings().last() is some(added)
         and was.answers[at].with_ruling(added) == now.answers[at])
+  }
+}
+
+// Whether each of a script's answers is as it was, or was missing and now awaits its first mark.
+fn is_only_added_to(was: Script, now: Script) -> Bool {
+  was.answers.size == now.answers.size and every at in 0..now.answers.size {
+    now.answers[at] == was.answers[at]
+      or (was.answers[at] is :blank and now.answers[at] is :unmarked)
   }
 }

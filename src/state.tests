@@ -243,6 +243,29 @@ test "what a student wrote is entered with their script, and isn't edited" {
   expect not is_allowed("head", state => state.texts.insert(("closed", "t", 0), "F = ma"))
 }
 
+fn add_page(edit state: State, script_id: Str, question: Size) {
+  set_answer(edit state, question, :unmarked, script_id)
+  state.texts.put(("e", script_id, question), "V = IR")
+}
+
+test "only the head teacher adds an answer, where there's none, and it changes no other" {
+  user = each("head", "asha", "")
+  expect is_allowed(user, state => add_page(edit state, "r", 1)) == (user == "head")
+  expect is_allowed(user, state => set_answer(edit state, 1, :unmarked, "r")) == (user == "head")
+  for (script_id, question) in [("s", 0), ("s", 1), ("r", 0)] {
+    expect not is_allowed(user, state => add_page(edit state, script_id, question))
+  }
+
+  expect not is_allowed(user, state => state.texts.put(("e", "r", 1), "V = IR"))
+  expect not is_allowed(user, state => set_answer(edit state, 1, marked_by("asha"), "r"))
+  expect not is_allowed(user, state => set_answer(edit state, 2, :blank))
+  expect not may_end_claim(user, state => add_page(edit state, "r", 1))
+  expect not is_allowed(user, state => {
+    add_page(edit state, "r", 1)
+    set_answer(edit state, 0, ruled([], [4]), "r")
+  })
+}
+
 test "nothing changes in an exam that's final" {
   script = Script { answers: [:blank, :blank, :blank], draw: 0 }
   open = exam_of_three(is_final: false)

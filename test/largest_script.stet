@@ -1,6 +1,6 @@
 // The largest script through the built server: 50 answers of 20,000 bytes, every one of which has
 // to be escaped in JSON. Each is then ruled on twice, with the longest reason, and the script is
-// corrected to the longest roll number.
+// corrected to the longest roll number. A second script gets the same answers one at a time.
 import exec
 import json { Json }
 import ./support/driver { Marks, insist }
@@ -44,6 +44,12 @@ fn main() {
   driver.renumber(head, exam, "1", right)
   corrected = head.get_json<Script>("/exams/{exam}/scripts/{right}")
   insist(corrected == ruled, "a corrected script keeps its answers and rulings")
+
+  driver.hand_in(head, exam, 2, [])
+  for at in 0..50 { driver.add_answer(head, exam, 2, at, longest) }
+
+  insist(head.get_json<Script>("/exams/{exam}/scripts/2") == script, "added answers read back")
+  for at in 0..50 { driver.rule_on(head, exam, 2, at, 0, "unreadable") }
   driver.finalize(head, exam)
   insist(exec.stop(server, :term, 10s) is :exited(0), "the server stops cleanly")
 }

@@ -73,6 +73,13 @@ pub fn hand_in(head: web.Client, exam: Str, student: Int, texts: [Text]) {
   })))
 }
 
+data Added is Json { question: Text, text: Text }
+
+pub fn add_answer(head: web.Client, exam: Str, student: Int, question: Int, text: Str) {
+  body = json.encode(Added { question: "{question}", text })
+  _ = head.post("/exams/{exam}/scripts/{student}/answers", :json(body))
+}
+
 data NewNumber is Json { student: Text }
 
 pub fn renumber(head: web.Client, exam: Str, wrong: Str, right: Str) {

@@ -14,6 +14,11 @@ pub fn signed_in(name: Str) -> TestClient {
     .with_login(anonymous().post("/login", "name={name}&password={name}+password", :form))
 }
 
+pub fn login_status(name: Str, password: Str? = none) -> Int {
+  body = json.object().put("name", name).put("password", password else "{name} password").finish()
+  anonymous().post("/login", body).status()
+}
+
 pub fn hire(head: TestClient, name: Str) -> TestClient {
   body = json.object().put("name", name).put("password", "{name} password").finish()
   expect head.post("/markers", body).status() == 201

@@ -1,0 +1,70 @@
+// Who is the head teacher, after each kind of start.
+import settings
+import server/members
+import server/saved_state
+import server/saved_state_disk
+import server/scenarios { anonymous, fill_in_path, kill, run_command, served_routes, start }
+import ./center {
+  claim_on, give, hand_in, hire, login_status, placement_of, quiz, rule_on, set_exam, signed_in,
+  with_server,
+}
+import ./main as server
+import ./state { database, head_role }
+
+with scenarios
+
+// An empty name is the same as none.
+fn start_as(name: Str, password: Str = "another password") {
+  start(["HEAD_NAME={name}", "HEAD_PASSWORD={password}"])
+}
+
+test "a new head teacher shuts out the old one, until a start names the old one again" {
+  with_server(() => {
+    head = signed_in("head")
+    (exam, asha) = (set_exam(head, quiz(6)), hire(head, "asha"))
+    hand_in(head, exam, "K-1", ["F = ma"])
+    expect rule_on(head, exam, "K-1", "1", "8").status() == 204
+    hand_in(head, exam, "K-2", ["V = IR"])
+    held = claim_on(asha, exam, "1")
+
+    start_as("meera", "meera password")
+    meera = signed_in("meera")
+    for next in ["", "asha", "head"] {
+      expect head.get("{exam}/placements").status() == 401 and login_status("head") == 403
+      expect placement_of(meera, exam, "K-1") == "settled Fast 8.00 in 8.00..8.00"
+      expect asha.get("/claims/current").body == held.body
+      expect signed_in("asha").get("{exam}/placements").status() == 403
+      start_as(next)
+    }
+
+    expect placement_of(signed_in("head"), exam, "K-1") == "settled Fast 8.00 in 8.00..8.00"
+    expect head.get("{exam}/placements").status() == 401
+    expect meera.get("{exam}/placements").status() == 401 and login_status("meera") == 403
+    expect give(asha, held, "5").status() == 204
+  })
+}
+
+// With OLD_BUILD, this does to the accounts what a start did before it shut anybody out.
+fn main() -> u8 {
+  if not settings.has("OLD_BUILD") { return server.main() }
+  with saved_state.Store = saved_state_disk.open(database) {
+    members.add_admin_from_env("HEAD_NAME", "HEAD_PASSWORD", database, role: head_role)
+  }
+
+  0
+}
+
+test "data that has two head teachers keeps both, until a start names one" {
+  (kept, other) = each(("head", "meera"), ("meera", "head"))
+  scenarios.run(main, settings: ["HEAD_NAME=head", "HEAD_PASSWORD=head password"], () => {
+    kill()
+    expect run_command("OLD_BUILD=1 HEAD_NAME=meera 'HEAD_PASSWORD=meera password'").exit_code == 0
+    start_as("")
+    (staying, leaving) = (signed_in(kept), signed_in(other))
+    expect staying.get("/markers").status() == 200 and leaving.get("/markers").status() == 200
+
+    start_as(kept)
+    expect staying.get("/markers").status() == 200 and login_status(kept) == 200
+    expect leaving.get("/markers").status() == 401 and login_status(other) == 403
+  })
+}

@@ -3,7 +3,9 @@ import settings
 import server/members
 import server/saved_state
 import server/saved_state_disk
-import server/scenarios { anonymous, fill_in_path, kill, run_command, served_routes, start }
+import server/scenarios {
+  TestClient, anonymous, fill_in_path, kill, power_loss, run_command, served_routes, start,
+}
 import ./center {
   claim_on, give, hand_in, hire, login_status, placement_of, quiz, rule_on, set_exam, signed_in,
   with_server,
@@ -41,6 +43,74 @@ test "a new head teacher shuts out the old one, until a start names the old one 
     expect head.get("{exam}/placements").status() == 401
     expect meera.get("{exam}/placements").status() == 401 and login_status("meera") == 403
     expect give(asha, held, "5").status() == 204
+  })
+}
+
+// Asha is a marker, and Bela was dismissed. The last two name nobody who can be added.
+table Start   | head_name: Str     | password: Str {
+  first       | "head"             | "another password"
+  second      | "meera"            | "meera password"
+  third       | "ravi@example.com" | "ravi@example.com password"
+  capitals    | "HEAD"             | ""
+  unnamed     | ""                 | "another password"
+  marker      | "asha"             | "another password"
+  dismissed   | "bela"             | "another password"
+  bad_name    | " meera"           | "meera password"
+  no_password | "nobody"           | ""
+}
+
+test "after any starts, only the head teacher who was last named has access" (starts: [Start; 6]) {
+  set_time_limit(120s)
+  with_server(() => {
+    head = signed_in("head")
+    (asha, _) = (hire(head, "asha"), hire(head, "bela"))
+    expect head.delete("/markers/{center.id_of(head, "bela")}").status() == 204
+    markers = head.get("/markers").body
+
+    var current: Text = "head", tokens = List.filled(1, head), ended = List<TestClient>()
+    var known = Set.of([current])
+    for next in starts {
+      power_loss()
+      start_as(next.head_name, next.password)
+      if next is :first | :second | :third | :capitals and next.head_name.lower_ascii() != current {
+        current = next.head_name.lower_ascii()
+        known.add(current)
+        ended.append(replace(edit tokens, []))
+      }
+
+      tokens.push(signed_in(current))
+      for token in tokens { expect token.get("/markers").body == markers }
+      for token in ended { expect token.get("/exams").status() == 401 }
+      for name in known {
+        expect login_status(name) == if name == current { 200 } else { 403 }
+      }
+
+      expect asha.get("/markers").status() == 403 and login_status("bela") == 403
+    }
+  })
+}
+
+test "a head teacher who is shut out is refused on every route that needs a login" {
+  with_server(() => {
+    head = signed_in("head")
+    (exam, _) = (set_exam(head), hire(head, "asha"))
+    hand_in(head, exam, "K-1", ["F = ma"])
+    ids: List<Text> = [exam.trim_prefix("/exams/"), center.id_of(head, "asha"), "1", "K-1"]
+    start_as("meera")
+    for (method, pattern) in served_routes() {
+      if pattern == "/login" or pattern == "/healthz" { continue }
+      for path in fill_in_path(pattern, ids) { expect head.call(method, path, "").status() == 401 }
+    }
+  })
+}
+
+test "whatever fails during a start, one that goes on to serve has shut the old head teacher out" {
+  set_time_limit(5m)
+  with_server(() => {
+    head = signed_in("head")
+    simulate(() => start_as("meera", "meera password"))
+    expect head.get("/markers").status() == 401 and login_status("head") == 403
+    expect signed_in("meera").get("/markers").status() == 200
   })
 }
 

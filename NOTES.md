@@ -35,6 +35,7 @@
 18. Only the head teacher corrects a roll number.
 19. Only the head teacher adds an answer. That never changes another answer's text, marks or rulings,
     or a final placement, and it ends no claim.
+20. Once a start has named a head teacher, no other head teacher has any access.
 
 ## Other rules that a user would notice
 - Marks are whole or half, and a question is worth up to 200. Averages and totals aren't rounded.
@@ -73,7 +74,10 @@
   ruling wherever a second marking is awaited. The head teacher does create the markers' accounts,
   and is trusted not to use one, or to give one person two.
 - There's no password reset. A marker who loses theirs needs a new account, which could be handed
-  their own first markings. A new HEAD_NAME adds a head teacher, and the old one can't be removed.
+  their own first markings.
+- HEAD_NAME finds an account as a login does, ignoring case and any spaces around it. A head teacher
+  who is let back in has to log in again, and one who is shut out keeps their name, so no marker can
+  have it. There's no reset for a head teacher's password: start with a new name.
 - Any marker may mark any question. A dismissed marker's marks still count.
 - Harshness is relative, so someone who was mostly paired with a lenient marker looks harsher than
   they are.

@@ -13,7 +13,15 @@ left out, and correct a roll number that was mistyped.
     HEAD_NAME=head HEAD_PASSWORD='a long password' tmp/main
 
 It listens on 127.0.0.1:8080 and keeps its data in data/. HOST, PORT and DATA change those. The head
-teacher's account is made at the first start. In another shell:
+teacher's account is made at the first start.
+
+To change the head teacher, start with a new HEAD_NAME and HEAD_PASSWORD. Every other head teacher is
+then shut out: their tokens get 401 and their login gets 403, but what they did stands. Starting with
+their name again lets them back in, by their old password. Any other start changes nobody's access,
+as when HEAD_NAME is unset or a marker's. If a new head teacher can't be added, for want of a good
+password or a working disk, the log says so and the old one stays, so check that the new one can log in.
+
+In another shell:
 
 ```sh
 call() { curl -s -H "Authorization: Bearer $1" -H 'Content-Type: application/json' "127.0.0.1:8080$2" "${@:3}"; }

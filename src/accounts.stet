@@ -1,9 +1,12 @@
 // Accounts. Nobody signs up: the head teacher's comes from the settings, and they add the markers.
 import error
 import json { Json }
+import settings
 import server/account { Password }
 import server/http { Anyone, Created, NoLimit, Reply, Request, Response, SignedIn, Staff }
 import server/members { Member }
+import server/rules
+import server/saved_state { Tx }
 import server/verbs { Verbs }
 import ./state { database, head_role }
 
@@ -18,6 +21,36 @@ pub fn add_routes(edit router: http.Router<Text>) {
     group.write("PUT /password", change_password)
     group.write("POST /markers", add_marker)
   })
+}
+
+// Leaves the head teacher whom HEAD_NAME names, new or not, as the only one with access.
+pub fn appoint_head() {
+  named = database.members().by_name(settings.text("HEAD_NAME") else "")
+  if named is some(head) and head.role >= head_role {
+    return database.change(rules.no_caller(), (_, tx) => admit_only(edit tx, head.id))
+  }
+
+  // The others are shut out in the same change, so that a crash can't leave two with access.
+  members.add_admin_from_env_with(
+    "HEAD_NAME",
+    "HEAD_PASSWORD",
+    database,
+    role: head_role,
+    (draft, added) => admit_only(edit draft.tx, added.id),
+  )
+}
+
+fn admit_only(edit tx: Tx, head_id: Str) {
+  // No head teacher outranks another, but whoever starts the server decides between them.
+  permission = members.allowed_by_app()
+  tx.allow_when_full()
+  for member in tx.members.list().items {
+    if member.id == head_id {
+      if member.disabled { members.enable(edit tx, member.id, permission, database) }
+    } else if member.role >= head_role and not member.disabled {
+      members.disable(edit tx, member.id, permission, database)
+    }
+  }
 }
 
 // server/members limits guessing itself.

@@ -52,10 +52,11 @@ table Start   | head_name: Str     | password: Str {
   second      | "meera"            | "meera password"
   third       | "ravi@example.com" | "ravi@example.com password"
   capitals    | "HEAD"             | ""
+  padded      | " head"            | ""
   unnamed     | ""                 | "another password"
   marker      | "asha"             | "another password"
   dismissed   | "bela"             | "another password"
-  bad_name    | " meera"           | "meera password"
+  bad_name    | "a/b"              | "meera password"
   no_password | "nobody"           | ""
 }
 
@@ -72,8 +73,9 @@ test "after any starts, only the head teacher who was last named has access" (st
     for next in starts {
       power_loss()
       start_as(next.head_name, next.password)
-      if next is :first | :second | :third | :capitals and next.head_name.lower_ascii() != current {
-        current = next.head_name.lower_ascii()
+      named = next.head_name.trim().lower_ascii()
+      if next is :first | :second | :third | :capitals | :padded and named != current {
+        current = named
         known.add(current)
         ended.append(replace(edit tokens, []))
       }
@@ -104,13 +106,41 @@ test "a head teacher who is shut out is refused on every route that needs a logi
   })
 }
 
-test "whatever fails during a start, one that goes on to serve has shut the old head teacher out" {
+// If the new head teacher can't be saved, the server logs that, and starts without them.
+test "whatever fails during a start, the old head teacher is shut out just if the new one is added" {
   set_time_limit(5m)
   with_server(() => {
     head = signed_in("head")
     simulate(() => start_as("meera", "meera password"))
-    expect head.get("/markers").status() == 401 and login_status("head") == 403
-    expect signed_in("meera").get("/markers").status() == 200
+    for _ in 0..2 {
+      access = (login_status("meera"), login_status("head"), head.get("/markers").status())
+      expect access == (200, 403, 401) or access == (401, 200, 200)
+      start_as("")
+    }
+
+    start_as("meera", "meera password")
+    expect login_status("meera") == 200 and login_status("head") == 403
+  })
+}
+
+test "whatever fails during a start, a head teacher whom it names again is the only one" {
+  set_time_limit(5m)
+  with_server(() => {
+    start_as("meera", "meera password")
+    meera = signed_in("meera")
+    simulate(() => start_as("head"))
+    expect (login_status("head"), login_status("meera"), meera.get("/markers").status())
+      == (200, 403, 401)
+  })
+}
+
+test "a start that changes nobody's access needs no room on the disk" {
+  with_server(() => {
+    head = signed_in("head")
+    kill()
+    scenarios.set_disk_fault(:full, optional: true)
+    start([])
+    expect head.get("/markers").status() == 200
   })
 }
 

@@ -152,6 +152,28 @@ pub fn placement_of(head: TestClient, exam: Str, student: Str) -> Text {
   "{status} {class} {script.json_at("placement.total")} in {range}"
 }
 
+// Each student's disputes in one line, such as `K-1 ["1","2"]`, read from pages of this size.
+pub fn disputes(head: TestClient, exam: Str, limit: Int = 100) -> List<Text> {
+  var found = List<Text>(), from = ""
+  loop {
+    page = head.get("{exam}/disputes?limit={limit}&from={from}")
+    expect page.status() == 200
+    count = page.int_at("disputes.size")
+    for at in 0..count {
+      (student, labels) = (page.text_at("disputes.{at}.student"), page.json_at("disputes.{at}.questions"))
+      found.push("{student} {labels}")
+    }
+
+    if not page.contains(`"next"`) {
+      expect count <= limit and (count > 0 or from == "")
+      return found
+    }
+
+    expect count == limit
+    from = page.text_at("next")
+  }
+}
+
 // Enters this many answers that are worth 7, and has both markers give them that.
 pub fn agree_on(head: TestClient, exam: Str, count: Int, one: TestClient, other: TestClient) {
   entered = head.get("{exam}/progress").int_at("students")

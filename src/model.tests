@@ -190,8 +190,8 @@ fn Model.mark_one(
   worth = @worths[at]
   edit written = @sheets[student][at] else panic("a blank answer isn't handed out")
 
-  // Markers disagree more on the later questions, and now and then by a lot.
-  spread = if rng.below(15) == 0 { 5 } else { at + 1 }
+  // Markers disagree more on the later questions, and now and then by a lot, or by a slip.
+  spread = if rng.below(15) == 0 { 5 } else if rng.below(20) == 0 { worth / 50 } else { at + 1 }
   near = written.given.first()?.mark else (50 * rng.below(worth / 50 + 1))
   mark = (near + 50 * (rng.below(2 * spread + 1) - spread)).clamp(0, worth)
   expect give(markers[marker], held, shown(mark)).status() == 204
@@ -263,6 +263,31 @@ fn Model.check_placements(self, placements: Reply, is_final: Bool) {
       == "\{\"student\":\"{number}\",\"status\":\"{status}\",\"class\":{class},"
         + "\"total\":{total},\"low\":{low},\"high\":{high}}"
   }
+}
+
+// Whether the answer's two marks are far apart, and ruling on it by one would give another class
+// than by the other.
+fn Model.is_disputed(self, sheet: Sheet, at: Int) -> Bool {
+  some(Written { given: [a, b], rulings: [] }) = sheet[at] else return false
+  marks = [@adjusted(at, a), @adjusted(at, b)]
+  classes = marks.map(mark => {
+    var ruled = copy sheet
+    ruled[at] = Written { rulings: [mark] }
+    @class(ruled, 0)
+  })
+
+  (marks[0] - marks[1]).abs() >= @worths[at] * 2 / 5 and classes[0] != classes[1]
+}
+
+fn Model.disputes(self) -> List<Text> {
+  var found = List<Text>()
+  for number in @numbers.sorted() {
+    sheet = @sheets[@numbers.find(number) else panic("it's one of them")]
+    labels = [0, 1, 2].filter(at => @is_disputed(sheet, at)).map(at => "\"{at + 1}\"")
+    if not labels.is_empty() { found.push("{number} [{labels.join(",")}]") }
+  }
+
+  found
 }
 
 fn Model.check_progress(self, progress: Reply) {
@@ -352,6 +377,7 @@ fn Model.check_markers(self, report: Reply) {
 fn Model.check_and_finalize(self, head: TestClient, was_final: Bool) -> Bool {
   @check_placements(head.get("{@path}/placements"), was_final)
   @check_progress(head.get("{@path}/progress"))
+  expect center.disputes(head, @path, limit: 2) == @disputes()
   report = head.get("{@path}/markers")
   @check_markers(report)
   suggestions = [0, 1, 2].filter_map(at => if was_final { none } else { @suggestion(head, at) })

@@ -36,10 +36,13 @@
 19. Only the head teacher adds an answer. That never changes another answer's text, marks or rulings,
     or a final placement, and it ends no claim.
 20. Once a start has named a head teacher, no other head teacher has any access.
+21. Only the head teacher reads disputes, and a dispute changes no placement.
 
 ## Other rules that a user would notice
 - Marks are whole or half, and a question is worth up to 200. Averages and totals aren't rounded.
 - Two marks are averaged, however far apart they are. There's no third marking.
+- Each answer is tried for a dispute by itself. So two slips that only change a class together
+  aren't listed, and nor is a slip in an answer's only mark. A final exam still lists its disputes.
 - Before any disagreement has been seen, a range is as wide as a second marker could make it. No
   answer is marked twice only to gather data.
 - An answer outside the best combination isn't in the total, but it's marked again if it could

@@ -44,10 +44,15 @@ for turn in asha:6.5 bela:5; do
   call $marker /claims/$claim/mark -d "{\"mark\": ${turn#*:}}"
 done
 
+call $head $exam/disputes     # none, or they'd be ruled on first
 call $head $exam/finalize -X POST
 call $head $exam/placements   # K-101 is final in Steady, with 5.75
 call $head $exam/markers      # Bela's harshness is 15.0, and Asha's is -15.0
 ```
+
+**Look at the disputes before you finalize.** They're the answers on which a slip, such as 1 typed
+for 10, may have decided a class. Nothing else points them out, and they don't stop finalizing, after
+which it's too late. Read each one's script, and rule on the answer if a mark is wrong.
 
 To correct a marker, do this before finalizing:
 
@@ -86,11 +91,13 @@ their answers and decide yourself.
 | | `POST`, `GET /exams/:exam/adjustments` | Adjusts a marker, or lists all that were made, oldest first. Takes `marker` (an id), `question`, `by` and `reason` |
 | | `GET /exams/:exam/progress` | Shows each question's margin, and how many answers await a mark |
 | | `GET /exams/:exam/placements` | Lists each student's status, class, total and range |
+| | `GET /exams/:exam/disputes` | Lists each `student` who has disputed answers, with those `questions` |
 | | `GET /exams/:exam/markers` | Lists the markers, harshest first, each with their own `margins` and `shortfalls`, and gives `suggestions` |
 | | `POST /exams/:exam/finalize` | Makes the placements final, or gives 409 if anyone isn't settled or there are no scripts |
 
-Exams, placements and adjustments come in pages: pass `limit` (up to 1,000), and the last reply's
-`next` as `from`. To retry a write safely, send an `Idempotency-Key` header. A claim needs none.
+Exams, placements, disputes and adjustments come in pages: pass `limit` (up to 1,000), and the last
+reply's `next` as `from`. To retry a write safely, send an `Idempotency-Key` header. A claim needs
+none.
 
 ## How it decides
 
@@ -126,6 +133,12 @@ what's needed, so a question that has run dry may have more work later.
 final. Its latest ruling is then its score, with no range, whether it had no mark, one or two. It
 awaits nothing and is never handed out again, and any claim on it ends. The markers' marks stay on
 record, and still count toward margins and harshness. Rulings don't. A reason is up to 500 bytes.
+
+**Disputes.** An answer is disputed when it has two marks and no ruling, its student has a total, its
+adjusted marks are at least two fifths of the question's worth apart, and scoring it by one of them
+alone gives a different class than by the other, with the student's other scores as they are. The
+list is in the placements' order, and each student's questions are in the paper's. A dispute changes
+no placement.
 
 **Harshness** is how much less a marker gave than the other marker of the same answers, as a
 percentage of what those answers were worth. It's negative for a lenient marker. `compared` says how

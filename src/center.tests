@@ -160,7 +160,8 @@ pub fn disputes(head: TestClient, exam: Str, limit: Int = 100) -> List<Text> {
     expect page.status() == 200
     count = page.int_at("disputes.size")
     for at in 0..count {
-      (student, labels) = (page.text_at("disputes.{at}.student"), page.json_at("disputes.{at}.questions"))
+      (student, labels) =
+        (page.text_at("disputes.{at}.student"), page.json_at("disputes.{at}.questions"))
       found.push("{student} {labels}")
     }
 

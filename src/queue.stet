@@ -10,7 +10,7 @@ import ./paper { Paper }
 import ./placement { Outcome }
 import ./state { AnswerKey, Claim, Script, ScriptKey, Stale, State, head_role }
 import ./tally
-import ./yardstick { Yardstick, awaits_first_mark, is_total }
+import ./yardstick { Yardstick, awaits_first_mark, is_total, scores_of }
 
 const claim_lasts = 30m
 const scripts_per_step = 50  // Other writers wait for a step of `refresh_distances`.
@@ -346,15 +346,7 @@ spec fn is_distance_of(
 fn distance_of(paper: Paper, in_force: InForce, answers: [Answer]) -> Marks? {
   claim is_distance_of(paper, in_force, answers, result)
 
-  var scores = List<Marks>()
-  for at, answer in answers {
-    invariant scores.size == at and every i in 0..at {
-      in_force.answer(answers[i], i, paper.questions[i].out_of).has_score(scores[i])
-    }
-
-    scores.push(try in_force.answer(answer, at, paper.questions[at].out_of).score())
-  }
-
+  scores = try scores_of(paper, in_force, answers)
   total = paper.rule.total(scores)
   spec now = Outcome { scores, total }
   prove is_total(paper, in_force, answers, now.total)

@@ -5,6 +5,7 @@ import server/http { Request, Staff }
 import server/verbs { Verbs }
 import ./answer { Answer, Ruling }
 import ./classes { class_of }
+import ./dispute
 import ./harshness { Percent, Record }
 import ./margins { Margins }
 import ./marks { Mark, Marks }
@@ -19,6 +20,7 @@ pub fn add_routes(edit router: http.Router<Text>) {
   claim before http.Router.adds(_, route, _) { route.entry is :staff }
 
   router.read("GET /exams/:exam/placements", list_placements)
+  router.read("GET /exams/:exam/disputes", list_disputes)
   router.read("GET /exams/:exam/scripts/:student", show_script)
   router.read("GET /exams/:exam/markers", list_tendencies)
   router.read("GET /exams/:exam/progress", show_progress)
@@ -92,6 +94,24 @@ fn list_placements(_: Staff<Text>, request: Request, exam: Str, wanted: PageWant
     })
 
     Placements { placements: page.items, next: page.next }
+  })
+}
+
+data Dispute { student: Text, questions: List<Text> }
+data Disputes is Json { disputes: List<Dispute>, next: Text? }
+
+fn list_disputes(_: Staff<Text>, request: Request, exam: Str, wanted: PageWanted) -> Disputes {
+  database.read(request, state => {
+    (paper, in_force) = (state.exam(exam).paper, state.in_force_for(exam))
+    rows = state.scripts.all_by(it => it.number).under(exam)
+    page = rows.page<Dispute>(wanted.from, wanted.limit, ((_, script_id), script) => {
+      questions =
+        dispute.disputed(paper, in_force, script.answers).map<Text>(at => paper.questions[at].label)
+      if questions.is_empty() { return none }
+      Dispute { student: script.roll_for(script_id).number, questions }
+    })
+
+    Disputes { disputes: page.items, next: page.next }
   })
 }
 

@@ -79,6 +79,29 @@ pub spec fn Yardstick.could_decide(self, answers: [Answer], at: Int) -> Bool {
   }
 }
 
+// Each answer's score by its adjusted marks. Returns none until every answer has its first mark.
+pub fn scores_of(paper: Paper, in_force: InForce, answers: [Answer]) -> List<Marks>? {
+  claim (result is none) == awaits_first_mark(answers)
+  claim if result is some(scores) {
+    scores.size == answers.size
+      and answers.size <= paper.questions.size
+      and every at in 0..answers.size {
+        in_force.answer(answers[at], at, paper.questions[at].out_of).has_score(scores[at])
+      }
+  }
+
+  var scores = List<Marks>()
+  for at, answer in answers {
+    invariant scores.size == at and every i in 0..at {
+      in_force.answer(answers[i], i, paper.questions[i].out_of).has_score(scores[i])
+    }
+
+    scores.push(try in_force.answer(answer, at, paper.questions[at].out_of).score())
+  }
+
+  scores
+}
+
 // Returns none until every answer has its first mark.
 fn Yardstick.estimates(self, answers: [Answer]) -> List<Estimate>? {
   claim (result is none) == answers.any(it => it is :unmarked)

@@ -9,20 +9,26 @@ pub fn with_server(scene: fn()) {
   scenarios.run(main.main, settings: ["HEAD_NAME=head", "HEAD_PASSWORD=head password"], scene)
 }
 
-pub fn signed_in(name: Str) -> TestClient {
-  as_user(name)
-    .with_login(anonymous().post("/login", "name={name}&password={name}+password", :form))
+// Unless a test says otherwise, a password is its owner's name and " password".
+pub fn log_in(name: Str, password: Str? = none) -> Reply {
+  body = json.object().put("name", name).put("password", password else "{name} password").finish()
+  anonymous().post("/login", body)
 }
 
-pub fn login_status(name: Str, password: Str? = none) -> Int {
-  body = json.object().put("name", name).put("password", password else "{name} password").finish()
-  anonymous().post("/login", body).status()
+pub fn signed_in(name: Str, password: Str? = none) -> TestClient {
+  as_user(name).with_login(log_in(name, password))
 }
+
+pub fn login_status(name: Str, password: Str? = none) -> Int { log_in(name, password).status() }
 
 pub fn hire(head: TestClient, name: Str) -> TestClient {
   body = json.object().put("name", name).put("password", "{name} password").finish()
   expect head.post("/markers", body).status() == 201
   signed_in(name)
+}
+
+pub fn restore(head: TestClient, id: Str, password: Str) -> Reply {
+  head.post("/markers/{id}/restore", json.object().put("password", password).finish())
 }
 
 pub fn id_of(head: TestClient, name: Str) -> Text {

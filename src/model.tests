@@ -395,7 +395,7 @@ test "two exams that are marked side by side agree with a plain model" (seed: Se
   with_server(() => {
     var rng = random.new(u64(seed))
     head = signed_in("head")
-    markers = names.map(name => hire(head, name))
+    var markers = names.map(name => hire(head, name))
     var exams = set_exams(head), are_final = [false, false]
     for edit exam in exams {
       for _ in 0..40 {
@@ -419,6 +419,13 @@ test "two exams that are marked side by side agree with a plain model" (seed: Se
 
       // The queue never runs dry while someone is unsettled.
       expect has_marked
+
+      // The model takes no notice of this.
+      lost = rng.below(3)
+      id = id_of(head, names[lost])
+      if rng.below(2) == 0 { expect head.delete("/markers/{id}").status() == 204 }
+      expect center.restore(head, id, "a new password").status() == 204
+      markers[lost] = signed_in(names[lost], "a new password")
 
       for n, edit exam in exams {
         exam.adjust_one(head, are_final[n], edit rng)

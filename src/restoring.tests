@@ -1,5 +1,5 @@
 import json
-import server/scenarios { TestClient }
+import server/scenarios { Reply, TestClient }
 import ./center {
   claim_on, enter_and_mark, give, hand_in, hire, id_of, login_status, quiz, restore, set_exam,
   signed_in, with_server,
@@ -58,4 +58,80 @@ test "only the head teacher restores, only a marker, and only with a password th
     expect restore(signed_in("meera"), head_id, "head password").status() == 404
     expect login_status("head") == 403
   })
+}
+
+type Step = claims | marks | hands_back | is_dismissed | is_restored
+
+// What one person has done, whatever became of their logins.
+data Person {
+  name: Text,
+  client: TestClient,
+  is_dismissed: Bool = false,
+  held: Reply? = none,
+  marked: Set<Text> = Set(),
+}
+
+// There are too few answers to narrow a margin, so each needs two marks.
+test "whoever is dismissed or restored, and when, each answer is marked by two people" (
+  steps: [(Bool, Step); 20],
+) {
+  set_time_limit(120s)
+  with_server(() => {
+    head = signed_in("head")
+    exam = set_exam(head, quiz(6))
+    for n in 0..3 { hand_in(head, exam, "K-{n}", ["by K-{n}"]) }
+    var people = ["esha", "bela"].map(name => Person { name, client: hire(head, name) })
+    for n, (who, step) in steps { people[Int(who)].take_step(head, exam, step, "password {n}") }
+
+    // They finish whatever is left, and someone else's claim may hold them up once.
+    for edit person in people {
+      person.take_step(head, exam, :is_restored, "the last password")
+    }
+
+    for _ in 0..6 {
+      for edit person in people {
+        for step in [Step.claims, :marks] { person.take_step(head, exam, step, "") }
+      }
+    }
+
+    expect people.all(it => it.marked.size == 3)
+    report = head.get("{exam}/markers")
+    expect report.int_at("markers.size") == 2
+    for row in 0..2 { expect report.int_at("markers.{row}.compared") == 3 }
+  })
+}
+
+fn Person.take_step(edit self, head: TestClient, exam: Str, step: Step, password: Str) {
+  match step {
+    :claims => {
+      reply = claim_on(@client, exam, "1")
+      expect (reply.status() == 401) == @is_dismissed
+      if reply.status() != 200 { return }
+      expect not @marked.has(reply.text_at("answer"))
+      @held = reply
+    }
+    :marks => {
+      held = @held.take() else return
+      expect give(@client, held, "6").status() == 204
+      @marked.add(held.text_at("answer"))
+    }
+    :hands_back => expect center.hand_back(@client, @held.take() else return).status() == 204
+    :is_dismissed => {
+      expect head.delete("/markers/{id_of(head, @name)}").status() == 204
+      @is_dismissed = true
+      @held = none
+    }
+    :is_restored => {
+      expect restore(head, id_of(head, @name), password).status() == 204
+      expect @client.get("/exams").status() == 401
+      @client = signed_in(@name, password)
+      @is_dismissed = false
+      current = @client.get("/claims/current")
+      if @held is some(held) {
+        expect current.body == held.body
+      } else {
+        expect current.status() == 404
+      }
+    }
+  }
 }

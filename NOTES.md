@@ -37,6 +37,8 @@
     or a final placement, and it ends no claim.
 20. Once a start has named a head teacher, no other head teacher has any access.
 21. Only the head teacher reads disputes, and a dispute changes no placement.
+22. Only the head teacher restores a marker, and one who is restored is never handed an answer that
+    they've marked.
 
 ## Other rules that a user would notice
 - Marks are whole or half, and a question is worth up to 200. Averages and totals aren't rounded.
@@ -74,10 +76,10 @@
 - A second marking that was already claimed is accepted even if it's no longer needed, unless the
   answer has been ruled on or the exam finalized.
 - The head teacher sees every mark, and so can't mark. An exam therefore needs two markers, or a
-  ruling wherever a second marking is awaited. The head teacher does create the markers' accounts,
-  and is trusted not to use one, or to give one person two.
-- There's no password reset. A marker who loses theirs needs a new account, which could be handed
-  their own first markings.
+  ruling wherever a second marking is awaited. The head teacher does create and restore the
+  markers' accounts, and is trusted not to use one, or to give one person two. Two can't be merged.
+- A dismissal ends a marker's claim, and restoring them doesn't bring it back. Nor does restoring
+  give a claim more time.
 - HEAD_NAME finds an account as a login does, ignoring case and any spaces around it. A head teacher
   who is let back in has to log in again, and one who is shut out keeps their name, so no marker can
   have it. There's no reset for a head teacher's password: start with a new name.

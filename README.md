@@ -71,6 +71,11 @@ When two markers only check each other, the marks can't say which of them is out
 are equal and opposite, so nothing is suggested. Have a third marker check them both, or read some of
 their answers and decide yourself.
 
+If a marker forgets their password, or was dismissed by mistake, **restore them, and don't add them
+again.** They're then the same marker, with the same marks and adjustments, and any answer that they
+still hold. A second account would be handed their own first markings. Whoever knows the new password
+can mark in their name, so have them change it.
+
 ## Routes
 
 | Who | Route | What it does |
@@ -82,6 +87,7 @@ their answers and decide yourself.
 | | `GET /claims/current` | Shows the answer that they hold |
 | | `POST /claims/:id/mark`, `DELETE /claims/:id` | Gives it a `mark`, or hands it back to the end of the queue |
 | Head teacher | `POST /markers`, `GET /markers`, `DELETE /markers/:id` | Adds, lists and dismisses markers |
+| | `POST /markers/:id/restore` | Gives a marker a new `password`, ends their old logins and lifts any dismissal |
 | | `POST /exams` | Sets an exam |
 | | `POST /exams/:exam/scripts` | Enters one student's answers |
 | | `GET`, `DELETE /exams/:exam/scripts/:student` | Shows a script with each `mark`, its `adjusted` mark, any rulings and `entered_as`, or withdraws it |

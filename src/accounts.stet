@@ -20,6 +20,7 @@ pub fn add_routes(edit router: http.Router<Text>) {
     group.write("POST /login", log_in)
     group.write("PUT /password", change_password)
     group.write("POST /markers", add_marker)
+    group.write("POST /markers/:id/restore", restore_marker)
   })
 }
 
@@ -103,6 +104,19 @@ fn dismiss_marker(head: Staff<Text>, request: Request, id: Str) -> Response {
     members.disable(edit tx, id, members.as_staff(head), database)
     if tx.members.get(id)?.disabled != true { panic("a dismissed marker's account is disabled") }
     state.claims.remove(id)
+    http.empty(204)
+  })
+}
+
+data Restoration is Json { password: Text }
+
+// A new account would be handed this marker's own first markings, so they get the old one back.
+fn restore_marker(head: Staff<Text>, request: Request, id: Str, new: Restoration) -> Response {
+  hash = members.hash_password(new.password, database)
+  database.write(request, head, (_, tx) => {
+    _ = error.found(marker_of(error.found(tx.members.get(id))))
+    members.set_password(edit tx, id, hash, members.as_staff(head), database)
+    members.enable(edit tx, id, members.as_staff(head), database)
     http.empty(204)
   })
 }

@@ -1,4 +1,5 @@
 import json
+import tasks
 import server/scenarios { Reply, TestClient }
 import ./center {
   claim_on, enter_and_mark, give, hand_in, hire, id_of, login_status, quiz, restore, set_exam,
@@ -40,7 +41,7 @@ test "only the head teacher restores, only a marker, and only with a password th
     head = signed_in("head")
     (esha, bela) = (hire(head, "esha"), hire(head, "bela"))
     (id, head_id) = (id_of(head, "esha"), center.log_in("head").text_at("id"))
-    for password in ["short", "", "a".repeat(5000)] {
+    for password in ["short", "", "password 12", "a".repeat(5000)] {
       new = json.object().put("name", "chand").put("password", password).finish()
       expect head.post("/markers", new).status() == 400
       expect restore(head, id, password).status() == 400
@@ -57,6 +58,48 @@ test "only the head teacher restores, only a marker, and only with a password th
     scenarios.start(["HEAD_NAME=meera", "HEAD_PASSWORD=meera password"])
     expect restore(signed_in("meera"), head_id, "head password").status() == 404
     expect login_status("head") == 403
+  })
+}
+
+test "a restore that races with a mark, a login and a new password leaves no old way in" {
+  with_server(() => {
+    head = signed_in("head")
+    (exam, esha) = (set_exam(head, quiz(6)), hire(head, "esha"))
+    hand_in(head, exam, "K-1", ["F = ma"])
+    (id, held) = (id_of(head, "esha"), claim_on(esha, exam, "1"))
+    change = `{"old_password":"esha password","new_password":"a thief's password"}`
+    replies = simulate(only: [], () => tasks.map_index(4, n => match n {
+      0 => restore(head, id, "a new password")
+      1 => give(esha, held, "6")
+      2 => center.log_in("esha")
+      else => esha.put("/password", change)
+    }))
+
+    expect replies[0].status() == 204 and esha.get("/exams").status() == 401
+    for reply in replies[2..] {
+      if reply.status() == 200 { expect esha.with_login(reply).get("/exams").status() == 401 }
+    }
+
+    for password in ["esha password", "a thief's password"] {
+      expect login_status("esha", password) == 401
+    }
+
+    // The mark was either taken, or can still be given.
+    again = give(signed_in("esha", "a new password"), held, "6")
+    expect (replies[1].status(), again.status()) is (204, 404) | (401, 204)
+  })
+}
+
+test "whatever fails, a dismissal is lifted only along with the new password" {
+  set_time_limit(5m)
+  with_server(() => {
+    head = signed_in("head")
+    _ = hire(head, "esha")
+    id = id_of(head, "esha")
+    expect head.delete("/markers/{id}").status() == 204
+    reply = simulate(() => restore(head, id, "a new password"))
+    logins = (login_status("esha"), login_status("esha", "a new password"))
+    expect logins == (401, 200) or (logins == (403, 401) and reply.end is not :status(204))
   })
 }
 
@@ -81,7 +124,9 @@ test "whoever is dismissed or restored, and when, each answer is marked by two p
     exam = set_exam(head, quiz(6))
     for n in 0..3 { hand_in(head, exam, "K-{n}", ["by K-{n}"]) }
     var people = ["esha", "bela"].map(name => Person { name, client: hire(head, name) })
-    for n, (who, step) in steps { people[Int(who)].take_step(head, exam, step, "password {n}") }
+    for n, (who, step) in steps {
+      people[Int(who)].take_step(head, exam, step, "given at step {n}")
+    }
 
     // They finish whatever is left, and someone else's claim may hold them up once.
     for edit person in people {

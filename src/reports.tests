@@ -1,5 +1,8 @@
-import server/scenarios
-import ./center { hand_in, hire, mark_all, mark_paper, set_exam, signed_in, with_server }
+import server/scenarios { TestClient }
+import ./center {
+  claim_on, give, hand_in, hire, mark_all, mark_paper, mark_twice, quiz, row_of, set_exam,
+  signed_in, with_server,
+}
 
 with scenarios
 
@@ -109,5 +112,50 @@ test "margins, ranges and harshness go by what each question is worth" {
     expect head.get("{exam}/markers").json_at("markers.0.harshness") == "22.2"
     expect mark_all(bela, exam, "3", -1) == 1
     expect head.get("{exam}/markers").json_at("markers.0.harshness") == "8.2"
+  })
+}
+
+// One field of each of these markers' rows.
+fn column(head: TestClient, exam: Str, names: [Str], field: Str) -> List<Text> {
+  report = head.get("{exam}/markers")
+  names.map(name => report.json_at("{row_of(report, name)}.{field}"))
+}
+
+test "a first marker who is only checked on their high marks is one-sided, and so are the checkers" {
+  with_server(() => {
+    head = signed_in("head")
+    (exam, names) = (set_exam(head, quiz(9)), ["asha", "bela", "chand"])
+    markers = names.map(name => hire(head, name))
+    for n in 0..200 {
+      hand_in(head, exam, "K-{n}", [if n < 100 { "8" } else { "6" }])
+    }
+
+    expect mark_all(markers[0], exam, "1") == 200
+    for n in 0..100 {
+      marker = markers[1 + n % 2]
+      expect give(marker, claim_on(marker, exam, "1"), "6").status() == 204
+    }
+
+    expect claim_on(markers[1], exam, "1").status() == 204
+    expect column(head, exam, names, "harshness") == ["-20.0", "20.0", "20.0"]
+    expect head.get("{exam}/markers").json_at("suggestions")
+      == "[\{\"marker\":\"{center.id_of(head, "asha")}\",\"question\":\"1\",\"by\":-2.00}]"
+    expect column(head, exam, names, "one_sided") == ["true", "true", "true"]
+  })
+}
+
+test "a marker is one-sided past three quarters or short of one, and not with nothing compared" {
+  with_server(() => {
+    head = signed_in("head")
+    (exam, asha, bela) = (set_exam(head, quiz(6)), hire(head, "asha"), hire(head, "bela"))
+    mark_twice(head, exam, 3, (asha, "6"), (bela, "6"))
+    mark_twice(head, exam, 1, (bela, "6"), (asha, "6"))
+    expect column(head, exam, ["asha", "bela"], "one_sided") == ["false", "false"]
+    mark_twice(head, exam, 1, (asha, "6"), (bela, "6"))
+    expect column(head, exam, ["asha", "bela"], "one_sided") == ["true", "true"]
+
+    center.enter_and_mark(head, exam, "X", hire(head, "chand"), "6")
+    expect column(head, exam, ["chand"], "compared") == ["0"]
+    expect column(head, exam, ["chand"], "one_sided") == ["false"]
   })
 }

@@ -345,10 +345,12 @@ fn Model.suggestion(self, head: TestClient, at: Int) -> Text? {
 }
 
 fn Model.check_markers(self, report: Reply) {
-  var withheld = [0; 3], available = [0; 3]
+  var withheld = [0; 3], available = [0; 3], as_first = [0; 3], as_second = [0; 3]
   for sheet in @sheets {
     for at, answer in sheet {
       some(Written { given: [a, b], .. }) = answer else continue
+      as_first[a.marker] += 1
+      as_second[b.marker] += 1
       for (own, other) in [(a, b), (b, a)] {
         withheld[own.marker] += other.mark - own.mark
         available[own.marker] += @worths[at]
@@ -360,6 +362,9 @@ fn Model.check_markers(self, report: Reply) {
     marker = names.find(report.text_at("markers.{row}.name")) else panic("it's one of the three")
     share = Tenths.from_ratio(100 * withheld[marker], available[marker], :half_even)
     expect report.json_at("markers.{row}.harshness") == (share?.text() else "null")
+    (fewer, more) =
+      (min(as_first[marker], as_second[marker]), max(as_first[marker], as_second[marker]))
+    expect report.json_at("markers.{row}.one_sided") == "{more > 3 * fewer}"
 
     marked = [0, 1, 2].filter(
       at => @sheets.any(

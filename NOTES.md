@@ -86,6 +86,8 @@
 - Any marker may mark any question. A dismissed marker's marks still count.
 - Harshness is relative, so someone who was mostly paired with a lenient marker looks harsher than
   they are.
+- `one_sided` goes by all of a marker's compared answers in the exam, including any that were ruled
+  on. So someone who is always first on one question, and always second on another, may not have it.
 - An adjustment that repeats the one in force, or lifts one that was never made, is still listed.
   The head teacher's own id isn't a marker's, so adjusting it gets 404.
 - A pair is left out of a shortfall if either marker gave 0, but not if a mark was only adjusted

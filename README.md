@@ -57,7 +57,7 @@ which it's too late. Read each one's script, and rule on the answer if a mark is
 To correct a marker, do this before finalizing:
 
 1. Read the markers report's `suggestions`. A question has one at most.
-2. Make those that you agree with. Each takes a reason.
+2. Make those that you agree with. Each takes a reason. Be wary if the marker is `one_sided`.
 3. Ask again, since correcting one marker changes how the others look.
 4. Let the markers do any second markings that are now needed.
 
@@ -98,7 +98,7 @@ can mark in their name, so have them change it.
 | | `GET /exams/:exam/progress` | Shows each question's margin, and how many answers await a mark |
 | | `GET /exams/:exam/placements` | Lists each student's status, class, total and range |
 | | `GET /exams/:exam/disputes` | Lists each `student` who has disputed answers, with those `questions` |
-| | `GET /exams/:exam/markers` | Lists the markers, harshest first, each with their own `margins` and `shortfalls`, and gives `suggestions` |
+| | `GET /exams/:exam/markers` | Lists the markers, harshest first, each with `one_sided` and their own `margins` and `shortfalls`, and gives `suggestions` |
 | | `POST /exams/:exam/finalize` | Makes the placements final, or gives 409 if anyone isn't settled or there are no scripts |
 
 Exams, placements, disputes and adjustments come in pages: pass `limit` (up to 1,000), and the last
@@ -149,6 +149,14 @@ no placement.
 **Harshness** is how much less a marker gave than the other marker of the same answers, as a
 percentage of what those answers were worth. It's negative for a lenient marker. `compared` says how
 many answers it rests on. It goes by the marks as they were given.
+
+A marker is `one_sided` if they gave the first mark in more than three quarters of their `compared`
+answers, or in fewer than a quarter. **Their harshness, their shortfalls and any suggestion for them
+may then mislead.** Answers are chosen for a second marking by their first mark. Near a high boundary,
+those are mostly the ones that the first marker happened to mark high, so the second mark tends to be
+lower. The first marker then looks lenient, even if they're harsh, and the second looks harsh. Near a
+low boundary it's the other way round. So read some of their answers before you adjust them, and have
+markers take turns at going first.
 
 **Adjustments.** Until the exam is final, the head teacher can adjust any marker on any question,
 `by` a whole or half mark that's no larger than the question's worth. That covers their marks there,

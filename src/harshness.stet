@@ -7,13 +7,15 @@ import ./marks { Mark, Marks }
 
 pub type Percent = Decimal(1)
 
-// Of the answers that a marker has `marked`, someone else marked `compared`. Those were worth
-// `available` in all, and this marker gave them `withheld` less than the others did. `questions`
-// are those on which they've given a mark.
+// Of the answers that a marker has `marked`, someone else marked `compared`, and `firsts` of those
+// had this marker's mark first. The compared answers were worth `available` in all, and this marker
+// gave them `withheld` less than the others did. `questions` are those on which they've given a
+// mark.
 pub data Record {
   questions: Set<Size> = Set(),
   marked: Int = 0,
   compared: Int = 0,
+  firsts: Int = 0,
   available: Marks = 0,
   withheld: Marks = 0,
 }
@@ -26,6 +28,10 @@ pub fn Record.harshness(self) -> Percent? {
     else panic("a question is worth something, and nobody withholds more than that")
 }
 
+// Answers are chosen for a second marking by their first mark, so a marker who is nearly always
+// first, or nearly always second, is compared on a slanted sample.
+pub fn Record.is_one_sided(self) -> Bool { 4 * @firsts > 3 * @compared or 4 * @firsts < @compared }
+
 // Adds an answer to the records of its markers.
 pub fn add_answer(edit records: Map<Text, Record>, answer: Answer, question: Size, out_of: Mark) {
   for marking in answer.markings() {
@@ -37,6 +43,7 @@ pub fn add_answer(edit records: Map<Text, Record>, answer: Answer, question: Siz
   if answer.pair() is some((first, second)) {
     compare(edit records, first, second, out_of)
     compare(edit records, second, first, out_of)
+    records.get_or_insert(first.marker, Record {}).firsts += 1
   }
 }
 

@@ -174,6 +174,7 @@ data Tendency {
   marked: Int,
   compared: Int,
   harshness: Percent?,
+  one_sided: Bool,
   margins: Map<Text, Mark>,
   shortfalls: Map<Text, ShownShortfall>,
 }
@@ -214,6 +215,7 @@ fn list_tendencies(_: Staff<Text>, request: Request, exam: Str) -> Tendencies {
     marked: record.marked,
     compared: record.compared,
     harshness: record.harshness(),
+    one_sided: record.is_one_sided(),
     margins,
     shortfalls,
   })

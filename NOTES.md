@@ -1,10 +1,7 @@
 # Notes
 
 ## Open questions about the spec
-- **Should a roll number be correctable once its exam is final?** The ticket says that mistakes come
-  to light late, but doesn't mention final exams. A correction there would take a final placement from
-  one roll number and give it to another, which rule 2 forbids. So it gets 409 `exam_final`, and roll
-  numbers have to be checked before finalizing. Allowing it needs the owner to reword rule 2.
+None.
 
 ## Rules that must always hold
 1. My total is the best that the paper's choice rules allow, and no answer counts twice.
@@ -94,7 +91,8 @@
   to 0. The pair of an answer that has been ruled on is adjusted, and counts, like any other.
 - A correction ends no claim and moves no answer in the queue, so a marker can't tell that it
   happened. Only a script's first and present numbers are kept, and not those in between.
-- Correcting a script to the number that it has gets 204 even in a final exam, since nothing changes.
+- A roll number can't be corrected once its exam is final, and gets 409 `exam_final`. Correcting a
+  script to the number that it has gets 204 even then, since nothing changes.
 - A script that's corrected while the placements are being paged through may be on two pages or none.
 - A roll number or a question's label is 1 to 64 letters, digits, hyphens or underscores, and case
   matters.

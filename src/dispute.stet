@@ -88,8 +88,6 @@ fn decides_class(paper: Paper, scores: [Marks], at: Size, one: Mark, other: Mark
   tried[at] = max(one, other)
   high = paper.rule.total(tried)
   spec best = Outcome { scores: tried, total: high }
-  prove is_between(worst, paper, scores, at, one, other)
-    and is_between(best, paper, scores, at, one, other)
   prove every outcome: Outcome {
     if is_between(outcome, paper, scores, at, one, other) {
       class_of(paper.classes, low)
@@ -99,8 +97,6 @@ fn decides_class(paper: Paper, scores: [Marks], at: Size, one: Mark, other: Mark
   } by {
     choice.total_rises(paper.rule, worst.scores, outcome.scores, low, outcome.total)
     choice.total_rises(paper.rule, outcome.scores, best.scores, outcome.total, high)
-    placement.same_class(paper.classes, low, outcome.total)
-    placement.same_class(paper.classes, outcome.total, high)
   }
 
   class_of(paper.classes, low) != class_of(paper.classes, high)

@@ -1,7 +1,7 @@
 // The lemmas behind the claims in placement.stet.
 part of placement
 
-pub proof fn same_class(classes: Classes, low: Marks, high: Marks) {
+proof fn same_class(classes: Classes, low: Marks, high: Marks) {
   require low <= high
   claim class_of(classes, low) <= class_of(classes, high)
   claim (class_of(classes, low) == class_of(classes, high))

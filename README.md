@@ -224,6 +224,9 @@ Totals and placements:
 - An answer with one mark has the larger of its question's margin and its marker's own. In an exam
   that was finalized before there were own margins, it has its question's.
 - The check before finalizing passes exactly when every student of the exam is settled.
+- An answer is found to be disputed exactly when its student has a total, it has two marks and no
+  ruling, its adjusted marks are at least two fifths of its worth apart, and the student's class
+  depends on where between them it's scored. Listing it under the right student is only tested.
 
 Roll numbers:
 - Looking up a roll number finds the script of that exam that goes by it now, if there is one.
@@ -231,6 +234,12 @@ Roll numbers:
   That script alone then has the new number. A correction to its own number is always taken.
 - A correction loses or adds no script, and changes nothing but that one's number. So its marks,
   rulings, texts, claims and places in the queue are as they were, and so are other exams.
+
+Pages that were left out:
+- An answer is added exactly when the script exists, its exam is open, and the paper has that
+  question and the script has no answer to it. Refusing a blank or long text is only tested.
+- It's saved as given, and awaits its first mark. No other answer's text, marks or rulings change, and
+  nor does any other script, any claim, or the turn of an answer that was handed back.
 
 Marking:
 - A student who has all their first marks has a second marking ordered exactly when they aren't
@@ -254,13 +263,13 @@ Marking:
 - The routes for scripts, rulings, adjustments and reports admit only the head teacher.
 
 For every route, and checked again at every write:
-- Only the head teacher sets exams, enters scripts, and adds rulings and adjustments, and only a
-  marker claims an answer.
+- Only the head teacher sets exams, enters scripts, and adds answers, rulings and adjustments, and
+  only a marker claims an answer.
 - Only the head teacher changes a roll number, in an open exam, and with no other change to that
   script. A script's `entered_as` is its first number, and never changes.
 - An adjustment comes into force exactly when it's added to the exam's list, and nothing on that
   list is edited or removed.
-- Only an answer's holder adds a mark, in their own name. Nobody gives an answer both of its marks.
+- Only an answer's holder adds a mark, in their own name. No account gives an answer both marks.
 - No mark or ruling is changed or taken off a script. That a script which has one can't be withdrawn
   is only tested.
 - A marker keeps their answer until they mark it or hand it back, their time runs out, they're
@@ -283,9 +292,9 @@ of an exam share a roll number.
 
 ### Only tested
 - That handlers pass the right exam, script, margins and caller to the proved functions, and send
-  what those return. src/model.tests marks, rules on, adjusts and renumbers two exams side by side,
-  and compares the placements, margins, queue, harshness, shortfalls and suggestions with a plain
-  model.
+  what those return. src/model.tests marks, adds to, rules on, adjusts and renumbers two exams
+  side by side, restoring markers as it goes. It compares the placements, margins, queue, disputes,
+  harshness, `one_sided`, shortfalls and suggestions with a plain model.
 - That the placements list each script once, under its present number and in that number's place,
   and that a script which is entered under a freed number gets nothing of the one that had it.
 - Working out shortfalls, and that a suggestion names the marker who is furthest out, whenever there
@@ -296,7 +305,11 @@ of an exam share a roll number.
   as counted.
 - That each of a script's answers is stored under its own question, and that only a missing or blank
   one is taken as not attempted.
-- That only the head teacher adds, lists and dismisses markers.
+- That only the head teacher adds, lists, dismisses and restores markers.
+- That a restored marker keeps their account and any answer that they hold, so that they're never
+  handed one that they've marked, and that their old logins end.
+- That a start which names a head teacher shuts every other out of every route, and that no other
+  start changes anyone's access.
 - That a margin leaves out no pair of marks, and so that other exams can't move one that's final.
 - That the queue hands out everything that's ordered, with first markings first, then the
   nearest to a boundary, and last those that were handed back. After an adjustment, that order is
@@ -309,8 +322,8 @@ of an exam share a roll number.
 - That a marker who has logged out or been dismissed is refused on every route that needs a login.
 - That a claim lasts half an hour, that an exam which an earlier build finalized keeps its ranges,
   and that a script which one wrote keeps its roll number.
-- Harshness, markers who act at the same time, that accepted marks, rulings, adjustments and
-  corrections survive a crash, and that a crash leaves no adjustment or correction half applied.
+- Harshness, markers who act at the same time, that accepted marks, added answers, rulings,
+  adjustments and corrections survive a crash, and that a crash leaves none of those half applied.
 
 A margin is a forecast, so a second mark can fall outside it. In test/exam.stet, 2,000 simulated
 students sit a best-four-of-six paper. About a quarter of the answers are marked twice, and marking

@@ -30,6 +30,7 @@ data Placements is Json { placements: json.RawJson }
 fn time_reports(head: web.Client, exam: Str) {
   timed("  progress", () => { _ = head.get("/exams/{exam}/progress") })
   timed("  markers", () => { _ = head.get("/exams/{exam}/markers") })
+  timed("  disputes", () => { _ = head.get("/exams/{exam}/disputes?limit=1000") })
   timed("  1,000 placements", () => { _ = head.get("/exams/{exam}/placements?limit=1000") })
 }
 
@@ -131,6 +132,15 @@ fn main() {
   insist(corrected != uncorrected, "the placements have the new numbers")
   insist(corrected.replace("a".repeat(59), "") == uncorrected, "totals go with their scripts")
   time_reports(head, crowded)
+
+  // This exam's scripts come with no answers.
+  bare = driver.set_exam(head, best: 25, of: questions, out_of: 10, starts: [0, 190])
+  _ = tasks.map_index(students, 32, student => driver.hand_in(head, bare, student, []))
+  timed("adding the longest answer to every script", () => {
+    _ = tasks.map_index(students, 32, student => {
+      driver.add_answer(head, bare, student, student % questions, "a".repeat(20_000))
+    })
+  })
 
   // Fewer students can reach this boundary, so this exam is marked to the end.
   exam = mark_once(head, markers, 225)

@@ -4,38 +4,30 @@
 None.
 
 ## Rules that must always hold
-1. My total is the best that the paper's choice rules allow, and no answer counts twice.
-2. My placement isn't final while my range crosses a boundary and an answer awaits second marking.
-   Once it's final, it never changes.
-3. A second marker never sees the first mark, and is never the first marker. No reply to them depends
-   on it, except in which answer they're handed, if any, and in when the exam becomes final.
-4. A marker never learns whose answer they're marking, and isn't shown the classes.
-5. A second marking is only handed out if it could change a student's class.
-6. No two markers hold the same answer, and a mark or a ruling that was accepted is never lost or
-   changed.
-7. A mark or a ruling is never above what its own question is worth, and a paper or a student's text
-   is never edited.
-8. Nothing that happens in one exam changes another's margins or placements.
-9. My placement isn't settled on one marker's mark while the disagreement seen in that marker could
-   change my class.
-10. Only the head teacher rules on an answer, and no marker sees a ruling.
-11. A marker keeps their answer until they mark it or hand it back, their time runs out, they're
-    dismissed, or it's withdrawn, ruled on or finalized.
+1. A student's total is the best that the paper's choice rules allow, and no answer counts twice.
+2. A placement isn't final while its range crosses a boundary and an answer awaits second marking.
+   Nor is it settled on one marker's mark while the disagreement seen in that marker could change
+   its class.
+3. A final placement never changes.
+4. Given the same marks and rulings, a placement depends only on the adjustments in force, and not on
+   when they were made or what came before them. Nobody sees one half applied, even after a crash.
+   A dispute changes no placement.
+5. Nothing that happens in one exam changes another's margins or placements.
+6. No two scripts of an exam share a roll number. Correcting one never loses or doubles a script,
+   even after a crash, and its total, range and class go with it.
+7. A mark or a ruling is never above what its own question is worth, and one that was accepted is
+   never lost or changed. A paper or a student's text is never edited.
+8. A second marking is only handed out if it could change a student's class.
+9. A second marker is never the first marker, even one who has been restored, and never sees the
+   first mark. No reply to them depends on it, except in which answer they're handed, if any, and in
+   when the exam becomes final.
+10. A marker never learns whose answer they're marking, and is never shown a class, a ruling or an
+    adjustment.
+11. No two markers hold the same answer. A marker keeps theirs until they mark it or hand it back,
+    their time runs out, they're dismissed, or it's withdrawn, ruled on or finalized.
 12. An answer that was handed back stays at the back, whatever happens to other scripts.
-13. Given the same marks and rulings, my placement depends only on the adjustments in force, and not
-    on when they were made or what came before them. Nobody sees one half applied, even after a crash.
-14. No adjustment changes a recorded mark, another exam or a final placement, or ends a claim.
-15. Only the head teacher adjusts, and no marker is shown an adjustment.
-16. No two scripts of an exam share a roll number, and a correction never loses or doubles one, even
-    after a crash.
-17. My total, range and class go with my script.
-18. Only the head teacher corrects a roll number.
-19. Only the head teacher adds an answer. That never changes another answer's text, marks or rulings,
-    or a final placement, and it ends no claim.
-20. Once a start has named a head teacher, no other head teacher has any access.
-21. Only the head teacher reads disputes, and a dispute changes no placement.
-22. Only the head teacher restores a marker, and one who is restored is never handed an answer that
-    they've marked.
+13. Only the head teacher rules on an answer, adds one, corrects a roll number, reads disputes, or
+    adjusts or restores a marker. Once a start has named a head teacher, no other has any access.
 
 ## Other rules that a user would notice
 - Marks are whole or half, and a question is worth up to 200. Averages and totals aren't rounded.

@@ -249,6 +249,12 @@ test "an adjustment reorders second markings, and ends no claim" {
   })
 }
 
+// For the tests that work on a `State` with no server, which can take a refresh one step at a time.
+pub fn adjust_asha(edit state: State, by: Shift) {
+  form = AdjustmentForm { marker: "asha", question: "1", by, reason: "harsh" }
+  record_adjustment(edit state, "e", form, true, Moment.epoch())
+}
+
 test "an exam from before there were adjustments can be adjusted, unless it's final" {
   var state = empty_state()
   add_old_exam(edit state, "final", is_final: true)

@@ -46,6 +46,16 @@ test "a new head teacher shuts out the old one, until a start names the old one 
   })
 }
 
+test "a head teacher who is shut out keeps their name, and isn't listed as a marker" {
+  with_server(() => {
+    start_as("meera", "meera password")
+    meera = signed_in("meera")
+    refusal = meera.post("/markers", `{"name":"head","password":"a long password"}`)
+    expect refusal.status() == 409 and refusal.text_at("error") == "taken"
+    expect meera.get("/markers").json_at("markers") == "[]"
+  })
+}
+
 // Asha is a marker, and Bela was dismissed. The last two name nobody who can be added.
 table Start   | head_name: Str     | password: Str {
   first       | "head"             | "another password"

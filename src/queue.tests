@@ -1,7 +1,9 @@
 import random
-import ./adjustment { Adjustment, Shift }
+import server/saved_state
+import ./adjusting { adjust_asha }
 import ./classes { Class }
 import ./paper { PaperForm, Question }
+import ./placement { Standing }
 import ./state { Exam, empty_state }
 
 // One question, with a boundary at 6.
@@ -62,18 +64,11 @@ fn queue_of(state: State) -> List<Text> {
   }
 }
 
-fn raise_asha(edit state: State, by: Shift) {
-  made = Adjustment { marker: "asha", question: 0, by, reason: "harsh" }
-  state.in_force.put("e", Frozen.of(state.in_force_for("e").with_latest(made)))
-  tally.recount(edit state, "e", 0, 10)
-  state.stale.put("e", Stale { due: Moment.epoch() })
-}
-
 test "a search goes by adjusted totals, and still leaves for last what was handed back" {
   var state = marked_once([9, 1, 6, 3.5, 4.5, 0])
   state.handed_back.insert(("e", "4.50", 0), "turn")
   expect queue_of(state) == ["6.00", "3.50", "9.00", "4.50"]
-  raise_asha(edit state, 2)
+  adjust_asha(edit state, 2)
   expect queue_of(state) == ["3.50", "6.00", "1.00", "9.00", "4.50"]
 }
 
@@ -92,7 +87,7 @@ fn add_class(edit state: State) {
 test "the order is the same at every step of a refresh as if the adjustment had come first" {
   set_time_limit(120s)
   var early = with_quiz(), late = with_quiz()
-  raise_asha(edit early, 2)
+  adjust_asha(edit early, 2)
   refresh_distances(edit early, "e")
   expect not early.stale.has("e")
   add_class(edit early)
@@ -100,9 +95,9 @@ test "the order is the same at every step of a refresh as if the adjustment had 
 
   // A second adjustment arrives while the first is being worked through.
   add_class(edit late)
-  raise_asha(edit late, -3)
+  adjust_asha(edit late, -3)
   refresh_distances(edit late, "e")
-  raise_asha(edit late, 2)
+  adjust_asha(edit late, 2)
   for _ in 0..4 {
     expect queue_of(late) == expected
     refresh_distances(edit late, "e")
@@ -112,9 +107,47 @@ test "the order is the same at every step of a refresh as if the adjustment had 
   expect late.scripts.all().values() == early.scripts.all().values()
 }
 
+fn standing_of(state: State, student: Str) -> Standing? {
+  (_, script) = try state.find_script("e", student)
+  var margins = Margins(state, "e")
+  margins.yardstick(script.answers).standing(script.answers)
+}
+
+test "an adjustment that comes while the queue is partly sorted for another reorders all of it" {
+  var state = with_quiz()
+  for n in 100..300 {
+    add_script(edit state, "K-{n}", Marking {
+      marker: "asha",
+      mark: if n % 2 == 0 { 4 } else { 8 },
+    })
+  }
+
+  adjust_asha(edit state, -2)
+  refresh_distances(edit state, "e")
+  expect state.stale.get("e")?.after == "K-149"
+  adjust_asha(edit state, 2)
+  expect standing_of(state, "K-100")
+    == Standing { low: 3, total: 6, high: 8, class: 1, is_settled: false }
+  expect standing_of(state, "K-101")
+    == Standing { low: 5, total: 10, high: 10, class: 1, is_settled: false }
+
+  while state.stale.has("e") { refresh_distances(edit state, "e") }
+  bela = saved_state.fake_tx("bela", Moment.epoch())
+  var handed = List<Int>()
+  for turn in 0..200 {
+    found = Search {}.next(state, "e", "1", "bela", bela.now).found
+    held = claim_answer(edit state, bela, "e", "1", found, "c") else panic("all are in doubt")
+    handed.push(held.script_id.trim_prefix("K-").to_int() else panic("it's a roll number"))
+    release(edit state, bela, held.id, turn.zero_pad(3))
+  }
+
+  expect handed[..100].sorted() == List.filled_by(100, n => 100 + 2 * n)
+  expect handed[100..].sorted() == List.filled_by(100, n => 101 + 2 * n)
+}
+
 test "a refresh leaves an exam alone once it's final" {
   var state = marked_once([0.5, 1])
-  raise_asha(edit state, 0.5)
+  adjust_asha(edit state, 0.5)
   state.finalize(state.check_all_settled("e"))
   published = state.scripts.all().values()
   refresh_distances(edit state, "e")
@@ -123,7 +156,7 @@ test "a refresh leaves an exam alone once it's final" {
 
 test "a search of a stale exam doesn't give up while an answer that has joined the queue is waiting" {
   var state = marked_once([5, 6])
-  raise_asha(edit state, 1)
+  adjust_asha(edit state, 1)
   var search = Search {}
   for expected in ["5.00", "6.00"] {
     search = search.next(state, "e", "1", "bela", Moment.epoch())

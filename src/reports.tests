@@ -74,6 +74,20 @@ test "the head teacher sees each marker's harshness, harshest first" {
   })
 }
 
+test "markers who are equally harsh are listed by name, and one with no harshness comes last" {
+  with_server(() => {
+    head = signed_in("head")
+    exam = set_exam(head, quiz(6))
+    (chand, bela, asha) = (hire(head, "Chand"), hire(head, "Bela"), hire(head, "Asha"))
+    mark_twice(head, exam, 1, (chand, "6"), (bela, "6"))
+    center.enter_and_mark(head, exam, "K-2", asha, "6")
+
+    report = head.get("{exam}/markers")
+    expect [0, 1, 2].map(at => report.text_at("markers.{at}.name")) == ["Bela", "Chand", "Asha"]
+    expect [0, 1, 2].map(at => report.json_at("markers.{at}.harshness")) == ["0.0", "0.0", "null"]
+  })
+}
+
 test "the head teacher sees which questions need markers" {
   with_server(() => {
     head = signed_in("head")

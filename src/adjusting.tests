@@ -1,9 +1,9 @@
 import tasks
 import server/scenarios { TestClient, anonymous, kill, start }
 import ./center {
-  adjust_by, best_of_two, claim_on, correct, enter_and_mark, give, hand_in, hire, id_of, mark_all,
-  mark_twice, own_margins, question_margin, placement_of, quiz, rule_on, set_exam, signed_in,
-  with_server,
+  adjust_by, best_of_two, claim_on, correct, enter_and_mark, enter_and_mark_many, give, hand_in,
+  hire, id_of, mark_all, own_margins, placement_of, question_margin, quiz, rule_on, set_exam,
+  signed_in, with_server,
 }
 import ./placement { Standing }
 import ./state { add_old_exam, count_standing, empty_state }
@@ -97,8 +97,7 @@ test "an adjustment moves a total, replaces the one before, and leaves marks and
   with_server(() => {
     head = signed_in("head")
     (exam, asha) = (set_exam(head, quiz(6)), hire(head, "asha"))
-    enter_and_mark(head, exam, "K-1", hire(head, "chand"), "4")
-    expect give(asha, claim_on(asha, exam, "1"), "7").status() == 204
+    enter_and_mark(head, exam, "K-1", [(hire(head, "chand"), "4"), (asha, "7")])
     expect placement_of(head, exam, "K-1") == "settled Steady 5.50 in 5.50..5.50"
 
     correct(head, exam, "chand", "2")
@@ -125,7 +124,7 @@ test "an adjustment covers later marks, keeps them on the scale, and spares 0s, 
     (exam, other, chand) = (set_exam(head, quiz(6)), set_exam(head, quiz(6)), hire(head, "chand"))
     correct(head, exam, "chand", "2")
     for (student, mark) in [("X", "9"), ("Y", "0"), ("Z", "0.5")] {
-      enter_and_mark(head, exam, student, chand, mark)
+      enter_and_mark(head, exam, student, [(chand, mark)])
     }
 
     expect ["X", "Y", "Z"].map(it => placement_of(head, exam, it)) == [
@@ -144,7 +143,7 @@ test "an adjustment covers later marks, keeps them on the scale, and spares 0s, 
     expect rule_on(head, exam, "Z", "1", "3").status() == 204
     expect placement_of(head, exam, "Z") == "settled Steady 3.00 in 3.00..3.00"
     expect marks_of(head, exam, "Z") == ["0.50 as 0.00"]
-    enter_and_mark(head, other, "X", chand, "9")
+    enter_and_mark(head, other, "X", [(chand, "9")])
     expect placement_of(head, other, "X") == "second_marking Fast 9.00 in 4.50..9.50"
   })
 }
@@ -170,7 +169,7 @@ test "if an adjustment that unsettles a student races with finalizing, only one 
   with_server(() => {
     head = signed_in("head")
     exam = set_exam(head, quiz(6))
-    enter_and_mark(head, exam, "K-1", hire(head, "chand"), "1")
+    enter_and_mark(head, exam, "K-1", [(hire(head, "chand"), "1")])
     chand = id_of(head, "chand")
     statuses = simulate(
       only: [],
@@ -192,8 +191,8 @@ test "a good adjustment narrows the margins, and a bad one puts a student back i
   with_server(() => {
     head = signed_in("head")
     (exam, asha, chand) = (set_exam(head, quiz(6)), hire(head, "asha"), hire(head, "chand"))
-    mark_twice(head, exam, 19, (chand, "5"), (asha, "7"))
-    enter_and_mark(head, exam, "X", chand, "5.5")
+    enter_and_mark_many(head, exam, 19, [(chand, "5"), (asha, "7")])
+    enter_and_mark(head, exam, "X", [(chand, "5.5")])
     expect placement_of(head, exam, "X") == "second_marking Steady 5.50 in 4.50..6.50"
 
     correct(head, exam, "chand", "2")
@@ -219,15 +218,15 @@ test "a pair counts toward the margins as adjusted, whether it came before or af
   with_server(() => {
     head = signed_in("head")
     (exam, asha, chand) = (set_exam(head, quiz(6)), hire(head, "asha"), hire(head, "chand"))
-    mark_twice(head, exam, 10, (chand, "5"), (asha, "7"))
+    enter_and_mark_many(head, exam, 10, [(chand, "5"), (asha, "7")])
     expect rule_on(head, exam, "K-0", "1", "0").status() == 204
     correct(head, exam, "chand", "1.5")
     expect rule_on(head, exam, "K-1", "1", "0").status() == 204
-    mark_twice(head, exam, 8, (asha, "7"), (chand, "5"))
+    enter_and_mark_many(head, exam, 8, [(asha, "7"), (chand, "5")])
     expect_margins(head, exam, "10.00")
 
     // The 19th pair is as far apart as it was given, since a 0 isn't adjusted.
-    mark_twice(head, exam, 1, (asha, "3"), (chand, "0"))
+    enter_and_mark_many(head, exam, 1, [(asha, "3"), (chand, "0")])
     expect_margins(head, exam, "3.00")
   })
 }
@@ -237,9 +236,9 @@ test "an adjustment reorders second markings, and ends no claim" {
     head = signed_in("head")
     exam = set_exam(head, quiz(6))
     (asha, bela, dev) = (hire(head, "asha"), hire(head, "bela"), hire(head, "dev"))
-    enter_and_mark(head, exam, "P", hire(head, "chand"), "3")
-    enter_and_mark(head, exam, "Q", asha, "5")
-    enter_and_mark(head, exam, "R", asha, "8")
+    enter_and_mark(head, exam, "P", [(hire(head, "chand"), "3")])
+    enter_and_mark(head, exam, "Q", [(asha, "5")])
+    enter_and_mark(head, exam, "R", [(asha, "8")])
     held = claim_on(dev, exam, "1")
     expect held.text_at("answer") == "by Q"
 
@@ -277,8 +276,8 @@ test "if two adjustments race with a second mark, the one that's listed last cov
   with_server(() => {
     head = signed_in("head")
     (exam, asha, chand) = (set_exam(head, quiz(6)), hire(head, "asha"), hire(head, "chand"))
-    mark_twice(head, exam, 18, (asha, "7"), (chand, "5"))
-    enter_and_mark(head, exam, "X", asha, "7")
+    enter_and_mark_many(head, exam, 18, [(asha, "7"), (chand, "5")])
+    enter_and_mark(head, exam, "X", [(asha, "7")])
     (held, id) = (claim_on(chand, exam, "1"), id_of(head, "chand"))
     statuses = simulate(only: [], () => tasks.map_index(3, n => {
       reply = if n == 0 { give(chand, held, "4") } else { adjust_by(head, exam, id, "1", "{n}") }
@@ -297,8 +296,8 @@ test "whatever fails, an adjustment is applied whole or not at all, and a retry 
   with_server(() => {
     head = signed_in("head")
     (exam, asha, chand) = (set_exam(head, quiz(6)), hire(head, "asha"), hire(head, "chand"))
-    enter_and_mark(head, exam, "P", chand, "3")
-    enter_and_mark(head, exam, "Q", asha, "5")
+    enter_and_mark(head, exam, "P", [(chand, "3")])
+    enter_and_mark(head, exam, "Q", [(asha, "5")])
     (bela, id) = (hire(head, "bela"), id_of(head, "chand"))
     retrying = head.with_header("idempotency-key", "k")
     reply = simulate(() => adjust_by(retrying, exam, id, "1", "2.5"))

@@ -181,17 +181,22 @@ pub fn disputes(head: TestClient, exam: Str, limit: Int = 100) -> List<Text> {
   }
 }
 
-// Enters this many answers that are worth 7, and has both markers give them that.
-pub fn agree_on(head: TestClient, exam: Str, count: Int, one: TestClient, other: TestClient) {
-  entered = head.get("{exam}/progress").int_at("students")
-  for n in entered..entered + count { hand_in(head, exam, "K-{n}", ["7"]) }
-  expect mark_all(one, exam, "1") == count and mark_all(other, exam, "1") == count
+// Enters a script with an answer to question 1, and has each marker in turn claim that answer and
+// give it their mark.
+pub fn enter_and_mark(head: TestClient, exam: Str, student: Str, marks: [(TestClient, Str)]) {
+  hand_in(head, exam, student, ["by {student}"])
+  for (marker, mark) in marks {
+    held = claim_on(marker, exam, "1")
+    expect held.text_at("answer") == "by {student}" and give(marker, held, mark).status() == 204
+  }
 }
 
-pub fn enter_and_mark(head: TestClient, exam: Str, student: Str, marker: TestClient, mark: Str) {
-  hand_in(head, exam, student, ["by {student}"])
-  held = claim_on(marker, exam, "1")
-  expect held.text_at("answer") == "by {student}" and give(marker, held, mark).status() == 204
+// Does that this many times, which has to leave its markers with nothing more to mark. Each student
+// is numbered by how many the exam had before them.
+pub fn enter_and_mark_many(head: TestClient, exam: Str, count: Int, marks: [(TestClient, Str)]) {
+  entered = head.get("{exam}/progress").int_at("students")
+  for n in entered..entered + count { enter_and_mark(head, exam, "K-{n}", marks) }
+  for (marker, _) in marks { expect claim_on(marker, exam, "1").status() == 204 }
 }
 
 pub fn question_margin(head: TestClient, exam: Str) -> Text {
@@ -214,22 +219,4 @@ pub fn row_of(report: Reply, name: Str) -> Text {
 
 pub fn correct(head: TestClient, exam: Str, name: Str, by: Str, label: Str = "1") {
   expect adjust_by(head, exam, id_of(head, name), label, by).status() == 204
-}
-
-// Enters this many answers, and has both markers mark them all. The first gives `first`, and the
-// second gives `second`.
-pub fn mark_twice(
-  head: TestClient,
-  exam: Str,
-  count: Int,
-  first: (TestClient, Str),
-  second: (TestClient, Str),
-) {
-  entered = head.get("{exam}/progress").int_at("students")
-  for n in entered..entered + count { hand_in(head, exam, "K-{n}", ["F = ma"]) }
-  for (marker, mark) in [first, second] {
-    for _ in 0..count {
-      expect give(marker, claim_on(marker, exam, "1"), mark).status() == 204
-    }
-  }
 }

@@ -1,18 +1,10 @@
 import server/scenarios { TestClient }
 import ./center {
-  add_answer, best_of_two, claim_on, correct, disputes, give, hand_in, hire, mark_all, placement_of,
+  add_answer, best_of_two, correct, disputes, enter_and_mark, hand_in, hire, mark_all, placement_of,
   quiz, rule_on, set_exam, signed_in, with_server,
 }
 
 with scenarios
-
-// Enters an answer to question 1, and has each marker in turn give it their mark.
-fn mark_pair(head: TestClient, exam: Str, student: Str, marks: [(TestClient, Str)]) {
-  hand_in(head, exam, student, ["by {student}"])
-  for (marker, mark) in marks {
-    expect give(marker, claim_on(marker, exam, "1"), mark).status() == 204
-  }
-}
 
 test "two marks that are far apart and decide a class are listed, until they're ruled on" {
   with_server(() => {
@@ -24,7 +16,7 @@ test "two marks that are far apart and decide a class are listed, until they're 
       ("K-3", "7.5", "4"),
       ("K-4", "10", "6"),
     ] {
-      mark_pair(head, exam, student, [(asha, first), (bela, second)])
+      enter_and_mark(head, exam, student, [(asha, first), (bela, second)])
     }
 
     expect head.get("{exam}/disputes").body
@@ -49,7 +41,7 @@ test "a dispute needs a total, and goes by the student's other scores" {
   with_server(() => {
     head = signed_in("head")
     (exam, asha, bela) = (set_exam(head, best_of_two(1)), hire(head, "asha"), hire(head, "bela"))
-    mark_pair(head, exam, "K-1", [(asha, "10"), (bela, "1")])
+    enter_and_mark(head, exam, "K-1", [(asha, "10"), (bela, "1")])
     expect disputes(head, exam) == [`K-1 ["1"]`]
     expect add_answer(head, exam, "K-1", "2", "3").status() == 204
     expect disputes(head, exam) == []
@@ -74,7 +66,7 @@ test "a student's disputes are in the paper's order, under the number that they 
       for label in ["1", "2"] { _ = mark_all(bela, exam, label, -4) }
     }
 
-    mark_pair(head, exam, "K-2", [(asha, "10"), (bela, "1")])
+    enter_and_mark(head, exam, "K-2", [(asha, "10"), (bela, "1")])
     expect center.renumber(head, exam, "K-1", "K-3").status() == 204
     expect disputes(head, exam, limit: 1) == [`K-2 ["1"]`, `K-3 ["2","1"]`]
   })

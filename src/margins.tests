@@ -1,8 +1,8 @@
 import random
 import server/scenarios
 import ./center {
-  agree_on, claim_on, enter_and_mark, give, hand_in, hire, mark_all, own_margins, placement_of,
-  question_margin, quiz, set_exam, signed_in, with_server,
+  claim_on, enter_and_mark, enter_and_mark_many, give, hand_in, hire, mark_all, own_margins,
+  placement_of, question_margin, quiz, set_exam, signed_in, with_server,
 }
 import ./marks { half_mark }
 
@@ -12,8 +12,8 @@ test "a mark from a marker whom nobody has checked is checked, however well othe
   with_server(() => {
     head = signed_in("head")
     (exam, asha, bela) = (set_exam(head, quiz(6)), hire(head, "asha"), hire(head, "bela"))
-    agree_on(head, exam, 19, asha, bela)
-    enter_and_mark(head, exam, "X", hire(head, "chand"), "5.5")
+    enter_and_mark_many(head, exam, 19, [(asha, "7"), (bela, "7")])
+    enter_and_mark(head, exam, "X", [(hire(head, "chand"), "5.5")])
     expect placement_of(head, exam, "X") == "second_marking Steady 5.50 in 2.75..7.75"
     expect head.post("{exam}/finalize", "").status() == 409
     expect question_margin(head, exam) == "0.00"
@@ -28,8 +28,8 @@ test "a mark from a marker whom nobody has checked is checked, however well othe
       == [`{"1":1.50}`, `{"1":0.00}`, `{"1":10.00}`]
 
     // The question's margin is now larger than Bela's own.
-    enter_and_mark(head, exam, "Y", bela, "5.5")
-    enter_and_mark(head, exam, "Z", bela, "5")
+    enter_and_mark(head, exam, "Y", [(bela, "5.5")])
+    enter_and_mark(head, exam, "Z", [(bela, "5")])
     expect placement_of(head, exam, "Y") == "second_marking Steady 5.50 in 4.75..6.25"
     expect placement_of(head, exam, "Z") == "settled Steady 5.00 in 4.25..5.75"
   })
@@ -40,17 +40,16 @@ test "a marker's own disagreement widens their ranges, and nobody else's" {
     head = signed_in("head")
     exam = set_exam(head, quiz(6))
     (asha, bela, chand) = (hire(head, "asha"), hire(head, "bela"), hire(head, "chand"))
-    agree_on(head, exam, 19, asha, bela)
-    agree_on(head, exam, 18, chand, asha)
-    enter_and_mark(head, exam, "disputed", chand, "7")
-    expect give(asha, claim_on(asha, exam, "1"), "9").status() == 204
-    agree_on(head, exam, 1, hire(head, "dev"), bela)
+    enter_and_mark_many(head, exam, 19, [(asha, "7"), (bela, "7")])
+    enter_and_mark_many(head, exam, 18, [(chand, "7"), (asha, "7")])
+    enter_and_mark(head, exam, "disputed", [(chand, "7"), (asha, "9")])
+    enter_and_mark_many(head, exam, 1, [(hire(head, "dev"), "7"), (bela, "7")])
     expect question_margin(head, exam) == "0.00"
     expect own_margins(head, exam, "chand") == `{"1":2.00}`
     expect own_margins(head, exam, "bela") == `{"1":0.00}`
 
-    enter_and_mark(head, exam, "X", chand, "5.5")
-    enter_and_mark(head, exam, "Y", bela, "5.5")
+    enter_and_mark(head, exam, "X", [(chand, "5.5")])
+    enter_and_mark(head, exam, "Y", [(bela, "5.5")])
     expect placement_of(head, exam, "X") == "second_marking Steady 5.50 in 4.50..6.50"
     expect placement_of(head, exam, "Y") == "settled Steady 5.50 in 5.50..5.50"
   })
@@ -60,8 +59,8 @@ test "a range that comes from a marker's own margin is the same once it's final"
   with_server(() => {
     head = signed_in("head")
     exam = set_exam(head, quiz(6))
-    agree_on(head, exam, 19, hire(head, "asha"), hire(head, "bela"))
-    enter_and_mark(head, exam, "X", hire(head, "chand"), "1")
+    enter_and_mark_many(head, exam, 19, [(hire(head, "asha"), "7"), (hire(head, "bela"), "7")])
+    enter_and_mark(head, exam, "X", [(hire(head, "chand"), "1")])
     expect placement_of(head, exam, "X") == "settled Steady 1.00 in 0.50..5.50"
     for _ in 0..2 {
       expect head.post("{exam}/finalize", "").status() == 204
@@ -94,7 +93,8 @@ test "whenever a biased marker joins, each student gets the class that two marks
     var rng = random.new(seed)
     head = signed_in("head")
     (exam, asha, bela) = (set_exam(head, quiz(6)), hire(head, "asha"), hire(head, "bela"))
-    agree_on(head, exam, if joins_late { 19 } else { rng.below(19) }, asha, bela)
+    agreed = if joins_late { 19 } else { rng.below(19) }
+    enter_and_mark_many(head, exam, agreed, [(asha, "7"), (bela, "7")])
 
     worths = List.filled_by(1 + rng.below(40), _ => half_mark * (6 + rng.below(9)))
     for n, worth in worths { hand_in(head, exam, "late-{n}", [worth.text()]) }

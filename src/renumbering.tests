@@ -74,8 +74,8 @@ test "a corrected script is listed in its new place, and is still marked again b
   with_server(() => {
     head = signed_in("head")
     (exam, asha, bela) = (set_exam(head, quiz(6)), hire(head, "asha"), hire(head, "bela"))
-    enter_and_mark(head, exam, "K-1", asha, "4")
-    enter_and_mark(head, exam, "K-2", asha, "1")
+    enter_and_mark(head, exam, "K-1", [(asha, "4")])
+    enter_and_mark(head, exam, "K-2", [(asha, "1")])
     expect renumber(head, exam, "K-1", "K-3").status() == 204
     expect listed(head, exam) == ["K-2", "K-3"]
     expect placement_of(head, exam, "K-3") == "second_marking Steady 4.00 in 2.00..7.00"
@@ -126,7 +126,7 @@ test "a corrected script keeps its adjusted mark, and can be withdrawn only if i
   with_server(() => {
     head = signed_in("head")
     exam = set_exam(head, quiz(6))
-    enter_and_mark(head, exam, "K-1", hire(head, "chand"), "4")
+    enter_and_mark(head, exam, "K-1", [(hire(head, "chand"), "4")])
     correct(head, exam, "chand", "2")
     expect renumber(head, exam, "K-1", "k-1").status() == 204
     expect placement_of(head, exam, "k-1") == "second_marking Fast 6.00 in 3.00..8.00"

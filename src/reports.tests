@@ -1,7 +1,7 @@
 import server/scenarios { TestClient }
 import ./center {
-  claim_on, give, hand_in, hire, mark_all, mark_paper, mark_twice, quiz, row_of, set_exam,
-  signed_in, with_server,
+  claim_on, enter_and_mark, enter_and_mark_many, give, hand_in, hire, mark_all, mark_paper, quiz,
+  row_of, set_exam, signed_in, with_server,
 }
 
 with scenarios
@@ -79,8 +79,8 @@ test "markers who are equally harsh are listed by name, and one with no harshnes
     head = signed_in("head")
     exam = set_exam(head, quiz(6))
     (chand, bela, asha) = (hire(head, "Chand"), hire(head, "Bela"), hire(head, "Asha"))
-    mark_twice(head, exam, 1, (chand, "6"), (bela, "6"))
-    center.enter_and_mark(head, exam, "K-2", asha, "6")
+    enter_and_mark_many(head, exam, 1, [(chand, "6"), (bela, "6")])
+    enter_and_mark(head, exam, "K-2", [(asha, "6")])
 
     report = head.get("{exam}/markers")
     expect [0, 1, 2].map(at => report.text_at("markers.{at}.name")) == ["Bela", "Chand", "Asha"]
@@ -162,13 +162,13 @@ test "a marker is one-sided past three quarters or short of one, and not with no
   with_server(() => {
     head = signed_in("head")
     (exam, asha, bela) = (set_exam(head, quiz(6)), hire(head, "asha"), hire(head, "bela"))
-    mark_twice(head, exam, 3, (asha, "6"), (bela, "6"))
-    mark_twice(head, exam, 1, (bela, "6"), (asha, "6"))
+    enter_and_mark_many(head, exam, 3, [(asha, "6"), (bela, "6")])
+    enter_and_mark_many(head, exam, 1, [(bela, "6"), (asha, "6")])
     expect column(head, exam, ["asha", "bela"], "one_sided") == ["false", "false"]
-    mark_twice(head, exam, 1, (asha, "6"), (bela, "6"))
+    enter_and_mark_many(head, exam, 1, [(asha, "6"), (bela, "6")])
     expect column(head, exam, ["asha", "bela"], "one_sided") == ["true", "true"]
 
-    center.enter_and_mark(head, exam, "X", hire(head, "chand"), "6")
+    enter_and_mark(head, exam, "X", [(hire(head, "chand"), "6")])
     expect column(head, exam, ["chand"], "compared") == ["0"]
     expect column(head, exam, ["chand"], "one_sided") == ["false"]
   })

@@ -13,7 +13,7 @@ test "a marker who is restored is the same marker, and isn't handed what they've
     head = signed_in("head")
     (exam, esha) = (set_exam(head, quiz(6)), hire(head, "esha"))
     id = id_of(head, "esha")
-    enter_and_mark(head, exam, "K-1", esha, "6")
+    enter_and_mark(head, exam, "K-1", [(esha, "6")])
     hand_in(head, exam, "K-2", ["by K-2"])
     held = claim_on(esha, exam, "1")
 

@@ -1,6 +1,6 @@
 import server/scenarios { TestClient }
 import ./center {
-  adjust_by, agree_on, claim_on, correct, enter_and_mark, give, hand_in, hire, id_of, mark_twice,
+  adjust_by, claim_on, correct, enter_and_mark, enter_and_mark_many, give, hand_in, hire, id_of,
   quiz, row_of, rule_on, set_exam, signed_in, with_server,
 }
 
@@ -18,11 +18,11 @@ test "a shortfall goes by adjusted marks, and leaves out a pair only if a 0 was 
   with_server(() => {
     head = signed_in("head")
     (exam, asha, chand) = (set_exam(head, quiz(6)), hire(head, "asha"), hire(head, "chand"))
-    mark_twice(head, exam, 1, (chand, "3"), (asha, "0"))
-    enter_and_mark(head, exam, "X", chand, "1")
+    enter_and_mark_many(head, exam, 1, [(chand, "3"), (asha, "0")])
+    enter_and_mark(head, exam, "X", [(chand, "1")])
     expect ["asha", "chand"].map(name => shortfall_of(head, exam, name)) == ["none", "none"]
 
-    mark_twice(head, exam, 1, (asha, "4"), (chand, "1"))
+    enter_and_mark_many(head, exam, 1, [(asha, "4"), (chand, "1")])
     expect rule_on(head, exam, "K-2", "1", "10").status() == 204
     expect shortfall_of(head, exam, "chand") == "3.00 on 1"
     correct(head, exam, "chand", "-2")
@@ -49,8 +49,8 @@ test "two markers who only check each other get no suggestion" {
   with_server(() => {
     head = signed_in("head")
     (exam, asha, chand) = (set_exam(head, quiz(6)), hire(head, "asha"), hire(head, "chand"))
-    mark_twice(head, exam, 19, (chand, "5"), (asha, "7"))
-    enter_and_mark(head, exam, "X", chand, "5.5")
+    enter_and_mark_many(head, exam, 19, [(chand, "5"), (asha, "7")])
+    enter_and_mark(head, exam, "X", [(chand, "5.5")])
     expect shortfall_of(head, exam, "chand") == "2.00 on 19"
     expect shortfall_of(head, exam, "asha") == "-2.00 on 19"
     expect suggestions(head, exam) == "[]"
@@ -62,14 +62,14 @@ test "the marker who is furthest out is suggested once they have 19 pairs, until
     head = signed_in("head")
     (exam, names) = (set_exam(head, quiz(6)), ["chand", "asha", "bela"])
     (asha, bela, chand) = (hire(head, "asha"), hire(head, "bela"), hire(head, "chand"))
-    mark_twice(head, exam, 1, (chand, "3"), (asha, "0"))
-    agree_on(head, exam, 19, bela, asha)
-    mark_twice(head, exam, 18, (chand, "5"), (asha, "7"))
+    enter_and_mark_many(head, exam, 1, [(chand, "3"), (asha, "0")])
+    enter_and_mark_many(head, exam, 19, [(bela, "7"), (asha, "7")])
+    enter_and_mark_many(head, exam, 18, [(chand, "5"), (asha, "7")])
     expect names.map(name => shortfall_of(head, exam, name))
       == ["2.00 on 18", "-0.97 on 37", "0.00 on 19"]
     expect suggestions(head, exam) == "[]"
 
-    mark_twice(head, exam, 1, (chand, "5"), (asha, "7"))
+    enter_and_mark_many(head, exam, 1, [(chand, "5"), (asha, "7")])
     expect suggestions(head, exam) == suggesting(head, "chand", "2.00")
 
     correct(head, exam, "chand", "4")
@@ -88,7 +88,7 @@ test "a suggestion is rounded toward 0 at a tie, and a final exam has none" {
   with_server(() => {
     head = signed_in("head")
     (exam, asha, chand) = (set_exam(head, quiz(6)), hire(head, "asha"), hire(head, "chand"))
-    agree_on(head, exam, 19, hire(head, "bela"), asha)
+    enter_and_mark_many(head, exam, 19, [(hire(head, "bela"), "7"), (asha, "7")])
     for n in 0..20 { hand_in(head, exam, "late-{n}", ["5.5"]) }
     expect center.mark_all(chand, exam, "1") == 20
     for n in 0..20 {

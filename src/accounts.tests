@@ -1,5 +1,5 @@
-import server/scenarios { anonymous, fill_in_path, kill, served_routes, start }
-import ./center { claim_on, give, hand_in, hire, id_of, set_exam, signed_in, with_server }
+import server/scenarios { anonymous, fill_in_path, served_routes }
+import ./center { claim_on, give, hand_in, hire, id_of, restart, set_exam, signed_in, with_server }
 
 with scenarios
 
@@ -48,10 +48,7 @@ test "no id works on any route for a marker who has left, even after a restart" 
     }
 
     expect left.status() == 204
-    if restarts {
-      kill()
-      start([])
-    }
+    if restarts { restart() }
 
     ids: List<Text> = [held.text_at("id"), held.text_at("exam"), "1", "K-101"]
     for (method, pattern) in served_routes() {

@@ -1,8 +1,8 @@
 import tasks
-import server/scenarios { kill, start }
+import server/scenarios
 import ./center {
-  add_answer, best_of_two, claim_on, give, hand_in, hire, mark_all, placement_of, rule_on, set_exam,
-  signed_in, with_server,
+  add_answer, best_of_two, claim_on, give, hand_in, hire, mark_all, placement_of,
+  race_with_finalizing, restart, rule_on, set_exam, signed_in, with_server,
 }
 
 with scenarios
@@ -20,8 +20,7 @@ test "a page that was left out is added, and is marked like any other" {
     expect head.get("{exam}/progress").int_at("questions.1.awaiting_first") == 1
     expect head.post("{exam}/finalize", "").status() == 409
 
-    kill()
-    start([])
+    restart()
     held = claim_on(asha, exam, "2")
     expect held.text_at("answer") == "V = IR" and give(asha, held, "10").status() == 204
     expect placement_of(head, exam, "K-1") == "second_marking Fast 11.00 in 5.50..15.50"
@@ -137,13 +136,7 @@ test "if an added answer races with finalizing, only one of them is saved" {
     head = signed_in("head")
     exam = set_exam(head, best_of_two(2))
     hand_in(head, exam, "K-1", [])
-    statuses = simulate(
-      only: [],
-      () => tasks.all(
-        () => head.post("{exam}/finalize", "").status(),
-        () => add_answer(head, exam, "K-1", "2", "V = IR").status(),
-      ),
-    )
+    statuses = race_with_finalizing(head, exam, () => add_answer(head, exam, "K-1", "2", "V = IR"))
 
     outcome = (statuses, head.get("{exam}/scripts/K-1").text_at("placement.status"))
     expect outcome == ((204, 409), "final") or outcome == ((409, 204), "first_marking")

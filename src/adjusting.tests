@@ -1,19 +1,14 @@
 import tasks
-import server/scenarios { TestClient, anonymous, kill, start }
+import server/scenarios { TestClient, anonymous }
 import ./center {
   adjust_by, best_of_two, claim_on, correct, enter_and_mark, enter_and_mark_many, give, hand_in,
-  hire, id_of, mark_all, own_margins, placement_of, question_margin, quiz, rule_on, set_exam,
-  signed_in, with_server,
+  hire, id_of, mark_all, own_margins, placement_of, question_margin, quiz, race_with_finalizing,
+  restart, rule_on, set_exam, signed_in, with_server,
 }
 import ./placement { Standing }
 import ./state { add_old_exam, count_standing, empty_state }
 
 with scenarios
-
-fn restart() {
-  kill()
-  start([])
-}
 
 // The `by` of each adjustment on a page of the list.
 fn listed(head: TestClient, exam: Str, query: Str = "") -> List<Text> {
@@ -171,13 +166,7 @@ test "if an adjustment that unsettles a student races with finalizing, only one 
     exam = set_exam(head, quiz(6))
     enter_and_mark(head, exam, "K-1", [(hire(head, "chand"), "1")])
     chand = id_of(head, "chand")
-    statuses = simulate(
-      only: [],
-      () => tasks.all(
-        () => head.post("{exam}/finalize", "").status(),
-        () => adjust_by(head, exam, chand, "1", "4").status(),
-      ),
-    )
+    statuses = race_with_finalizing(head, exam, () => adjust_by(head, exam, chand, "1", "4"))
     expect statuses == (204, 409) or statuses == (409, 204)
   })
 }

@@ -1,12 +1,19 @@
 // A coaching center for the scenes, which run the real server on a simulated network, disk and
 // clock.
 import json
-import server/scenarios { Reply, TestClient, anonymous, as_user }
+import tasks
+import server/scenarios { Reply, TestClient, anonymous, as_user, kill, start }
 import ./main
 import ./marks { Marks }
+import ./paper { Paper, PaperForm }
 
 pub fn with_server(scene: fn()) {
   scenarios.run(main.main, settings: ["HEAD_NAME=head", "HEAD_PASSWORD=head password"], scene)
+}
+
+pub fn restart() {
+  kill()
+  start([])
 }
 
 // Unless a test says otherwise, a password is its owner's name and " password".
@@ -58,6 +65,9 @@ pub fn quiz(boundary: Int) -> Text {
     + `"classes":[{"name":"Steady","from":0},{"name":"Fast","from":`
     + "{boundary}}]}"
 }
+
+// The quiz with its boundary at 6, for the tests that work on a `State` with no server.
+pub fn quiz_paper() -> Paper { json.decode<PaperForm>(quiz(6)).to_paper() }
 
 // Two questions, each out of 10, of which this many count. A total of 6 or more joins the fast
 // class.
@@ -219,4 +229,17 @@ pub fn row_of(report: Reply, name: Str) -> Text {
 
 pub fn correct(head: TestClient, exam: Str, name: Str, by: Str, label: Str = "1") {
   expect adjust_by(head, exam, id_of(head, name), label, by).status() == 204
+}
+
+// Finalizes the exam while the request is made, in many orders. Returns the status of finalizing,
+// and then the request's.
+pub fn race_with_finalizing(
+  head: TestClient,
+  exam: Str,
+  request: concurrent fn() -> Reply,
+) -> (Int, Int) {
+  simulate(
+    only: [],
+    () => tasks.all(() => head.post("{exam}/finalize", "").status(), () => request().status()),
+  )
 }

@@ -1,8 +1,7 @@
-import tasks
 import server/scenarios { TestClient, anonymous }
 import ./center {
-  claim_on, give, hand_in, hire, mark_paper, physics, placement_of, script_of, set_exam, signed_in,
-  with_server,
+  claim_on, give, hand_in, hire, mark_paper, physics, placement_of, race_with_finalizing, script_of,
+  set_exam, signed_in, with_server,
 }
 
 with scenarios
@@ -127,13 +126,7 @@ test "if a mark that unsettles a student races with finalizing, only one of them
     head = signed_in("head")
     (exam, chen) = (set_exam(head), hire(head, "chen"))
     held = settle_with_a_claim_out(head, chen, exam)
-    statuses = simulate(
-      only: [],
-      () => tasks.all(
-        () => head.post("{exam}/finalize", "").status(),
-        () => give(chen, held, "3").status(),
-      ),
-    )
+    statuses = race_with_finalizing(head, exam, () => give(chen, held, "3"))
     expect statuses == (204, 404) or statuses == (409, 204)
   })
 }
@@ -144,12 +137,10 @@ test "if a late script races with finalizing, only one of them is saved" {
     head = signed_in("head")
     exam = set_exam(head)
     hand_in(head, exam, "K-100", [])
-    statuses = simulate(
-      only: [],
-      () => tasks.all(
-        () => head.post("{exam}/finalize", "").status(),
-        () => head.post("{exam}/scripts", script_of("K-101", ["F = ma"])).status(),
-      ),
+    statuses = race_with_finalizing(
+      head,
+      exam,
+      () => head.post("{exam}/scripts", script_of("K-101", ["F = ma"])),
     )
     expect statuses == (204, 409) or statuses == (409, 201)
   })
@@ -160,13 +151,7 @@ test "if withdrawing the only script races with finalizing, only one of them is 
     head = signed_in("head")
     exam = set_exam(head)
     hand_in(head, exam, "K-101", [])
-    statuses = simulate(
-      only: [],
-      () => tasks.all(
-        () => head.post("{exam}/finalize", "").status(),
-        () => head.delete("{exam}/scripts/K-101").status(),
-      ),
-    )
+    statuses = race_with_finalizing(head, exam, () => head.delete("{exam}/scripts/K-101"))
     expect statuses == (204, 409) or statuses == (409, 204)
   })
 }

@@ -1,8 +1,8 @@
 import tasks
-import server/scenarios { TestClient, kill, move_clock, start }
+import server/scenarios { TestClient, move_clock }
 import ./center {
-  claim_on, give, hand_back, hand_in, hire, mark_all, mark_paper, placement_of, set_exam, signed_in,
-  with_server,
+  claim_on, give, hand_back, hand_in, hire, mark_all, mark_paper, placement_of, restart, set_exam,
+  signed_in, with_server,
 }
 
 with scenarios
@@ -246,8 +246,7 @@ test "answers that are handed back hold up no others, and are never dropped" (
 test "an answer that was handed back stays at the back after a restart, until it's marked" {
   with_one_script((head, asha, bela, exam) => {
     expect hand_back(asha, claim_on(asha, exam, "1")).status() == 204
-    kill()
-    start([])
+    restart()
 
     hand_in(head, exam, "K-102", ["F = mv", "V = IR"])
     for (text, mark) in [("F = mv", "7"), ("F = ma", "6")] {

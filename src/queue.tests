@@ -1,22 +1,13 @@
 import random
 import server/saved_state
 import ./adjusting { adjust_asha }
-import ./classes { Class }
-import ./paper { PaperForm, Question }
+import ./center { quiz_paper }
 import ./placement { Standing }
 import ./state { Exam, empty_state }
 
-// One question, with a boundary at 6.
 fn with_quiz() -> State {
-  form = PaperForm {
-    title: "Quiz",
-    questions: [Question { label: "1", out_of: 10 }],
-    rule: none,
-    classes: [Class { name: "Steady", from: 0 }, Class { name: "Fast", from: 6 }],
-  }
-
   var state = empty_state()
-  state.exams.insert("e", Exam(form.to_paper()))
+  state.exams.insert("e", Exam(quiz_paper()))
   state
 }
 

@@ -1,16 +1,11 @@
 import tasks
-import server/scenarios { TestClient, kill, start }
+import server/scenarios { TestClient }
 import ./center {
   claim_on, correct, enter_and_mark, give, hand_back, hand_in, hire, placement_of, quiz, renumber,
-  row_of, rule_on, script_of, set_exam, signed_in, with_server,
+  restart, row_of, rule_on, script_of, set_exam, signed_in, with_server,
 }
 
 with scenarios
-
-fn restart() {
-  kill()
-  start([])
-}
 
 // The roll numbers in the placements, read a page of one at a time.
 fn listed(head: TestClient, exam: Str) -> List<Text> {

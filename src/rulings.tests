@@ -1,16 +1,11 @@
 import tasks
-import server/scenarios { TestClient, anonymous, kill, start }
+import server/scenarios { TestClient, anonymous }
 import ./center {
-  best_of_two, claim_on, give, hand_in, hire, mark_all, placement_of, quiz, rule_on, set_exam,
-  signed_in, with_server,
+  best_of_two, claim_on, give, hand_in, hire, mark_all, placement_of, quiz, race_with_finalizing,
+  restart, rule_on, set_exam, signed_in, with_server,
 }
 
 with scenarios
-
-fn restart() {
-  kill()
-  start([])
-}
 
 fn expect_mended(head: TestClient, exam: Str, status: Str) {
   expect placement_of(head, exam, "K-1") == "{status} Fast 9.50 in 9.50..9.50"
@@ -177,13 +172,7 @@ test "if a ruling that unsettles a student races with finalizing, only one of th
     hand_in(head, exam, "K-1", ["4", "unreadable"])
     expect mark_all(hire(head, "asha"), exam, "1") == 1
     expect rule_on(head, exam, "K-1", "2", "8").status() == 204
-    statuses = simulate(
-      only: [],
-      () => tasks.all(
-        () => head.post("{exam}/finalize", "").status(),
-        () => rule_on(head, exam, "K-1", "2", "0").status(),
-      ),
-    )
+    statuses = race_with_finalizing(head, exam, () => rule_on(head, exam, "K-1", "2", "0"))
     expect statuses == (204, 409) or statuses == (409, 204)
   })
 }

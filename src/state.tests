@@ -1,6 +1,7 @@
 // These tests break each rule in `State.rules` on purpose. The routes never do, so nothing else
 // would notice if a rule were weakened or removed.
 import ./answer { Marking, Ruled, Ruling }
+import ./center { quiz_paper }
 import ./classes { Class }
 import ./marks { Mark }
 import ./paper { PaperForm, Question }
@@ -291,14 +292,7 @@ test "an exam with no scripts isn't finalized" {
 // As it was saved before markers had margins of their own. Two markers agreed on 19 answers, and a
 // third gave 5.5 to 100 more.
 pub fn add_old_exam(edit state: State, id: Str, is_final: Bool) {
-  form = PaperForm {
-    title: "Quiz",
-    questions: [Question { label: "1", out_of: 10 }],
-    rule: none,
-    classes: [Class { name: "Steady", from: 0 }, Class { name: "Fast", from: 6 }],
-  }
-
-  state.exams.insert(id, Exam { paper: form.to_paper(), is_final })
+  state.exams.insert(id, Exam { paper: quiz_paper(), is_final })
   agreed = Answer.twice(Marking { marker: "asha", mark: 7 }, Marking { marker: "bela", mark: 7 })
   unchecked = Answer.once(Marking { marker: "chand", mark: 5.5 })
   for n in 0..19 {

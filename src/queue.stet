@@ -308,8 +308,16 @@ pub fn record_ruling(edit state: State, exam: Str, student: Str, label: Str, rul
 // Brings the next few of a stale exam's distances up to date. Rewriting them all takes too long for
 // the adjustment's own change. This only makes searches quick again, and changes nothing they find.
 pub fn refresh_distances(edit state: State, exam: Str) {
+  // No script is added or lost, and no answer changes.
   claim every key: ScriptKey {
     identical(state.scripts.row(key)?.answers, (old state).scripts.row(key)?.answers)
+  }
+
+  // Nor does anything else of a script change, which the proof of `answers_only_gain` relies on.
+  claim every key: ScriptKey {
+    if (old state).scripts.row(key) is some(was) {
+      state.scripts.row(key) is some(now) and now == Script { ..was, distance: now.distance }
+    }
   }
 
   stale = state.stale.get(exam) else panic("an exam that's due is stale")

@@ -7,8 +7,8 @@ import server/saved_state { Tx }
 import server/verbs { Verbs }
 import ./adjustment { Adjustment, Shift }
 import ./answer { Reason }
+import ./distance { refresh_distances }
 import ./paging { PageWanted }
-import ./queue
 import ./state { Stale, State, database, head_role }
 import ./tally
 
@@ -22,7 +22,7 @@ pub fn add_routes(edit router: http.Router<Text>) {
   )
 }
 
-fn refresh(edit state: State, edit _tx: Tx, exam: Str) { queue.refresh_distances(edit state, exam) }
+fn refresh(edit state: State, edit _tx: Tx, exam: Str) { refresh_distances(edit state, exam) }
 
 // An adjustment as the head teacher writes it, with its question's label.
 data AdjustmentForm is Json { marker: Text, question: Text, by: Shift, reason: Reason }
@@ -63,12 +63,8 @@ fn record_adjustment(
 
   paper = state.open_exam(exam).paper
   if not names_marker { fail error.not_found("there's no such marker") }
-  question =
-    paper.position_of(form.question) else fail error.bad_request("the paper has no such question")
-  error.check(
-    form.by.abs() <= paper.questions[question].out_of,
-    "that's more than the question is worth",
-  )
+  question = paper.checked_position(form.question)
+  paper.check_within_worth(question, form.by.abs())
 
   made = Adjustment { marker: form.marker, question, by: form.by, reason: form.reason }
   state.adjustments.insert((exam, state.adjustments.count_under(exam)), made)

@@ -19,6 +19,16 @@ pub fn Paper.position_of(self, label: Str) -> Size? {
   @questions.find_where(question => question.label == label)
 }
 
+// The same for a label in the body of a request, which fails with 400 if it's unknown.
+pub fn Paper.checked_position(self, label: Str) -> Size {
+  @position_of(label) else fail error.bad_request("the paper has no such question")
+}
+
+// Fails with 400 if the amount is more than the question is worth.
+pub fn Paper.check_within_worth(self, question: Size, amount: Marks) {
+  error.check(amount <= @questions[question].out_of, "that's more than the question is worth")
+}
+
 // A paper as the head teacher writes it. If it has no rule, every question counts.
 pub data PaperForm { title: Name, questions: List<Question>, rule: RuleForm?, classes: List<Class> }
 pub PaperForm is Json

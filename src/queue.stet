@@ -1,19 +1,15 @@
-// Which answer a marker gets next, and what happens when it's marked or ruled on.
+// Which answer a marker gets next, and what happens when it's marked.
 import error
 import server/saved_state { Tx }
-import ./adjustment { InForce }
-import ./answer { Answer, Marking, Ruling }
-import ./classes
+import ./answer { Marking }
+import ./distance { distance_of, is_distance_of }
 import ./margins { Margins, is_yardstick }
-import ./marks { Mark, Marks }
-import ./paper { Paper }
-import ./placement { Outcome }
-import ./state { AnswerKey, Claim, Script, ScriptKey, Stale, State, head_role }
+import ./marks { Mark }
+import ./state { AnswerKey, Claim, State, head_role }
 import ./tally
-import ./yardstick { Yardstick, awaits_first_mark, is_total, scores_of }
+import ./yardstick { Yardstick }
 
 const claim_lasts = 30m
-const scripts_per_step = 50  // Other writers wait for a step of `refresh_distances`.
 
 // Whether the answer has no mark, or has one from someone else and a second could decide the class.
 spec fn needs_mark(state: State, key: AnswerKey, marker: Str) -> Bool {
@@ -241,10 +237,10 @@ pub fn record_mark(edit state: State, tx: Tx, id: Str, mark: Mark) {
 
   Claim { exam, script_id, question, .. } = end_claim(edit state, tx, id)
   paper = state.open_exam(exam).paper
-  error.check(mark <= paper.questions[question].out_of, "that's more than the question is worth")
+  paper.check_within_worth(question, mark)
 
   var script = state.scripts.get((exam, script_id)) else panic("a claimed script is kept")
-  if not script.fits(paper) { panic("a stored script fits its paper") }
+  script.insist_fits(paper)
   script.answers[question] = script.answers[question].with_marking(Marking {
     marker: tx.user_id,
     mark,
@@ -259,104 +255,4 @@ pub fn record_mark(edit state: State, tx: Tx, id: Str, mark: Mark) {
     script,
   )
   state.handed_back.remove((exam, script_id, question))
-}
-
-// Makes the ruling the answer's score, and takes the answer out of the queue for good.
-pub fn record_ruling(edit state: State, exam: Str, student: Str, label: Str, ruling: Ruling) {
-  // It's taken just when the exam is open, the student attempted the question, and it's within that
-  // question's worth.
-  claim succeeds
-    == (state.exams.row(exam) is some(sat)
-      and not sat.is_final
-      and (old state).find_script(exam, student) is some((_, script))
-      and sat.paper.position_of(label) is some(question)
-      and script.answers[question] is not :blank
-      and ruling.mark <= sat.paper.questions[question].out_of)
-
-  // It's saved as it was given, nobody holds the answer, and the script takes its new place in the
-  // queue.
-  claim if succeeds {
-    state.exams.row(exam) is some(sat)
-      and (old state).find_script(exam, student) is some((script_id, _))
-      and state.scripts.row((exam, script_id)) is some(script)
-      and sat.paper.position_of(label) is some(question)
-      and script.answers[question].rulings().last() == ruling
-      and every marker: Text {
-        state.claims.row(marker)?.answer() != (exam, script_id, question)
-      }
-      and is_distance_of(sat.paper, state.in_force_for(exam), script.answers, script.distance)
-  }
-
-  paper = state.open_exam(exam).paper
-  (script_id, found) = error.found(state.find_script(exam, student))
-  var script = found
-  if not script.fits(paper) { panic("a stored script fits its paper") }
-  question = paper.position_of(label) else fail error.bad_request("the paper has no such question")
-  error.check(
-    ruling.mark <= paper.questions[question].out_of,
-    "that's more than the question is worth",
-  )
-  script.answers[question] = script.answers[question].with_ruling(ruling)
-    else fail error.bad_request("the student didn't attempt that question")
-
-  script.distance = distance_of(paper, state.in_force_for(exam), script.answers)
-  state.scripts.put((exam, script_id), script)
-  state.handed_back.remove((exam, script_id, question))
-  state.drop_claim_on((exam, script_id, question))
-}
-
-// Brings the next few of a stale exam's distances up to date. Rewriting them all takes too long for
-// the adjustment's own change. This only makes searches quick again, and changes nothing they find.
-pub fn refresh_distances(edit state: State, exam: Str) {
-  // No script is added or lost, and no answer changes.
-  claim every key: ScriptKey {
-    identical(state.scripts.row(key)?.answers, (old state).scripts.row(key)?.answers)
-  }
-
-  // Nor does anything else of a script change, which the proof of `answers_only_gain` relies on.
-  claim every key: ScriptKey {
-    if (old state).scripts.row(key) is some(was) {
-      state.scripts.row(key) is some(now) and now == Script { ..was, distance: now.distance }
-    }
-  }
-
-  stale = state.stale.get(exam) else panic("an exam that's due is stale")
-  sat = state.exams.get(exam) else panic("an exam is never removed")
-  keys = state.scripts.all().under(exam).after((exam, stale.after)).limit(scripts_per_step).keys()
-  if sat.is_final or keys.is_empty() { return state.stale.remove(exam) }
-
-  in_force = state.in_force_for(exam)
-  for key in keys {
-    script = state.scripts.get(key) else panic("a key that was just listed has its script")
-    if not script.fits(sat.paper) { panic("a stored script fits its paper") }
-    distance = distance_of(sat.paper, in_force, script.answers)
-    if distance != script.distance { state.scripts.put(key, Script { ..script, distance }) }
-  }
-
-  (_, last) = keys[keys.size - 1]
-  state.stale.put(exam, Stale { after: last, due: stale.due + 1ms })
-}
-
-// Whether this is how far the student's best total is from the nearest boundary.
-spec fn is_distance_of(
-  paper: Paper,
-  in_force: InForce,
-  answers: [Answer],
-  distance: Marks?,
-) -> Bool {
-  if awaits_first_mark(answers) { return distance is none }
-  any total: Marks {
-    is_total(paper, in_force, answers, total)
-      and classes.is_distance(paper.classes, total, distance)
-  }
-}
-
-fn distance_of(paper: Paper, in_force: InForce, answers: [Answer]) -> Marks? {
-  claim is_distance_of(paper, in_force, answers, result)
-
-  scores = try scores_of(paper, in_force, answers)
-  total = paper.rule.total(scores)
-  spec now = Outcome { scores, total }
-  prove is_total(paper, in_force, answers, now.total)
-  classes.distance_to_boundary(paper.classes, total)
 }

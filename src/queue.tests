@@ -1,9 +1,12 @@
 import random
 import server/saved_state
 import ./adjusting { adjust_asha }
+import ./answer { Answer, Marking }
 import ./center { quiz_paper }
+import ./distance { refresh_distances, scripts_per_step }
+import ./marks { Marks }
 import ./placement { Standing }
-import ./state { Exam, empty_state }
+import ./state { Exam, Script, empty_state }
 
 fn with_quiz() -> State {
   var state = empty_state()

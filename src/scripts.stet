@@ -5,9 +5,9 @@ import json { Json }
 import server/http { Created, Reply, Request, Response, Staff }
 import server/verbs { Verbs }
 import ./answer { Answer, Reason, Ruling }
+import ./distance { distance_of, is_distance_of }
 import ./marks { Mark }
 import ./names { Code }
-import ./queue
 import ./state { database, Roll, Script, ScriptKey, State }
 
 const max_scripts = 20_000  // in one exam
@@ -46,7 +46,7 @@ fn enter(head: Staff<Text>, request: Request, exam: Str, new: NewScript) -> Resp
     for label, text in new.answers {
       invariant answers.size == paper.questions.size and answers.all(it => it is :blank | :unmarked)
 
-      at = paper.position_of(label) else fail error.bad_request("the paper has no such question")
+      at = paper.checked_position(label)
       if text.is_blank() { continue }
       answers[at] = :unmarked
       state.texts.insert((exam, script_id, at), text)
@@ -112,12 +112,8 @@ fn record_answer(edit state: State, exam: Str, student: Str, new: NewAnswer) {
   claim identical(state.claims, (old state).claims)
     and identical(state.handed_back, (old state).handed_back)
 
-  paper = state.open_exam(exam).paper
-  (script_id, found) = error.found(state.find_script(exam, student))
-  var script = found
-  if not script.fits(paper) { panic("a stored script fits its paper") }
-  question =
-    paper.position_of(new.question) else fail error.bad_request("the paper has no such question")
+  var (paper, script_id, script) = state.open_script(exam, student)
+  question = paper.checked_position(new.question)
   if script.answers[question] is not :blank {
     fail error.conflict("that question already has an answer", code: "already_answered")
   }
@@ -131,8 +127,7 @@ fn record_answer(edit state: State, exam: Str, student: Str, new: NewAnswer) {
 // Takes back a script that was entered by mistake.
 fn withdraw(head: Staff<Text>, request: Request, exam: Str, student: Str) -> Response {
   database.write(request, head, (state, _) => {
-    _ = state.open_exam(exam)
-    (script_id, script) = error.found(state.find_script(exam, student))
+    (_, script_id, script) = state.open_script(exam, student)
     if script.has_marks() {
       fail error.conflict("marking has begun", code: "already_marked")
     }
@@ -189,12 +184,13 @@ fn correct_number(edit state: State, exam: Str, wrong: Str, right: Str) {
 
   claim state.differs_only_in_scripts(old state)
 
+  // Unlike `open_script`, this looks for the script first, since a correction that changes nothing
+  // is taken even in a final exam.
   (script_id, script) = error.found(state.find_script(exam, wrong))
   if right == wrong { return }
 
   // A final placement never changes, so it can't pass to another roll number.
-  paper = state.open_exam(exam).paper
-  if not script.fits(paper) { panic("a stored script fits its paper") }
+  script.insist_fits(state.open_exam(exam).paper)
   check_is_free(state, exam, right)
   roll = Roll { ..script.roll_for(script_id), number: right }
   state.scripts.put((exam, script_id), Script { ..script, roll })
@@ -211,7 +207,45 @@ fn give_ruling(
 ) -> Response {
   ruling = Ruling { mark: new.mark, reason: new.reason }
   database.write(request, head, (state, _) => {
-    queue.record_ruling(edit state, exam, student, new.question, ruling)
+    record_ruling(edit state, exam, student, new.question, ruling)
     http.empty(204)
   })
+}
+
+// Makes the ruling the answer's score, and takes the answer out of the queue for good.
+fn record_ruling(edit state: State, exam: Str, student: Str, label: Str, ruling: Ruling) {
+  // It's taken just when the exam is open, the student attempted the question, and it's within that
+  // question's worth.
+  claim succeeds
+    == (state.exams.row(exam) is some(sat)
+      and not sat.is_final
+      and (old state).find_script(exam, student) is some((_, script))
+      and sat.paper.position_of(label) is some(question)
+      and script.answers[question] is not :blank
+      and ruling.mark <= sat.paper.questions[question].out_of)
+
+  // It's saved as it was given, nobody holds the answer, and the script takes its new place in the
+  // queue.
+  claim if succeeds {
+    state.exams.row(exam) is some(sat)
+      and (old state).find_script(exam, student) is some((script_id, _))
+      and state.scripts.row((exam, script_id)) is some(script)
+      and sat.paper.position_of(label) is some(question)
+      and script.answers[question].rulings().last() == ruling
+      and every marker: Text {
+        state.claims.row(marker)?.answer() != (exam, script_id, question)
+      }
+      and is_distance_of(sat.paper, state.in_force_for(exam), script.answers, script.distance)
+  }
+
+  var (paper, script_id, script) = state.open_script(exam, student)
+  question = paper.checked_position(label)
+  paper.check_within_worth(question, ruling.mark)
+  script.answers[question] = script.answers[question].with_ruling(ruling)
+    else fail error.bad_request("the student didn't attempt that question")
+
+  script.distance = distance_of(paper, state.in_force_for(exam), script.answers)
+  state.scripts.put((exam, script_id), script)
+  state.handed_back.remove((exam, script_id, question))
+  state.drop_claim_on((exam, script_id, question))
 }

@@ -40,6 +40,15 @@ pub fn State.find_script(self, exam: Str, student: Str) -> (Text, Script)? {
   (script_id, script)
 }
 
+// Returns the exam's paper, and the id and contents of a script that's about to be changed. It
+// fails as `open_exam` does, and then with 404 if no script has this roll number.
+pub fn State.open_script(self, exam: Str, student: Str) -> (Paper, Text, Script) {
+  paper = @open_exam(exam).paper
+  (script_id, script) = error.found(@find_script(exam, student))
+  script.insist_fits(paper)
+  (paper, script_id, script)
+}
+
 pub fn State.in_force_for(self, exam: Str) -> Frozen<InForce> {
   @in_force.get(exam) else Frozen.of(InForce {})
 }

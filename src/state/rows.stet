@@ -47,6 +47,13 @@ pub fn Script.fits(self, paper: Paper) -> Bool {
     and every at in 0..@answers.size { @answers[at].is_within(paper.questions[at].out_of) }
 }
 
+// This never panics, since `scripts_fit` holds at every write. But the proof of that rule starts
+// from any stored rows at all, so code that edits a script has to call this to show that it began
+// with one that fits.
+pub fn Script.insist_fits(self, paper: Paper) {
+  if not @fits(paper) { panic("a stored script fits its paper") }
+}
+
 pub spec fn Script.has_gap(self, question: Int, marker: Str?, halves: Int) -> Bool {
   0 <= question < @answers.size and @answers[question].has_gap(marker, halves)
 }

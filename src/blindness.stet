@@ -46,10 +46,10 @@ pub fn marking_is_blind(
   claim result
 
   var other = with_secrets(state, secrets)
-  a = outcome(() => queue.record_mark(edit state, tx, id, mark))
+  a = outcome(() => record_mark(edit state, tx, id, mark))
 
   // allow(lost-edit): only the reply matters
-  b = outcome(() => queue.record_mark(edit other, tx, id, mark))
+  b = outcome(() => record_mark(edit other, tx, id, mark))
   proof_only(identical(a, b))
 }
 
@@ -74,8 +74,8 @@ pub fn releasing_is_blind(
 pub fn searching_is_blind(
   state: State,
   secrets: State,
-  search: queue.Search,
-  other_search: queue.Search,
+  search: Search,
+  other_search: Search,
   exam: Str,
   label: Str,
   marker: Str,

@@ -8,9 +8,13 @@ import json { Json }
 import server/http { Request, Response, SignedIn }
 import server/saved_state { Tx }
 import server/verbs { Verbs }
+import ./answer { Marking }
+import ./distance { distance_of, is_distance_of }
 import ./marks { Mark }
 import ./queue
+import ./search { Search }
 import ./state { Claim, State, database }
+import ./tally
 
 pub fn add_routes(edit router: http.Router<Text>) {
   router.write("POST /exams/:exam/questions/:label/claims", claim_answer)
@@ -79,7 +83,7 @@ fn current_view(state: State, marker: Str, now: Moment) -> ClaimView {
 fn claim_answer(caller: SignedIn<Text>, request: Request, exam: Str, label: Str) -> Response {
   // This is drawn first, so that it's the same however many changes the claim takes.
   new_id = codec.hex(Random.bytes(16))
-  var search = queue.Search {}
+  var search = Search {}
   loop {
     claimed = database.change(
       caller,
@@ -103,9 +107,49 @@ data NewMark is Json { mark: Mark }
 
 fn give_mark(caller: SignedIn<Text>, request: Request, id: Str, new: NewMark) -> Response {
   database.write(request, caller, (state, tx) => {
-    queue.record_mark(edit state, tx, id, new.mark)
+    record_mark(edit state, tx, id, new.mark)
     http.empty(204)
   })
+}
+
+fn record_mark(edit state: State, tx: Tx, id: Str, mark: Mark) {
+  // A mark is taken just when it's for the claim that they hold, and within that question's worth.
+  claim succeeds
+    == (old state.claim_of(tx.user_id, tx.now) is some(held)
+      and held.id == id
+      and state.exams.row(held.exam) is some(sat)
+      and not sat.is_final
+      and mark <= sat.paper.questions[held.question].out_of)
+
+  // It's saved as it was given, and the script takes its new place in the queue.
+  claim if succeeds {
+    old state.claim_of(tx.user_id, tx.now) is some(held)
+      and state.exams.row(held.exam) is some(sat)
+      and state.scripts.row((held.exam, held.script_id)) is some(script)
+      and script.answers[held.question].markings().last() == Marking { marker: tx.user_id, mark }
+      and is_distance_of(sat.paper, state.in_force_for(held.exam), script.answers, script.distance)
+  }
+
+  Claim { exam, script_id, question, .. } = queue.end_claim(edit state, tx, id)
+  paper = state.open_exam(exam).paper
+  paper.check_within_worth(question, mark)
+
+  var script = state.scripts.get((exam, script_id)) else panic("a claimed script is kept")
+  script.insist_fits(paper)
+  script.answers[question] = script.answers[question].with_marking(Marking {
+    marker: tx.user_id,
+    mark,
+  }) else panic("a claimed answer can take its holder's mark")
+
+  script.distance = distance_of(paper, state.in_force_for(exam), script.answers)
+  tally.save_marked(
+    edit state,
+    (exam, script_id),
+    question,
+    paper.questions[question].out_of,
+    script,
+  )
+  state.handed_back.remove((exam, script_id, question))
 }
 
 fn release(caller: SignedIn<Text>, request: Request, id: Str) -> Response {

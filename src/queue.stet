@@ -1,12 +1,8 @@
-// Which answer a marker gets next, and what happens when it's marked.
+// Claims: which answer a marker may hold, and how they take it and let it go.
 import error
 import server/saved_state { Tx }
-import ./answer { Marking }
-import ./distance { distance_of, is_distance_of }
 import ./margins { Margins, is_yardstick }
-import ./marks { Mark }
 import ./state { AnswerKey, Claim, State, head_role }
-import ./tally
 import ./yardstick { Yardstick }
 
 const claim_lasts = 30m
@@ -108,83 +104,8 @@ fn next_unmarked(state: State, exam: Str, question: Size, now: Moment) -> Text? 
   none
 }
 
-// How far one claim's search has come. If someone else takes what it `found`, it carries on without
-// looking at any script again, so that a marker can't keep losing to others who search beside them.
-// In a stale exam it also keeps the order that it `sorted` the scripts into, which is costly.
-pub data Search {
-  found: Text? = none,
-  tried: Set<Text> = Set(),
-  sorted: Frozen<List<Text>> = Frozen.of([]),
-}
-
-// Finds the script that's nearest to a boundary, of those whose answer this marker may mark again.
-// Answers that were handed back come last, and take turns, so that one that nobody can mark holds
-// up no other.
-pub fn Search.next(self, state: State, exam: Str, label: Str, marker: Str, now: Moment) -> Search {
-  var margins = Margins(state, exam)
-  question = error.found(margins.paper.position_of(label))
-  var search = Search { ..self, found: none }
-  if state.stale.has(exam) {
-    // It sorts again before it gives up, since others may have joined the queue.
-    for sorts_again in [false, true] {
-      if sorts_again { search.sorted = Frozen.of(sort_afresh(margins, question)) }
-      script_ids = search.sorted
-      for script_id in script_ids.value {
-        key = (exam, script_id, question)
-        if state.handed_back.has(key) { continue }
-        if search.finds(edit margins, key, marker, now) { return search }
-      }
-    }
-  } else {
-    for row in state.scripts.all_by(it => it.marked_once).under((exam, question)) {
-      (_, script_id) = row.key()
-      key = (exam, script_id, question)
-      if state.handed_back.has(key) { continue }
-      if search.finds(edit margins, key, marker, now) { return search }
-    }
-  }
-
-  for row in state.handed_back.all_by(it => it.turn).under((exam, question)) {
-    (_, script_id, _) = row.key()
-    if search.finds(edit margins, (exam, script_id, question), marker, now) { return search }
-  }
-
-  search
-}
-
-fn Search.finds(
-  edit self,
-  edit margins: Margins,
-  key: AnswerKey,
-  marker: Str,
-  now: Moment,
-) -> Bool {
-  proved require key.0 == margins.exam
-
-  (_, script_id, _) = key
-  if @tried.has(script_id) { return false }
-  @tried.add(script_id)
-  if not may_hand_out(edit margins, key, marker, now) { return false }
-  @found = script_id
-  true
-}
-
-// The ids of the scripts in `marked_once`, in the order that it would have if their distances were
-// up to date.
-fn sort_afresh(margins: Margins, question: Size) -> List<Text> {
-  rows = margins.state.scripts.all_by(it => it.marked_once).under((margins.exam, question))
-  places = rows.map(row => {
-    (_, script_id) = row.key()
-    (_, _, _, place) = row.walk_key()
-    distance = row.read(script => distance_of(margins.paper, margins.in_force, script.answers))
-      else panic("an adjustment leaves a script with a total")
-    (distance.units, place, script_id)
-  })
-
-  places.sorted().map(((_, _, script_id)) => copy script_id)
-}
-
-fn may_hand_out(edit margins: Margins, key: AnswerKey, marker: Str, now: Moment) -> Bool {
+// Whether the answer needs this marker's mark, and nobody holds it.
+pub fn may_hand_out(edit margins: Margins, key: AnswerKey, marker: Str, now: Moment) -> Bool {
   proved require key.0 == margins.exam
   claim if result { needs_mark(margins.state, key, marker) }
 
@@ -202,7 +123,7 @@ fn is_held(state: State, answer: AnswerKey, now: Moment) -> Bool {
 }
 
 // Ends the caller's claim, and returns it.
-fn end_claim(edit state: State, tx: Tx, id: Str) -> Claim {
+pub fn end_claim(edit state: State, tx: Tx, id: Str) -> Claim {
   if state.claim_of(tx.user_id, tx.now) is some(held) and held.id == id {
     state.claims.remove(tx.user_id)
     return held
@@ -215,44 +136,4 @@ fn end_claim(edit state: State, tx: Tx, id: Str) -> Claim {
 pub fn release(edit state: State, tx: Tx, id: Str, turn: Str) {
   held = end_claim(edit state, tx, id)
   state.handed_back.put(held.answer(), turn)
-}
-
-pub fn record_mark(edit state: State, tx: Tx, id: Str, mark: Mark) {
-  // A mark is taken just when it's for the claim that they hold, and within that question's worth.
-  claim succeeds
-    == (old state.claim_of(tx.user_id, tx.now) is some(held)
-      and held.id == id
-      and state.exams.row(held.exam) is some(sat)
-      and not sat.is_final
-      and mark <= sat.paper.questions[held.question].out_of)
-
-  // It's saved as it was given, and the script takes its new place in the queue.
-  claim if succeeds {
-    old state.claim_of(tx.user_id, tx.now) is some(held)
-      and state.exams.row(held.exam) is some(sat)
-      and state.scripts.row((held.exam, held.script_id)) is some(script)
-      and script.answers[held.question].markings().last() == Marking { marker: tx.user_id, mark }
-      and is_distance_of(sat.paper, state.in_force_for(held.exam), script.answers, script.distance)
-  }
-
-  Claim { exam, script_id, question, .. } = end_claim(edit state, tx, id)
-  paper = state.open_exam(exam).paper
-  paper.check_within_worth(question, mark)
-
-  var script = state.scripts.get((exam, script_id)) else panic("a claimed script is kept")
-  script.insist_fits(paper)
-  script.answers[question] = script.answers[question].with_marking(Marking {
-    marker: tx.user_id,
-    mark,
-  }) else panic("a claimed answer can take its holder's mark")
-
-  script.distance = distance_of(paper, state.in_force_for(exam), script.answers)
-  tally.save_marked(
-    edit state,
-    (exam, script_id),
-    question,
-    paper.questions[question].out_of,
-    script,
-  )
-  state.handed_back.remove((exam, script_id, question))
 }

@@ -4,7 +4,7 @@ import ./adjusting { adjust_asha }
 import ./answer { Answer, Marking }
 import ./center { quiz_paper }
 import ./distance { refresh_distances, scripts_per_step }
-import ./marks { Marks }
+import ./marks { Mark, Marks }
 import ./placement { Standing }
 import ./state { Exam, Script, empty_state }
 
@@ -130,9 +130,9 @@ test "an adjustment that comes while the queue is partly sorted for another reor
   var handed = List<Int>()
   for turn in 0..200 {
     found = Search {}.next(state, "e", "1", "bela", bela.now).found
-    held = claim_answer(edit state, bela, "e", "1", found, "c") else panic("all are in doubt")
+    held = queue.claim_answer(edit state, bela, "e", "1", found, "c") else panic("all are in doubt")
     handed.push(held.script_id.trim_prefix("K-").to_int() else panic("it's a roll number"))
-    release(edit state, bela, held.id, turn.zero_pad(3))
+    queue.release(edit state, bela, held.id, turn.zero_pad(3))
   }
 
   expect handed[..100].sorted() == List.filled_by(100, n => 100 + 2 * n)

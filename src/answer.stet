@@ -1,5 +1,5 @@
 // How far the marking of one answer has come, and what the answer is worth.
-import ./marks { Mark, Marks }
+import ./marks { Mark, Marks, hundredths_per_half }
 
 pub data Marking { marker: Text, mark: Mark }
 
@@ -128,7 +128,7 @@ fn average(a: Marks, b: Marks) -> Marks { (a + b).div(2, :down) }
 // two has to be theirs.
 pub spec fn Answer.has_gap(self, marker: Str?, halves: Int) -> Bool {
   @markings() is [first, second]
-    and (first.mark.units - second.mark.units).abs() == 50 * halves
+    and (first.mark.units - second.mark.units).abs() == hundredths_per_half * halves
     and if marker is some(own) { own == first.marker or own == second.marker }
 }
 

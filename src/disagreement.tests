@@ -10,11 +10,11 @@ test "one gap in twenty may be wider than the margin" {
   expect margin([10, 28, 0, 1], 10) == 0.5
 }
 
-test "the margin is the gap at the 95% rank" (counts: [u8; 8]) {
-  tally = counts.map<Size>(count => count % 16)
+test "the margin is the gap at the 95% rank" (drawn: [u8; 8]) {
+  counts = drawn.map<Size>(count => count % 16)
   var gaps = List<Int>()
-  for gap, count in tally { gaps.grow_by(count, gap) }
+  for gap, count in counts { gaps.grow_by(count, gap) }
 
   rank = ((gaps.size + 1) * 95).ceil_div(100)
-  expect margin(tally, 10) == half_mark * (gaps.get(rank - 1) else 20)
+  expect margin(counts, 10) == half_mark * (gaps.get(rank - 1) else 20)
 }

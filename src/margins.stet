@@ -2,10 +2,10 @@
 import ./adjustment { InForce }
 import ./answer { Answer }
 import ./disagreement
+import ./gaps { gap_counts }
 import ./marks { Mark }
 import ./paper { Paper }
 import ./state { State }
-import ./tally { as_given, can_count, given_apart, pairs_apart, tally_of }
 import ./yardstick { Yardstick }
 
 // One exam's margins at one moment. There can be thousands of markers' own, and most requests need
@@ -111,60 +111,7 @@ pub fn Margins.yardstick(edit self, answers: [Answer]) -> Yardstick {
 
 // The question's margin, or with a marker their own.
 fn margin_from(state: State, exam: Str, question: Size, marker: Str?, out_of: Mark) -> Mark {
-  claim disagreement.is_margin(gap_tally(state, exam, question, marker), out_of, result)
+  claim disagreement.is_margin(gap_counts(state, exam, question, marker), out_of, result)
 
-  disagreement.margin(gap_tally(state, exam, question, marker), out_of)
-}
-
-// How many of the question's pairs are 0, 1, 2 and more half marks apart, once they're adjusted.
-fn gap_tally(state: State, exam: Str, question: Size, marker: Str?) -> List<Size> {
-  claim if can_count(state, exam, question) {
-    every halves in 0..result.size {
-      min(result[halves], 1 << 50)
-        == min(pairs_apart(state, exam, question, marker, halves).size(), 1 << 50)
-    }
-  }
-
-  var tally = List<Size>()
-  var left = match marker {
-    none => state.scripts.all_by(it => it.gaps).under((exam, question)).count()
-    some(own) => state.scripts.all_by(it => it.own_gaps).under((exam, question, own)).count()
-  }
-
-  while left > 0 {
-    invariant if can_count(state, exam, question) {
-      every halves in 0..tally.size {
-        min(tally[halves], 1 << 50)
-          == min(pairs_apart(state, exam, question, marker, halves).size(), 1 << 50)
-      }
-    }
-
-    count = count_pairs(state, exam, question, marker, tally.size)
-    tally.push(count)
-    left -= count
-  }
-
-  tally
-}
-
-fn count_pairs(state: State, exam: Str, question: Size, marker: Str?, halves: Size) -> Size {
-  claim if can_count(state, exam, question) {
-    min(result, 1 << 50) == min(pairs_apart(state, exam, question, marker, halves).size(), 1 << 50)
-  }
-
-  if state.in_force_for(exam).covers(question) {
-    return tally_of(state, exam, question).count(marker, halves)
-  }
-
-  proof as_given(state, exam, question, marker, halves)
-  count_as_given(state, exam, question, marker, halves)
-}
-
-fn count_as_given(state: State, exam: Str, question: Size, marker: Str?, halves: Size) -> Size {
-  claim result == min(given_apart(state, exam, question, marker, halves).size(), 1 << 50)
-
-  match marker {
-    none => state.scripts.count_by(it => it.gaps, (exam, question, halves))
-    some(own) => state.scripts.count_by(it => it.own_gaps, (exam, question, own, halves))
-  }
+  disagreement.margin(gap_counts(state, exam, question, marker), out_of)
 }

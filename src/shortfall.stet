@@ -2,7 +2,7 @@
 // which adjustment that suggests.
 import ./adjustment { InForce }
 import ./answer { Answer }
-import ./marks { Mark, Marks, half_mark }
+import ./marks { Mark, Marks, half_mark, hundredths_per_half }
 
 const min_pairs = 19  // for a suggestion
 
@@ -53,8 +53,8 @@ pub fn Shortfalls.suggestion(self) -> (Text, Marks)? {
   claim if result is some((marker, further)) {
     @by_marker.get(marker) is some(own)
       and own.pairs >= 19
-      and own.total.units.abs() >= 50 * own.pairs
-      and (own.total.units - further.units * own.pairs).abs() <= 25 * own.pairs
+      and own.total.units.abs() >= hundredths_per_half * own.pairs
+      and 2 * (own.total.units - further.units * own.pairs).abs() <= hundredths_per_half * own.pairs
   }
 
   var furthest: (Text, Shortfall)? = none, is_tied = false

@@ -8,7 +8,7 @@ import server/store
 import ./adjustment { Adjustment, InForce }
 import ./answer { Answer }
 import ./margins { Margins, is_sure, sure_by }
-import ./marks { Marks, half_mark }
+import ./marks { Marks, halves_apart }
 import ./paper { Paper }
 import ./tally { Tally, keeps_tally }
 import ./yardstick { Yardstick }

@@ -6,7 +6,7 @@ part proofs/tally
 
 import ./adjustment { InForce }
 import ./answer { Answer, Marking }
-import ./marks { Mark, half_mark }
+import ./marks { Mark, halves_apart, hundredths_per_half }
 import ./state { Script, ScriptKey, State }
 
 // How many pairs are each number of half marks apart, in all (under none) and for each marker.
@@ -20,11 +20,13 @@ fn Tally.add(edit self, answer: Answer, in_force: InForce, question: Size, out_o
 
   (first, second) = answer.pair() else return
   if first.marker == second.marker { panic("nobody gives an answer both of its marks") }
-  gap = in_force.mark(first, question, out_of) - in_force.mark(second, question, out_of)
-  apart = gap.abs().units / half_mark.units
-  @counts.get_or_insert((none, apart), 0) += 1
-  @counts.get_or_insert((first.marker, apart), 0) += 1
-  @counts.get_or_insert((second.marker, apart), 0) += 1
+  gap = halves_apart(
+    in_force.mark(first, question, out_of),
+    in_force.mark(second, question, out_of),
+  )
+  @counts.get_or_insert((none, gap), 0) += 1
+  @counts.get_or_insert((first.marker, gap), 0) += 1
+  @counts.get_or_insert((second.marker, gap), 0) += 1
 }
 
 pub fn tally_of(state: State, exam: Str, question: Size) -> Frozen<Tally> {

@@ -13,7 +13,7 @@ spec fn has_gap(
 ) -> Bool {
   [first, second] = answer.markings() else return false
   gap = in_force.mark(first, question, out_of).units - in_force.mark(second, question, out_of).units
-  gap.abs() == 50 * halves
+  gap.abs() == hundredths_per_half * halves
     and if marker is some(own) { own == first.marker or own == second.marker }
 }
 

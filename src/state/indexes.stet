@@ -58,7 +58,7 @@ pub ScriptIndexes is store.Indexes<ScriptKey, Script> {
       }
 
       if each_answer.pair() is some((first, second)) {
-        gap = (first.mark - second.mark).abs().units / half_mark.units
+        gap = halves_apart(first.mark, second.mark)
         @gaps.add((exam, question, gap))
         @own_gaps.add((exam, question, first.marker, gap))
         @own_gaps.add((exam, question, second.marker, gap))

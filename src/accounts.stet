@@ -27,7 +27,7 @@ pub fn add_routes(edit router: http.Router<Text>) {
 // Leaves the head teacher whom HEAD_NAME names, new or not, as the only one with access.
 pub fn appoint_head() {
   named = database.members().by_name(settings.text("HEAD_NAME") else "")
-  if named is some(head) and head.role >= head_role {
+  if named is some(head) and not is_marker(head) {
     return database.change(rules.no_caller(), (_, tx) => admit_only(edit tx, head.id))
   }
 
@@ -48,7 +48,7 @@ fn admit_only(edit tx: Tx, head_id: Str) {
   for member in tx.members.list().items {
     if member.id == head_id {
       if member.disabled { members.enable(edit tx, member.id, permission, database) }
-    } else if member.role >= head_role and not member.disabled {
+    } else if not is_marker(member) and not member.disabled {
       members.disable(edit tx, member.id, permission, database)
     }
   }
@@ -80,9 +80,17 @@ data NewMarker is Json { name: Text, password: Text }
 data Marker is Json { id: Text, name: Text, is_dismissed: Bool }
 data Markers is Json { markers: List<Marker> }
 
-fn marker_of(member: Member) -> Marker? {
-  if member.role >= head_role { return none }
-  Marker { id: member.id, name: member.name, is_dismissed: member.disabled }
+// One who has been dismissed is still a marker, since their marks count. A head teacher who has
+// been shut out isn't.
+fn is_marker(member: Member) -> Bool { member.role < head_role }
+
+pub fn has_marker(tx: Tx, id: Str) -> Bool {
+  tx.members.get(id) is some(member) and is_marker(member)
+}
+
+// Fails with 404 if the id is nobody's, or a head teacher's.
+fn check_has_marker(tx: Tx, id: Str) {
+  if not has_marker(tx, id) { fail error.not_found() }
 }
 
 fn add_marker(head: Staff<Text>, request: Request, new: NewMarker) -> Response {
@@ -94,13 +102,16 @@ fn add_marker(head: Staff<Text>, request: Request, new: NewMarker) -> Response {
 }
 
 fn list_markers(_: Staff<Text>) -> Markers {
-  Markers { markers: database.members().list().items.filter_map(member => marker_of(member)) }
+  accounts = database.members().list().items.filter(member => is_marker(member))
+  Markers {
+    markers: accounts.map(it => Marker { id: it.id, name: it.name, is_dismissed: it.disabled }),
+  }
 }
 
 // The account is disabled and not removed, since its marks still count.
 fn dismiss_marker(head: Staff<Text>, request: Request, id: Str) -> Response {
   database.write(request, head, (state, tx) => {
-    _ = error.found(marker_of(error.found(tx.members.get(id))))
+    check_has_marker(tx, id)
     members.disable(edit tx, id, members.as_staff(head), database)
     if tx.members.get(id)?.disabled != true { panic("a dismissed marker's account is disabled") }
     state.claims.remove(id)
@@ -114,7 +125,7 @@ data Restoration is Json { password: Text }
 fn restore_marker(head: Staff<Text>, request: Request, id: Str, new: Restoration) -> Response {
   hash = members.hash_password(new.password, database)
   database.write(request, head, (_, tx) => {
-    _ = error.found(marker_of(error.found(tx.members.get(id))))
+    check_has_marker(tx, id)
     members.set_password(edit tx, id, hash, members.as_staff(head), database)
     members.enable(edit tx, id, members.as_staff(head), database)
     http.empty(204)

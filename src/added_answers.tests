@@ -83,7 +83,7 @@ test "a student's second markings wait for an added answer, and then keep their 
     }
 
     // The queue is sorted afresh for a while after an adjustment.
-    if each(false, true) { center.correct(head, exam, "asha", "0") }
+    if each(false, true) { center.adjust_marker(head, exam, "asha", "0") }
     expect mark_all(bela, exam, "1") == 1
     expect mark_all(asha, exam, "2") == 2
     for expected in ["5", "6"] {

@@ -1,15 +1,16 @@
-// The head teacher's routes for correcting a harsh or lenient marker.
+// The head teacher's routes for adjusting a harsh or lenient marker.
 import error
 import json { Json }
 import server/http { Request, Response, Staff }
 import server/jobs
 import server/saved_state { Tx }
 import server/verbs { Verbs }
+import ./accounts
 import ./adjustment { Adjustment, Shift }
 import ./answer { Reason }
 import ./distance { refresh_distances }
 import ./paging { PageWanted }
-import ./state { Stale, State, database, head_role }
+import ./state { Stale, State, database }
 import ./tally
 
 pub fn add_routes(edit router: http.Router<Text>) {
@@ -29,14 +30,9 @@ data AdjustmentForm is Json { marker: Text, question: Text, by: Shift, reason: R
 
 fn adjust(head: Staff<Text>, request: Request, exam: Str, form: AdjustmentForm) -> Response {
   database.write(request, head, (state, tx) => {
-    record_adjustment(edit state, exam, form, is_marker(tx, form.marker), tx.now)
+    record_adjustment(edit state, exam, form, accounts.has_marker(tx, form.marker), tx.now)
     http.empty(204)
   })
-}
-
-// One who has been dismissed counts, since their marks do.
-fn is_marker(tx: Tx, id: Str) -> Bool {
-  tx.members.get(id) is some(member) and member.role < head_role
 }
 
 fn record_adjustment(

@@ -1,9 +1,9 @@
 import tasks
 import server/scenarios { TestClient, anonymous }
 import ./center {
-  adjust_by, best_of_two, claim_on, correct, enter_and_mark, enter_and_mark_many, give, hand_in,
-  hire, id_of, mark_all, own_margins, placement_of, question_margin, quiz, race_with_finalizing,
-  restart, rule_on, set_exam, signed_in, with_server,
+  adjust_by, adjust_marker, best_of_two, claim_on, enter_and_mark, enter_and_mark_many, give,
+  hand_in, hire, id_of, mark_all, own_margins, placement_of, question_margin, quiz,
+  race_with_finalizing, restart, rule_on, set_exam, signed_in, with_server,
 }
 import ./placement { Standing }
 import ./state { add_old_exam, count_standing, empty_state }
@@ -95,16 +95,16 @@ test "an adjustment moves a total, replaces the one before, and leaves marks and
     enter_and_mark(head, exam, "K-1", [(hire(head, "chand"), "4"), (asha, "7")])
     expect placement_of(head, exam, "K-1") == "settled Steady 5.50 in 5.50..5.50"
 
-    correct(head, exam, "chand", "2")
+    adjust_marker(head, exam, "chand", "2")
     expect placement_of(head, exam, "K-1") == "settled Fast 6.50 in 6.50..6.50"
     expect marks_of(head, exam, "K-1") == ["4.00 as 6.00", "7.00 as 7.00"]
     report = head.get("{exam}/markers")
     expect report.text_at("markers.0.name") == "chand"
     expect report.json_at("markers.0.harshness") == "30.0"
 
-    correct(head, exam, "chand", "0.5")
+    adjust_marker(head, exam, "chand", "0.5")
     expect placement_of(head, exam, "K-1") == "settled Steady 5.75 in 5.75..5.75"
-    correct(head, exam, "chand", "0")
+    adjust_marker(head, exam, "chand", "0")
     for _ in 0..2 {
       expect placement_of(head, exam, "K-1") == "settled Steady 5.50 in 5.50..5.50"
       expect listed(head, exam) == ["2.00", "0.50", "0.00"]
@@ -117,7 +117,7 @@ test "an adjustment covers later marks, keeps them on the scale, and spares 0s, 
   with_server(() => {
     head = signed_in("head")
     (exam, other, chand) = (set_exam(head, quiz(6)), set_exam(head, quiz(6)), hire(head, "chand"))
-    correct(head, exam, "chand", "2")
+    adjust_marker(head, exam, "chand", "2")
     for (student, mark) in [("X", "9"), ("Y", "0"), ("Z", "0.5")] {
       enter_and_mark(head, exam, student, [(chand, mark)])
     }
@@ -128,7 +128,7 @@ test "an adjustment covers later marks, keeps them on the scale, and spares 0s, 
       "second_marking Steady 2.50 in 1.25..6.25",
     ]
 
-    correct(head, exam, "chand", "-1")
+    adjust_marker(head, exam, "chand", "-1")
     expect ["X", "Y", "Z"].map(it => placement_of(head, exam, it)) == [
       "second_marking Fast 8.00 in 4.00..9.00",
       "settled Steady 0.00 in 0.00..5.00",
@@ -150,10 +150,10 @@ test "an adjustment is for one question, and can change which answer counts" {
     hand_in(head, exam, "K-1", ["5", "4"])
     expect mark_all(hire(head, "asha"), exam, "1") == 1
     expect mark_all(hire(head, "chand"), exam, "2") == 1
-    correct(head, exam, "chand", "3", "1")
+    adjust_marker(head, exam, "chand", "3", "1")
     expect placement_of(head, exam, "K-1") == "second_marking Steady 5.00 in 2.50..7.50"
 
-    correct(head, exam, "chand", "1.5", "2")
+    adjust_marker(head, exam, "chand", "1.5", "2")
     expect placement_of(head, exam, "K-1") == "second_marking Steady 5.50 in 2.75..7.75"
     script = head.get("{exam}/scripts/K-1")
     expect [0, 1].map(at => script.json_at("answers.{at}.is_counted")) == ["false", "true"]
@@ -184,12 +184,12 @@ test "a good adjustment narrows the margins, and a bad one puts a student back i
     enter_and_mark(head, exam, "X", [(chand, "5.5")])
     expect placement_of(head, exam, "X") == "second_marking Steady 5.50 in 4.50..6.50"
 
-    correct(head, exam, "chand", "2")
+    adjust_marker(head, exam, "chand", "2")
     expect_margins(head, exam, "0.00")
     expect placement_of(head, exam, "X") == "settled Fast 7.50 in 7.50..7.50"
     expect claim_on(asha, exam, "1").status() == 204
 
-    correct(head, exam, "chand", "-1")
+    adjust_marker(head, exam, "chand", "-1")
     for _ in 0..2 {
       expect_margins(head, exam, "3.00")
       for n in 0..19 {
@@ -209,7 +209,7 @@ test "a pair counts toward the margins as adjusted, whether it came before or af
     (exam, asha, chand) = (set_exam(head, quiz(6)), hire(head, "asha"), hire(head, "chand"))
     enter_and_mark_many(head, exam, 10, [(chand, "5"), (asha, "7")])
     expect rule_on(head, exam, "K-0", "1", "0").status() == 204
-    correct(head, exam, "chand", "1.5")
+    adjust_marker(head, exam, "chand", "1.5")
     expect rule_on(head, exam, "K-1", "1", "0").status() == 204
     enter_and_mark_many(head, exam, 8, [(asha, "7"), (chand, "5")])
     expect_margins(head, exam, "10.00")
@@ -231,7 +231,7 @@ test "an adjustment reorders second markings, and ends no claim" {
     held = claim_on(dev, exam, "1")
     expect held.text_at("answer") == "by Q"
 
-    correct(head, exam, "chand", "2.5")
+    adjust_marker(head, exam, "chand", "2.5")
     expect claim_on(bela, exam, "1").text_at("answer") == "by P"
     expect give(dev, held, "5").status() == 204
   })

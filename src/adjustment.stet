@@ -1,4 +1,4 @@
-// The head teacher's corrections to a harsh or lenient marker.
+// The head teacher's adjustments to the marks of a harsh or lenient marker.
 import ./answer { Answer, Marking, Reason }
 import ./marks { Mark, Marks, half_mark }
 

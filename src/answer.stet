@@ -151,7 +151,9 @@ pub fn Answer.estimate(self, out_of: Mark, margin: Mark) -> Estimate? {
   Estimate { low: average(score, harshest), score, high: average(score, kindest) }
 }
 
-// Any second mark within the margin leaves the answer's score inside its estimate.
+// Any second mark within the margin leaves the answer's score inside its estimate. The claims on
+// `estimate` go by `could_score`, so they'd still hold if that were wrong in the same way. This one
+// goes by the score that a real second mark gives.
 pub proof fn estimate_covers(first: Marking, second: Marking, out_of: Mark, margin: Mark) {
   require first.mark <= out_of, second.mark <= out_of
   require first.mark - margin <= second.mark <= first.mark + margin

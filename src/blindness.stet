@@ -6,9 +6,10 @@
 // `fails nothing` makes sure that refusals are caught and compared too.
 part of marking
 
-type Outcome<T> = replied(T) | refused(error.Error)
+// How a request ends.
+type Ending<T> = replied(T) | refused(error.Error)
 
-fn outcome<T>(request: fn() -> T fails error.Error) -> Outcome<T> {
+fn ending_of<T>(request: fn() -> T fails error.Error) -> Ending<T> {
   :replied(request() catch refusal { return :refused(refusal) })
 }
 
@@ -31,8 +32,8 @@ pub fn showing_a_claim_is_blind(
   claim result
 
   other = with_secrets(state, secrets)
-  a = outcome(() => current_view(state, marker, now))
-  b = outcome(() => current_view(other, marker, now))
+  a = ending_of(() => current_view(state, marker, now))
+  b = ending_of(() => current_view(other, marker, now))
   proof_only(identical(a, b))
 }
 
@@ -46,10 +47,10 @@ pub fn marking_is_blind(
   claim result
 
   var other = with_secrets(state, secrets)
-  a = outcome(() => record_mark(edit state, tx, id, mark))
+  a = ending_of(() => record_mark(edit state, tx, id, mark))
 
   // allow(lost-edit): only the reply matters
-  b = outcome(() => record_mark(edit other, tx, id, mark))
+  b = ending_of(() => record_mark(edit other, tx, id, mark))
   proof_only(identical(a, b))
 }
 
@@ -63,10 +64,10 @@ pub fn releasing_is_blind(
   claim result
 
   var other = with_secrets(state, secrets)
-  a = outcome(() => queue.release(edit state, tx, id, turn))
+  a = ending_of(() => queue.release(edit state, tx, id, turn))
 
   // allow(lost-edit): only the reply matters
-  b = outcome(() => queue.release(edit other, tx, id, turn))
+  b = ending_of(() => queue.release(edit other, tx, id, turn))
   proof_only(identical(a, b))
 }
 
@@ -84,9 +85,9 @@ pub fn searching_is_blind(
   claim result
 
   other = with_secrets(state, secrets)
-  a = outcome(() => { _ = search.next(state, exam, label, marker, now) })
+  a = ending_of(() => { _ = search.next(state, exam, label, marker, now) })
 
-  b = outcome(() => { _ = other_search.next(other, exam, label, marker, now) })
+  b = ending_of(() => { _ = other_search.next(other, exam, label, marker, now) })
 
   proof_only(identical(a, b))
 }
@@ -106,10 +107,10 @@ pub fn claiming_is_blind(
   claim result
 
   var other = with_secrets(state, secrets)
-  a = outcome(() => claim_and_view(edit state, tx, exam, label, suggested, new_id))
+  a = ending_of(() => claim_and_view(edit state, tx, exam, label, suggested, new_id))
 
   // allow(lost-edit): only the reply matters
-  b = outcome(() => claim_and_view(edit other, tx, exam, label, other_suggested, new_id))
+  b = ending_of(() => claim_and_view(edit other, tx, exam, label, other_suggested, new_id))
   prove a is :replied(_) or identical(a, b)
   match (a, b) {
     (:replied(some(one)), :replied(some(two))) =>

@@ -227,7 +227,8 @@ pub fn row_of(report: Reply, name: Str) -> Text {
   panic("that marker has given a mark")
 }
 
-pub fn correct(head: TestClient, exam: Str, name: Str, by: Str, label: Str = "1") {
+// Adjusts a marker by their name, and expects that to be taken.
+pub fn adjust_marker(head: TestClient, exam: Str, name: Str, by: Str, label: Str = "1") {
   expect adjust_by(head, exam, id_of(head, name), label, by).status() == 204
 }
 

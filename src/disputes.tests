@@ -1,7 +1,7 @@
 import server/scenarios { TestClient }
 import ./center {
-  add_answer, best_of_two, correct, disputes, enter_and_mark, hand_in, hire, mark_all, placement_of,
-  quiz, rule_on, set_exam, signed_in, with_server,
+  add_answer, adjust_marker, best_of_two, disputes, enter_and_mark, hand_in, hire, mark_all,
+  placement_of, quiz, rule_on, set_exam, signed_in, with_server,
 }
 
 with scenarios
@@ -28,9 +28,9 @@ test "two marks that are far apart and decide a class are listed, until they're 
 
     expect rule_on(head, exam, "K-1", "1", "10").status() == 204
     expect disputes(head, exam) == [`K-2 ["1"]`]
-    correct(head, exam, "bela", "0.5")
+    adjust_marker(head, exam, "bela", "0.5")
     expect disputes(head, exam) == []
-    correct(head, exam, "bela", "0")
+    adjust_marker(head, exam, "bela", "0")
     expect disputes(head, exam) == [`K-2 ["1"]`]
     expect head.post("{exam}/finalize", "").status() == 204
     expect disputes(head, exam) == [`K-2 ["1"]`]

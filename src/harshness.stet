@@ -32,8 +32,8 @@ pub fn Record.harshness(self) -> Percent? {
 // first, or nearly always second, is compared on a slanted sample.
 pub fn Record.is_one_sided(self) -> Bool { 4 * @firsts > 3 * @compared or 4 * @firsts < @compared }
 
-// Adds an answer to the records of its markers.
-pub fn add_answer(edit records: Map<Text, Record>, answer: Answer, question: Size, out_of: Mark) {
+// Counts an answer's marks in the records of those who gave them.
+pub fn count_marks(edit records: Map<Text, Record>, answer: Answer, question: Size, out_of: Mark) {
   for marking in answer.markings() {
     edit record = records.get_or_insert(marking.marker, Record {})
     record.marked += 1

@@ -2,7 +2,7 @@ fn by(marker: Str, mark: Mark) -> Marking { Marking { marker, mark } }
 
 fn harshness_of(marker: Str, answers: [(Answer, Mark)]) -> Percent? {
   var records = Map<Text, Record>()
-  for at, (each_answer, out_of) in answers { add_answer(edit records, each_answer, at, out_of) }
+  for at, (each_answer, out_of) in answers { count_marks(edit records, each_answer, at, out_of) }
   (try records.get(marker)).harshness()
 }
 

@@ -1,8 +1,8 @@
 import tasks
 import server/scenarios { TestClient }
 import ./center {
-  claim_on, correct, enter_and_mark, give, hand_back, hand_in, hire, placement_of, quiz, renumber,
-  restart, row_of, rule_on, script_of, set_exam, signed_in, with_server,
+  adjust_marker, claim_on, enter_and_mark, give, hand_back, hand_in, hire, placement_of, quiz,
+  renumber, restart, row_of, rule_on, script_of, set_exam, signed_in, with_server,
 }
 
 with scenarios
@@ -122,7 +122,7 @@ test "a corrected script keeps its adjusted mark, and can be withdrawn only if i
     head = signed_in("head")
     exam = set_exam(head, quiz(6))
     enter_and_mark(head, exam, "K-1", [(hire(head, "chand"), "4")])
-    correct(head, exam, "chand", "2")
+    adjust_marker(head, exam, "chand", "2")
     expect renumber(head, exam, "K-1", "k-1").status() == 204
     expect placement_of(head, exam, "k-1") == "second_marking Fast 6.00 in 3.00..8.00"
     script = head.get("{exam}/scripts/k-1")

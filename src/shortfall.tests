@@ -1,7 +1,7 @@
 import server/scenarios { TestClient }
 import ./center {
-  adjust_by, claim_on, correct, enter_and_mark, enter_and_mark_many, give, hand_in, hire, id_of,
-  quiz, row_of, rule_on, set_exam, signed_in, with_server,
+  adjust_by, adjust_marker, claim_on, enter_and_mark, enter_and_mark_many, give, hand_in, hire,
+  id_of, quiz, row_of, rule_on, set_exam, signed_in, with_server,
 }
 
 with scenarios
@@ -25,7 +25,7 @@ test "a shortfall goes by adjusted marks, and leaves out a pair only if a 0 was 
     enter_and_mark_many(head, exam, 1, [(asha, "4"), (chand, "1")])
     expect rule_on(head, exam, "K-2", "1", "10").status() == 204
     expect shortfall_of(head, exam, "chand") == "3.00 on 1"
-    correct(head, exam, "chand", "-2")
+    adjust_marker(head, exam, "chand", "-2")
     expect shortfall_of(head, exam, "chand") == "4.00 on 1"
     expect shortfall_of(head, exam, "asha") == "-4.00 on 1"
   })
@@ -72,12 +72,12 @@ test "the marker who is furthest out is suggested once they have 19 pairs, until
     enter_and_mark_many(head, exam, 1, [(chand, "5"), (asha, "7")])
     expect suggestions(head, exam) == suggesting(head, "chand", "2.00")
 
-    correct(head, exam, "chand", "4")
+    adjust_marker(head, exam, "chand", "4")
     expect names.map(name => shortfall_of(head, exam, name))
       == ["-2.00 on 19", "1.00 on 38", "0.00 on 19"]
     expect suggestions(head, exam) == suggesting(head, "chand", "2.00")
 
-    correct(head, exam, "chand", "2")
+    adjust_marker(head, exam, "chand", "2")
     expect names.map(name => shortfall_of(head, exam, name))
       == ["0.00 on 19", "0.00 on 38", "0.00 on 19"]
     expect suggestions(head, exam) == "[]"

@@ -56,7 +56,7 @@ fn compare_markers(state: State, exam: Str) -> (List<Findings>, List<Suggestion>
   for row in state.scripts.all().under(exam) {
     for at, answer in row.value().answers {
       out_of = margins.paper.questions[at].out_of
-      harshness.add_answer(edit records, answer, at, out_of)
+      harshness.count_marks(edit records, answer, at, out_of)
       shortfalls[at].add(answer, margins.in_force, at, out_of)
     }
   }

@@ -54,7 +54,7 @@ fn Search.finds_among_sorted(edit self, edit margins: Margins, asking: Asking) -
 fn Search.finds_handed_back(edit self, edit margins: Margins, asking: Asking) -> Bool {
   (state, exam) = (margins.state, margins.exam)
   rows = state.handed_back.all_by(it => it.turn).under((exam, asking.question))
-  rows.any(row => @finds(edit margins, asking, row.key().1))
+  rows.any(row => @finds(edit margins, asking, (margins.exam, row.key().1, asking.question)))
 }
 
 fn Search.finds_unless_handed_back(
@@ -63,15 +63,17 @@ fn Search.finds_unless_handed_back(
   asking: Asking,
   script_id: Str,
 ) -> Bool {
-  not margins.state.handed_back.has((margins.exam, script_id, asking.question))
-    and @finds(edit margins, asking, script_id)
+  key: AnswerKey = (margins.exam, script_id, asking.question)
+  not margins.state.handed_back.has(key) and @finds(edit margins, asking, key)
 }
 
-// Tries one script, unless this search already has.
-fn Search.finds(edit self, edit margins: Margins, asking: Asking, script_id: Str) -> Bool {
+// Tries one answer, unless this search already has.
+fn Search.finds(edit self, edit margins: Margins, asking: Asking, key: AnswerKey) -> Bool {
+  proved require key.0 == margins.exam
+
+  (_, script_id, _) = key
   if @tried.has(script_id) { return false }
   @tried.add(script_id)
-  key: AnswerKey = (margins.exam, script_id, asking.question)
   if not queue.may_hand_out(edit margins, key, asking.marker, asking.now) { return false }
   @found = script_id
   true
